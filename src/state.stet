@@ -1,0 +1,13 @@
+// Everything that the server knows.
+import server/saved_state
+import server/store
+import ./traces { Traces }
+
+pub type State { pub traces: Traces = Traces() }
+pub State is store.Tables
+
+pub const database = saved_state.Database<State>.new()
+
+pub State is saved_state.Stored {
+  fn rules(_before: State, _after: State, edit _tx: saved_state.Tx) {}
+}
