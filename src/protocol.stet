@@ -1,18 +1,29 @@
 // Parses the lines that clients send.
-import ./terms { Name, Rejection }
+import ./terms { Count, Micros, Name, Number, Rejection }
+import ./traces { Payload, Request }
 
-pub type Command = create_trace(Name) | list_traces
+pub type Command = add(Addition) | change(Change) | query(Query)
+pub data Addition { trace: Name, number: Number, request: Request, payload: Payload }
+pub type Change = create_trace(Name) | seal(Name, Count)
+pub type Query = list_traces
 
 pub fn parse_command(line: [u8]) -> Command {
   var words = Words { rest: line }
   command: Command = match words.next().utf8_lossy() {
-    "TRACE" => :create_trace(words.name())
-    "TRACES" => :list_traces
+    "TRACE" => :change(:create_trace(words.name()))
+    "ADD" => :add(words.addition())
+    "SEAL" => :change(:seal(words.name(), words.count()))
+    "TRACES" => :query(:list_traces)
     else => fail Rejection.unknown
   }
 
   words.finish()
   command
+}
+
+pub fn parse_addition(line: [u8]) -> Addition? {
+  :add(addition) = (parse_command(line) catch _ { return none }) else return none
+  addition
 }
 
 // What's left of a line, whose words are separated by single spaces.
@@ -33,4 +44,23 @@ fn Words.name(edit self) -> Name {
   text = @next().utf8() else fail Rejection.bad
   if text.chars.any(char => char.is_unsafe_to_print() or char.is_space()) { fail Rejection.bad }
   Name.of(text) else fail Rejection.bad
+}
+
+fn Words.digits(edit self) -> Int { @next().parse_digits(10) else fail Rejection.bad }
+fn Words.number(edit self) -> Number { Number.of(@digits()) else fail Rejection.bad }
+fn Words.count(edit self) -> Count { Count.of(@digits()) else fail Rejection.bad }
+fn Words.micros(edit self) -> Micros { Micros.of(@digits()) else fail Rejection.bad }
+
+// A payload is the rest of the line, whatever its bytes are.
+fn Words.payload(edit self) -> Payload {
+  rest = @rest.take() else return []
+  Payload.of(copy rest) else fail Rejection.bad
+}
+
+fn Words.addition(edit self) -> Addition {
+  (trace, number) = (@name(), @number())
+  (session, start, finish, outcome) = (@name(), @micros(), @micros(), @name())
+  if finish < start { fail Rejection.backward }
+  request = Request { session, start, finish, outcome }
+  Addition { trace, number, request, payload: @payload() }
 }

@@ -4,11 +4,11 @@ import error
 import net
 import server/listener
 import server/rules
+import ./commands
 import ./protocol { Command }
-import ./state { database, State }
+import ./state { database }
 import ./terms { Rejection }
-
-const max_line_size = 4_096
+import ./wire
 
 pub const options: listener.Options = listener.Options {
   request_read_timeout: 60s,
@@ -18,8 +18,8 @@ pub const options: listener.Options = listener.Options {
 pub fn handle_connection(edit connection: listener.Connection) {
   loop {
     connection.mark_idle()
-    line = connection.read_line(max_line_size)
-    reply = respond(protocol.parse_command(line)) catch e {
+    line = connection.read_line(wire.max_line_size)
+    reply = respond(edit connection, protocol.parse_command(line)) catch e {
       match e {
         // The client may be speaking another protocol, so its later lines mustn't run as commands.
         Rejection(:unknown) => return connection.send("ERR unknown\n")
@@ -35,22 +35,17 @@ pub fn handle_connection(edit connection: listener.Connection) {
   }
 }
 
-fn respond(command: Command) -> Text {
-  match command {
-    :create_trace(name) => {
-      database.change(rules.no_caller(), (state, _) => state.traces.create(name))
-      "OK"
+fn respond(edit connection: listener.Connection, take command: Command) -> Text {
+  match take command {
+    :add(first) => {
+      batch = wire.take_batch(edit connection, first, protocol.parse_addition)
+      database.change(rules.no_caller(), (state, _) => commands.add_all(edit state, batch))
     }
-    :list_traces => list_traces(database.state())
+    :change(change) =>
+      database.change(rules.no_caller(), (state, _) => commands.apply(edit state, change))
+    :query(query) => commands.answer(database.state(), query)
   }
 }
-
-fn list_traces(state: State) -> Text {
-  traces = state.traces.traces.all().to_list()
-  listing(traces.map(((name, trace)) => "{name} {trace.stage.name} {trace.size}"))
-}
-
-fn listing(lines: List<Text>) -> Text { (["OK {lines.size}"] + lines).join("\n") }
 
 pub fn send_goodbye(socket: net.Conn, reason: listener.EndReason) {
   match reason {

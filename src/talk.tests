@@ -22,3 +22,26 @@ test "a line that isn't a command closes the connection, and the lines after it 
     expect send("engineer", "TRACES") == "OK 0"
   })
 }
+
+test "an upload that's sent ahead gets a reply for each line, and can go on after a crash" {
+  with_server(() => {
+    replies = send(
+      "before",
+      """
+        TRACE shop
+        ADD shop 1 ann 10 20 ok BEGIN
+        ADD shop 2 bo 9 20 ok starts too early
+        ADD shop 2 bo ten 20 ok isn't a time
+        ADD shop 2 bo 10 15 ok SELECT 1\r
+        ADD shop 4 bo 20 25 ok skips one
+        """,
+    )
+    expect replies.lines() == ["OK", "OK", "ERR order", "ERR bad", "OK", "ERR count"]
+
+    power_loss()
+    start([])
+    expect send("after", "TRACES") == "OK 1\nshop uploading 2"
+    expect send("after", "ADD shop 3 bo 20 25 ok\nSEAL shop 3") == "OK\nOK"
+    expect send("after", "TRACES") == "OK 1\nshop sealed 3"
+  })
+}

@@ -1,19 +1,64 @@
-// The traces that engineers have uploaded.
+// The traces that engineers have uploaded. A trace's requests are numbered from 1, in the order
+// that they started.
 import server/store
-import ./terms { Name, Rejection }
+import ./terms { Count, Micros, Name, Number, Rejection }
 
 const max_traces = 10_000
 
-pub type Stage = uploading | sealed
-pub data Trace { stage: Stage = :uploading, size: Size = 0 }
+pub const max_payload_size = 1 << 20
+pub type Payload = List<u8> where it.size <= max_payload_size
 
-pub type Traces { pub readonly traces: store.Table<Name, Trace> = store.Table() }
+pub data Request { session: Name, start: Micros, finish: Micros, outcome: Name }
+  where start <= finish
+
+pub type Stage = uploading | sealed
+pub data Trace { stage: Stage = :uploading, size: Count = 0 }
+
+pub type Traces {
+  pub readonly traces: store.Table<Name, Trace> = store.Table(),
+  pub readonly requests: store.Table<(Name, Number), Request> = store.Table(),
+  // These are kept apart, so that scheduling a request doesn't copy its payload.
+  payloads: store.Table<(Name, Number), Payload> = store.Table(),
+}
+
 pub Traces is store.Tables
 
 pub fn Traces.new() -> Traces { Traces {} }
+
+pub fn Traces.trace(self, name: Name) -> Trace { @traces.get(name) else fail Rejection.missing }
+
+pub fn Traces.request(self, name: Name, number: Number) -> Request {
+  @requests.get((name, number)) else panic("a trace has every request up to its size")
+}
+
+pub fn Traces.payload(self, name: Name, number: Number) -> Payload {
+  @payloads.get((name, number)) else panic("every request has a payload")
+}
 
 pub fn Traces.create(edit self, name: Name) {
   if @traces.has(name) { fail Rejection.exists }
   if @traces.size() >= max_traces { fail Rejection.full }
   @traces.insert(name, Trace {})
+}
+
+// The caller gives the number, so that a repeated or a lost line can't go unnoticed.
+pub fn Traces.add(edit self, name: Name, number: Number, request: Request, payload: Payload) {
+  // Several of these share one change, so a rejected one mustn't leave anything behind.
+  claim if fails { identical(self, old self) }
+
+  trace = @trace(name)
+  if trace.stage is not :uploading { fail Rejection.sealed }
+  if number != trace.size + 1 { fail Rejection.count }
+  if number > 1 and request.start < @request(name, number - 1).start { fail Rejection.order }
+
+  @requests.insert((name, number), request)
+  @payloads.insert((name, number), payload)
+  @traces.put(name, Trace { ..trace, size: number })
+}
+
+// Ends the upload. It's safe to repeat.
+pub fn Traces.seal(edit self, name: Name, size: Count) {
+  trace = @trace(name)
+  if size != trace.size { fail Rejection.count }
+  @traces.put(name, Trace { ..trace, stage: :sealed })
 }
