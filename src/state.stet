@@ -1,9 +1,10 @@
 // Everything that the server knows.
 import server/saved_state
 import server/store
+import ./runs { Runs }
 import ./traces { Traces }
 
-pub type State { pub traces: Traces = Traces() }
+pub type State { pub traces: Traces = Traces(), pub runs: Runs = Runs() }
 pub State is store.Tables
 
 pub const database = saved_state.Database<State>.new()

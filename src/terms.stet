@@ -16,9 +16,11 @@ pub type Rejection =
   | unknown   // There's no such command.
   | bad       // An argument is missing, extra, malformed or out of range.
   | exists    // That name is taken.
-  | missing   // There's no such trace.
+  | missing   // There's no such trace or run.
   | full      // There's no room for more.
   | sealed    // The trace can't be added to any more.
   | count     // The number doesn't agree with how many requests the trace has.
   | order     // The request starts earlier than the one before it.
   | backward  // The request finishes before it starts.
+  | unsealed  // The trace has to be sealed first.
+  | unsent    // That request isn't waiting for this driver's acknowledgment.

@@ -1,0 +1,81 @@
+// How far each replay has got, and which request may go out next.
+//
+// A run releases its trace's requests strictly by number. That holds nothing up needlessly, since a
+// request that one has to wait for also finished before all the later ones started. So a run's
+// progress is just how many it has released, and which of those are *open*, or not yet
+// acknowledged.
+import server/store
+import ./terms { Count, Micros, Name, Number, Rejection }
+import ./traces { Request, Traces }
+
+const max_runs = 10_000
+
+pub data Run { trace: Name, size: Count, released: Count = 0 } where released <= size
+
+data Open { finish: Micros }
+data OpenIndexes { finish: store.Index<(Name, Micros)> }
+
+OpenIndexes is store.Indexes<(Name, Number), Open> {
+  fn add_keys(edit self, key: (Name, Number), open: Open) { @finish.add((key.0, open.finish)) }
+}
+
+pub type Runs {
+  pub readonly runs: store.Table<Name, Run> = store.Table(),
+  open: store.Table<(Name, Number), Open, store.InMemory, OpenIndexes> = store.Table(),
+}
+
+pub Runs is store.Tables
+
+pub fn Runs.new() -> Runs { Runs {} }
+
+pub fn Runs.run(self, name: Name) -> Run { @runs.get(name) else fail Rejection.missing }
+
+pub fn Runs.create(edit self, traces: Traces, name: Name, trace_name: Name) {
+  if @runs.has(name) { fail Rejection.exists }
+  trace = traces.trace(trace_name)
+  if trace.stage is not :sealed { fail Rejection.unsealed }
+  if @runs.size() >= max_runs { fail Rejection.full }
+  @runs.insert(name, Run { trace: trace_name, size: trace.size })
+}
+
+// ## Releasing and acknowledging
+
+pub type Release = released(Number, Request) | held | none_left
+
+// Releases the run's next request, unless something holds it back.
+pub fn Runs.release_next(edit self, traces: Traces, name: Name) -> Release {
+  run = @run(name)
+  if run.released == run.size { return :none_left }
+
+  number: Number = run.released + 1
+  request = traces.request(run.trace, number)
+  if @has_open_finished_by(name, request.start) { return :held }
+
+  @open.insert((name, number), Open { finish: request.finish })
+  @runs.put(name, Run { ..run, released: number })
+  :released(number, request)
+}
+
+fn Runs.has_open_finished_by(self, name: Name, time: Micros) -> Bool {
+  claim result == any n: Number { @open.row((name, n)) is some(open) and open.finish <= time }
+
+  not @open.all_by(it => it.finish).under(name).through((name, time)).limit(1).keys().is_empty()
+}
+
+pub fn Runs.acknowledge(edit self, name: Name, number: Number) {
+  if not @open.has((name, number)) { fail Rejection.unsent }
+  @open.remove((name, number))
+}
+
+pub fn Runs.open_count(self, name: Name) -> Int { @open.count_under(name) }
+
+// Returns the lowest-numbered open request that comes after the first `skipped` of the trace.
+pub fn Runs.first_open(self, name: Name, skipped: Count = 0) -> Number? {
+  number = try Number.of(skipped + 1)
+  (_, found) = try @open.all().under(name).from((name, number)).limit(1).keys().first()
+  found
+}
+
+pub fn Runs.is_done(self, name: Name) -> Bool {
+  @runs.get(name) is some(run) and run.released == run.size and @first_open(name) is none
+}

@@ -1,0 +1,66 @@
+// A run named "r", of a trace with these starts and finishes.
+data Fixture { traces: Traces, runs: Runs }
+
+fn fixture(spans: [(Micros, Micros)]) -> Fixture {
+  var traces = Traces(), runs = Runs()
+  traces.create("t")
+  for index, (start, finish) in spans {
+    traces.add("t", index + 1, Request { session: "a", start, finish, outcome: "ok" }, [])
+  }
+
+  traces.seal("t", spans.size)
+  runs.create(traces, "r", "t")
+  Fixture { traces, runs }
+}
+
+// Releases all that may go out, and returns their numbers.
+fn Fixture.release(edit self) -> List<Int> {
+  var numbers = List<Int>()
+  while @runs.release_next(@traces, "r") is :released(number, _) { numbers.push(number) }
+
+  numbers
+}
+
+fn Fixture.acknowledge(edit self, number: Number) -> List<Int> {
+  @runs.acknowledge("r", number)
+  @release()
+}
+
+test "a request waits for those that finished before it, and not for those that it overlapped" {
+  var it = fixture([(0, 100), (1, 10), (2, 12), (20, 30), (101, 102)])
+  expect it.release() == [1, 2, 3]
+  expect it.acknowledge(3) == []
+  expect it.acknowledge(2) == [4]
+  expect it.acknowledge(4) == []
+  expect it.acknowledge(1) == [5]
+  expect not it.runs.is_done("r")
+  expect it.acknowledge(5) == []
+  expect it.runs.is_done("r")
+}
+
+test "requests that only touch, or take no time, go out one after another" {
+  var it = fixture([(0, 5), (5, 5), (5, 5), (5, 9), (5, 5)])
+  expect it.release() == [1]
+  expect it.acknowledge(1) == [2]
+  expect it.acknowledge(2) == [3]
+  expect it.acknowledge(3) == [4, 5]
+}
+
+test "only an open request can be acknowledged" {
+  var it = fixture([(0, 5), (6, 9)])
+  expect it.release() == [1]
+  expect it.acknowledge(2) fails :unsent
+  expect it.acknowledge(1) == [2]
+  expect it.acknowledge(1) fails :unsent
+}
+
+test "two runs of one trace don't wait for each other" {
+  var it = fixture([(0, 5), (6, 9)])
+  it.runs.create(it.traces, "r2", "t")
+  expect it.runs.release_next(it.traces, "r2") is :released(1, _)
+  expect it.release() == [1]
+  expect it.acknowledge(1) == [2]
+  expect it.runs.release_next(it.traces, "r2") is :held
+}
+
+test "a run of an empty trace is done at once" { expect fixture([]).runs.is_done("r") }
