@@ -1,6 +1,7 @@
 // Carries out an engineer's commands, and words their replies. Nothing here waits.
-import ./protocol { Addition, Change, Query }
+import ./protocol { Addition, Change, Steering }
 import ./state { State }
+import ./terms { Name }
 
 // Returns a line for each request, since some may be rejected and others not.
 pub fn add_all(edit state: State, batch: [Addition]) -> Text {
@@ -19,18 +20,20 @@ pub fn apply(edit state: State, change: Change) -> Text {
   match change {
     :create_trace(name) => state.traces.create(name)
     :seal(name, size) => state.traces.seal(name, size)
+    :create_run(run, trace) => state.runs.create(state.traces, run, trace)
+    :steer(run, steering) => return steer(edit state, run, steering)
   }
 
   "OK"
 }
 
-pub fn answer(state: State, query: Query) -> Text {
-  match query {
-    :list_traces => {
-      traces = state.traces.traces.all().to_list()
-      listing(traces.map(((name, trace)) => "{name} {trace.stage.name} {trace.size}"))
-    }
+fn steer(edit state: State, run: Name, steering: Steering) -> Text {
+  match steering {
+    :set_breakpoint(number) => state.runs.set_breakpoint(run, number)
+    :clear_breakpoint(number) => state.runs.clear_breakpoint(run, number)
+    :continue_from(number) => state.runs.continue_from(run, number)
+    :pause => return "OK {state.runs.pause(run)}"
   }
-}
 
-fn listing(lines: List<Text>) -> Text { (["OK {lines.size}"] + lines).join("\n") }
+  "OK"
+}

@@ -4,8 +4,20 @@ import ./traces { Payload, Request }
 
 pub type Command = add(Addition) | change(Change) | query(Query)
 pub data Addition { trace: Name, number: Number, request: Request, payload: Payload }
-pub type Change = create_trace(Name) | seal(Name, Count)
-pub type Query = list_traces
+
+pub type Change =
+  | create_trace(Name)
+  | seal(Name, Count)
+  | create_run(run: Name, trace: Name)
+  | steer(Name, Steering)
+
+pub type Steering =
+  | set_breakpoint(Number)
+  | clear_breakpoint(Number)
+  | pause
+  | continue_from(Number)
+
+pub type Query = list_traces | list_runs | status(Name)
 
 pub fn parse_command(line: [u8]) -> Command {
   var words = Words { rest: line }
@@ -13,7 +25,14 @@ pub fn parse_command(line: [u8]) -> Command {
     "TRACE" => :change(:create_trace(words.name()))
     "ADD" => :add(words.addition())
     "SEAL" => :change(:seal(words.name(), words.count()))
+    "REPLAY" => :change(:create_run(words.name(), words.name()))
+    "BREAK" => :change(:steer(words.name(), :set_breakpoint(words.number())))
+    "CLEAR" => :change(:steer(words.name(), :clear_breakpoint(words.number())))
+    "PAUSE" => :change(:steer(words.name(), :pause))
+    "CONTINUE" => :change(:steer(words.name(), :continue_from(words.number())))
     "TRACES" => :query(:list_traces)
+    "RUNS" => :query(:list_runs)
+    "STATUS" => :query(:status(words.name()))
     else => fail Rejection.unknown
   }
 

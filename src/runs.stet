@@ -19,9 +19,13 @@ OpenIndexes is store.Indexes<(Name, Number), Open> {
   fn add_keys(edit self, key: (Name, Number), open: Open) { @finish.add((key.0, open.finish)) }
 }
 
+// It holds back the request that it's keyed by, and so all the later ones.
+data Breakpoint {}
+
 pub type Runs {
   pub readonly runs: store.Table<Name, Run> = store.Table(),
   open: store.Table<(Name, Number), Open, store.InMemory, OpenIndexes> = store.Table(),
+  breakpoints: store.Table<(Name, Number), Breakpoint> = store.Table(),
 }
 
 pub Runs is store.Tables
@@ -30,12 +34,14 @@ pub fn Runs.new() -> Runs { Runs {} }
 
 pub fn Runs.run(self, name: Name) -> Run { @runs.get(name) else fail Rejection.missing }
 
+// A run begins at a breakpoint, so that the engineer can set more and bring in drivers.
 pub fn Runs.create(edit self, traces: Traces, name: Name, trace_name: Name) {
   if @runs.has(name) { fail Rejection.exists }
   trace = traces.trace(trace_name)
   if trace.stage is not :sealed { fail Rejection.unsealed }
   if @runs.size() >= max_runs { fail Rejection.full }
   @runs.insert(name, Run { trace: trace_name, size: trace.size })
+  if trace.size > 0 { @breakpoints.put((name, 1), Breakpoint {}) }
 }
 
 // ## Releasing and acknowledging
@@ -49,7 +55,7 @@ pub fn Runs.release_next(edit self, traces: Traces, name: Name) -> Release {
 
   number: Number = run.released + 1
   request = traces.request(run.trace, number)
-  if @has_open_finished_by(name, request.start) { return :held }
+  if @breakpoints.has((name, number)) or @has_open_finished_by(name, request.start) { return :held }
 
   @open.insert((name, number), Open { finish: request.finish })
   @runs.put(name, Run { ..run, released: number })
@@ -78,4 +84,43 @@ pub fn Runs.first_open(self, name: Name, skipped: Count = 0) -> Number? {
 
 pub fn Runs.is_done(self, name: Name) -> Bool {
   @runs.get(name) is some(run) and run.released == run.size and @first_open(name) is none
+}
+
+// ## Breakpoints
+
+pub fn Runs.set_breakpoint(edit self, name: Name, number: Number) {
+  run = @run(name)
+  if number > run.size { fail Rejection.missing }
+  if number <= run.released { fail Rejection.passed }
+  @breakpoints.put((name, number), Breakpoint {})
+}
+
+// Sets a breakpoint at the next request, and returns its number.
+pub fn Runs.pause(edit self, name: Name) -> Number {
+  run = @run(name)
+  if run.released == run.size { fail Rejection.passed }
+  @set_breakpoint(name, run.released + 1)
+  run.released + 1
+}
+
+pub fn Runs.clear_breakpoint(edit self, name: Name, number: Number) {
+  if not @breakpoints.has((name, number)) { fail Rejection.missing }
+  @breakpoints.remove((name, number))
+}
+
+// The caller names the breakpoint, so that a repeated command can't lift the next one as well.
+pub fn Runs.continue_from(edit self, name: Name, number: Number) {
+  if number != @run(name).released + 1 or not @is_paused(name) { fail Rejection.running }
+  @clear_breakpoint(name, number)
+}
+
+pub fn Runs.next_breakpoint(self, name: Name) -> Number? {
+  (_, number) = try @breakpoints.all().under(name).limit(1).keys().first()
+  number
+}
+
+pub fn Runs.is_paused(self, name: Name) -> Bool {
+  @runs.get(name) is some(run)
+    and run.released < run.size
+    and @breakpoints.has((name, run.released + 1))
 }

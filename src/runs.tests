@@ -10,6 +10,7 @@ fn fixture(spans: [(Micros, Micros)]) -> Fixture {
 
   traces.seal("t", spans.size)
   runs.create(traces, "r", "t")
+  if not spans.is_empty() { runs.continue_from("r", 1) }
   Fixture { traces, runs }
 }
 
@@ -57,6 +58,7 @@ test "only an open request can be acknowledged" {
 test "two runs of one trace don't wait for each other" {
   var it = fixture([(0, 5), (6, 9)])
   it.runs.create(it.traces, "r2", "t")
+  it.runs.continue_from("r2", 1)
   expect it.runs.release_next(it.traces, "r2") is :released(1, _)
   expect it.release() == [1]
   expect it.acknowledge(1) == [2]
@@ -64,3 +66,29 @@ test "two runs of one trace don't wait for each other" {
 }
 
 test "a run of an empty trace is done at once" { expect fixture([]).runs.is_done("r") }
+
+test "a breakpoint holds back its request and the later ones, even if they all overlap" {
+  var it = fixture([(0, 9), (0, 9), (0, 9), (0, 9)])
+  for number in [2, 4] { it.runs.set_breakpoint("r", number) }
+  expect it.runs.continue_from("r", 2) fails :running
+  expect it.release() == [1]
+  expect it.acknowledge(1) == []
+
+  it.runs.continue_from("r", 2)
+  expect it.release() == [2, 3]
+  expect it.runs.continue_from("r", 2) fails :running
+  expect it.release() == []
+}
+
+test "it's too late to stop before a request that has gone out" {
+  var it = fixture([(0, 5), (6, 9)])
+  expect it.release() == [1]
+  expect it.runs.set_breakpoint("r", 1) fails :passed
+  expect it.runs.set_breakpoint("r", 3) fails :missing
+
+  expect it.runs.pause("r") == 2
+  expect it.acknowledge(1) == []
+  it.runs.clear_breakpoint("r", 2)
+  expect it.release() == [2]
+  expect it.runs.pause("r") fails :passed
+}

@@ -6,6 +6,7 @@ import server/listener
 import server/rules
 import ./commands
 import ./protocol { Command }
+import ./queries
 import ./state { database }
 import ./terms { Rejection }
 import ./wire
@@ -43,7 +44,7 @@ fn respond(edit connection: listener.Connection, take command: Command) -> Text 
     }
     :change(change) =>
       database.change(rules.no_caller(), (state, _) => commands.apply(edit state, change))
-    :query(query) => commands.answer(database.state(), query)
+    :query(query) => queries.answer(database.state(), query)
   }
 }
 

@@ -16,7 +16,7 @@ pub type Rejection =
   | unknown   // There's no such command.
   | bad       // An argument is missing, extra, malformed or out of range.
   | exists    // That name is taken.
-  | missing   // There's no such trace or run.
+  | missing   // There's no such trace, run, request or breakpoint.
   | full      // There's no room for more.
   | sealed    // The trace can't be added to any more.
   | count     // The number doesn't agree with how many requests the trace has.
@@ -24,3 +24,5 @@ pub type Rejection =
   | backward  // The request finishes before it starts.
   | unsealed  // The trace has to be sealed first.
   | unsent    // That request isn't waiting for this driver's acknowledgment.
+  | passed    // That request has already gone out, so it's too late to stop before it.
+  | running   // The run isn't stopped at that breakpoint.
