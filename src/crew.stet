@@ -1,0 +1,95 @@
+// The connected drivers, and the sessions and requests that each one has. None of this is saved,
+// because a restart ends every connection.
+import server/store
+import ./terms { Name, Number }
+
+// It stands for one connection, and is never used again. So a row that names a driver who has left
+// means nothing, and leaving doesn't have to remove any.
+pub type DriverId = Int
+
+// `turns` counts the requests that it has been given.
+pub data Driver { sessions: Int = 0, turns: Int = 0 }
+
+// An open request, which is its driver's `turn`th.
+pub data Delivery { driver: DriverId, turn: Int, is_repeat: Bool }
+
+data DriverIndexes { sessions: store.Index<(Name, Int)> }
+data DeliveryIndexes { turn: store.Index<(DriverId, Int)> }
+
+DriverIndexes is store.Indexes<(Name, DriverId), Driver> {
+  fn add_keys(edit self, key: (Name, DriverId), driver: Driver) {
+    @sessions.add((key.0, driver.sessions))
+  }
+}
+
+DeliveryIndexes is store.Indexes<(Name, Number), Delivery> {
+  fn add_keys(edit self, _key: (Name, Number), delivery: Delivery) {
+    @turn.add((delivery.driver, delivery.turn))
+  }
+}
+
+// Each key begins with the name of a run.
+pub type Crew {
+  drivers: store.Table<(Name, DriverId), Driver, store.Unsaved, DriverIndexes> = store.Table(),
+  owners: store.Table<(Name, Name), DriverId, store.Unsaved> = store.Table(),
+  deliveries: store.Table<(Name, Number), Delivery, store.Unsaved, DeliveryIndexes> = store.Table(),
+}
+
+pub Crew is store.Tables
+
+pub fn Crew.new() -> Crew { Crew {} }
+
+// ## Drivers
+
+pub fn Crew.join(edit self, run: Name, id: DriverId) { @drivers.insert((run, id), Driver {}) }
+
+pub fn Crew.leave(edit self, run: Name, id: DriverId) { @drivers.remove((run, id)) }
+
+pub fn Crew.dismiss_all(edit self, run: Name) { _ = @drivers.remove_range(:under(run)) }
+
+pub fn Crew.driver(self, run: Name, id: DriverId) -> Driver? { @drivers.get((run, id)) }
+
+pub fn Crew.size(self, run: Name) -> Int { @drivers.count_under(run) }
+
+// ## Sessions
+
+// Returns the connected driver that has the session.
+pub fn Crew.owner(self, run: Name, session: Name) -> DriverId? {
+  id = try @owners.get((run, session))
+  if @drivers.has((run, id)) { id } else { none }
+}
+
+// Gives the session to the driver with the fewest, or the one of those that joined first.
+fn Crew.choose_owner(edit self, run: Name, session: Name) -> DriverId {
+  (_, id) = @drivers.all_by(it => it.sessions).under(run).limit(1).keys().first()
+    else panic("a run without drivers hands nothing out")
+  _ = @drivers.update((run, id), driver => { driver.sessions += 1 })
+  @owners.put((run, session), id)
+  id
+}
+
+// ## Requests
+
+// Puts a request in line for its session's driver. The run has to have a driver.
+pub fn Crew.assign(edit self, run: Name, number: Number, session: Name, is_repeat: Bool) {
+  id = @owner(run, session) else @choose_owner(run, session)
+  driver = @driver(run, id) else panic("an owner is connected")
+  turn = driver.turns + 1
+  @drivers.put((run, id), Driver { ..driver, turns: turn })
+  @deliveries.put((run, number), Delivery { driver: id, turn, is_repeat })
+}
+
+// Returns the connected driver that has the request.
+pub fn Crew.holder(self, run: Name, number: Number) -> DriverId? {
+  delivery = try @deliveries.get((run, number))
+  if @drivers.has((run, delivery.driver)) { delivery.driver } else { none }
+}
+
+pub fn Crew.finish(edit self, run: Name, number: Number) { @deliveries.remove((run, number)) }
+
+// Returns the driver's first open request after that turn.
+pub fn Crew.delivery_after(self, id: DriverId, turn: Int) -> (Number, Delivery)? {
+  later = @deliveries.all_by(it => it.turn).under(id).after((id, turn)).limit(1).to_list()
+  ((_, number), delivery) = try later.first()
+  (number, delivery)
+}

@@ -1,0 +1,56 @@
+fn crew_of(size: Int) -> Crew {
+  var crew = Crew()
+  for id in 1..=size { crew.join("r", id) }
+
+  crew
+}
+
+// Returns the numbers of a driver's requests, in the order that it gets them.
+fn Crew.line_of(self, id: DriverId) -> List<Int> {
+  var numbers = List<Int>(), turn = 0
+  while @delivery_after(id, turn) is some((number, delivery)) {
+    numbers.push(number)
+    turn = delivery.turn
+  }
+
+  numbers
+}
+
+test "sessions are shared out evenly, and each stays with its driver" {
+  var crew = crew_of(2)
+  for index, session in ["ann", "ann", "bo", "cy", "bo"] {
+    crew.assign("r", index + 1, session, false)
+  }
+
+  expect crew.line_of(1) == [1, 2, 4] and crew.line_of(2) == [3, 5]
+
+  crew.join("r", 3)
+  crew.finish("r", 4)
+  crew.assign("r", 6, "cy", false)
+  crew.assign("r", 7, "di", false)
+  expect crew.line_of(1) == [1, 2, 6] and crew.line_of(3) == [7]
+}
+
+test "a driver that leaves has no sessions and no requests" {
+  var crew = crew_of(2)
+  crew.assign("r", 1, "ann", false)
+  expect crew.owner("r", "ann") == 1 and crew.holder("r", 1) == 1
+
+  crew.leave("r", 1)
+  expect crew.owner("r", "ann") is none and crew.holder("r", 1) is none
+
+  crew.assign("r", 1, "ann", true)
+  expect crew.owner("r", "ann") == 2 and crew.holder("r", 1) == 2
+}
+
+test "a driver gets only its own run's requests" {
+  var crew = crew_of(1)
+  crew.join("r2", 2)
+  crew.assign("r", 1, "ann", false)
+  crew.assign("r", 2, "bo", false)
+  crew.assign("r2", 3, "ann", false)
+  expect crew.line_of(1) == [1, 2] and crew.line_of(2) == [3]
+
+  crew.dismiss_all("r")
+  expect crew.size("r") == 0 and crew.size("r2") == 1
+}
