@@ -1,5 +1,6 @@
 // Carries out an engineer's commands, and words their replies. Nothing here waits.
 import ./protocol { Addition, Change, Steering }
+import ./replay
 import ./state { State }
 import ./terms { Name }
 
@@ -20,7 +21,7 @@ pub fn apply(edit state: State, change: Change) -> Text {
   match change {
     :create_trace(name) => state.traces.create(name)
     :seal(name, size) => state.traces.seal(name, size)
-    :create_run(run, trace) => state.runs.create(state.traces, run, trace)
+    :create_run(run, trace, settings) => state.runs.create(state.traces, run, trace, settings)
     :steer(run, steering) => return steer(edit state, run, steering)
   }
 
@@ -35,5 +36,6 @@ fn steer(edit state: State, run: Name, steering: Steering) -> Text {
     :pause => return "OK {state.runs.pause(run)}"
   }
 
+  replay.advance(edit state, run)
   "OK"
 }

@@ -1,4 +1,5 @@
 // Parses the lines that clients send.
+import ./runs { DriverCount, Settings }
 import ./terms { Count, Micros, Name, Number, Rejection }
 import ./traces { Payload, Request }
 
@@ -8,7 +9,7 @@ pub data Addition { trace: Name, number: Number, request: Request, payload: Payl
 pub type Change =
   | create_trace(Name)
   | seal(Name, Count)
-  | create_run(run: Name, trace: Name)
+  | create_run(run: Name, trace: Name, settings: Settings)
   | steer(Name, Steering)
 
 pub type Steering =
@@ -25,7 +26,7 @@ pub fn parse_command(line: [u8]) -> Command {
     "TRACE" => :change(:create_trace(words.name()))
     "ADD" => :add(words.addition())
     "SEAL" => :change(:seal(words.name(), words.count()))
-    "REPLAY" => :change(:create_run(words.name(), words.name()))
+    "REPLAY" => :change(:create_run(words.name(), words.name(), words.settings()))
     "BREAK" => :change(:steer(words.name(), :set_breakpoint(words.number())))
     "CLEAR" => :change(:steer(words.name(), :clear_breakpoint(words.number())))
     "PAUSE" => :change(:steer(words.name(), :pause))
@@ -65,10 +66,11 @@ fn Words.name(edit self) -> Name {
   Name.of(text) else fail Rejection.bad
 }
 
-fn Words.digits(edit self) -> Int { @next().parse_digits(10) else fail Rejection.bad }
-fn Words.number(edit self) -> Number { Number.of(@digits()) else fail Rejection.bad }
-fn Words.count(edit self) -> Count { Count.of(@digits()) else fail Rejection.bad }
-fn Words.micros(edit self) -> Micros { Micros.of(@digits()) else fail Rejection.bad }
+fn digits(word: [u8]) -> Int { word.parse_digits(10) else fail Rejection.bad }
+
+fn Words.number(edit self) -> Number { Number.of(digits(@next())) else fail Rejection.bad }
+fn Words.count(edit self) -> Count { Count.of(digits(@next())) else fail Rejection.bad }
+fn Words.micros(edit self) -> Micros { Micros.of(digits(@next())) else fail Rejection.bad }
 
 // A payload is the rest of the line, whatever its bytes are.
 fn Words.payload(edit self) -> Payload {
@@ -82,4 +84,18 @@ fn Words.addition(edit self) -> Addition {
   if finish < start { fail Rejection.backward }
   request = Request { session, start, finish, outcome }
   Addition { trace, number, request, payload: @payload() }
+}
+
+// Reads the rest of the line, as words such as "drivers=4".
+fn Words.settings(edit self) -> Settings {
+  var settings = Settings {}
+  while @rest is not none {
+    (key, some(value)) = @next().cut('=') else fail Rejection.bad
+    match key.utf8_lossy() {
+      "drivers" => settings.drivers = DriverCount.of(digits(value)) else fail Rejection.bad
+      else => fail Rejection.bad
+    }
+  }
+
+  settings
 }

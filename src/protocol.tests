@@ -17,6 +17,9 @@ test "a malformed line is told why" {
     ("TRACE a b", :bad),
     ("TRACE a\rb", :bad),
     ("SEAL shop -1", :bad),
+    ("REPLAY r t drivers=0", :bad),
+    ("REPLAY r t drivers", :bad),
+    ("REPLAY r t color=red", :bad),
     ("ADD shop 0 ann 3 7 ok", :bad),
     ("ADD shop 1 ann 3 7", :bad),
     ("ADD shop 1 ann 3 9007199254740993 ok", :bad),

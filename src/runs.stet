@@ -10,7 +10,15 @@ import ./traces { Request, Traces }
 
 const max_runs = 10_000
 
-pub data Run { trace: Name, size: Count, released: Count = 0 } where released <= size
+pub type DriverCount = Int where 1 <= it
+
+// What the engineer chose for a run.
+pub data Settings {
+  drivers: DriverCount = 1,  // Nothing is handed out while fewer are connected.
+}
+
+pub data Run { trace: Name, size: Count, settings: Settings, released: Count = 0 }
+  where released <= size
 
 data Open { finish: Micros }
 data OpenIndexes { finish: store.Index<(Name, Micros)> }
@@ -35,12 +43,12 @@ pub fn Runs.new() -> Runs { Runs {} }
 pub fn Runs.run(self, name: Name) -> Run { @runs.get(name) else fail Rejection.missing }
 
 // A run begins at a breakpoint, so that the engineer can set more and bring in drivers.
-pub fn Runs.create(edit self, traces: Traces, name: Name, trace_name: Name) {
+pub fn Runs.create(edit self, traces: Traces, name: Name, trace_name: Name, settings: Settings) {
   if @runs.has(name) { fail Rejection.exists }
   trace = traces.trace(trace_name)
   if trace.stage is not :sealed { fail Rejection.unsealed }
   if @runs.size() >= max_runs { fail Rejection.full }
-  @runs.insert(name, Run { trace: trace_name, size: trace.size })
+  @runs.insert(name, Run { trace: trace_name, size: trace.size, settings })
   if trace.size > 0 { @breakpoints.put((name, 1), Breakpoint {}) }
 }
 

@@ -9,7 +9,7 @@ fn fixture(spans: [(Micros, Micros)]) -> Fixture {
   }
 
   traces.seal("t", spans.size)
-  runs.create(traces, "r", "t")
+  runs.create(traces, "r", "t", Settings {})
   if not spans.is_empty() { runs.continue_from("r", 1) }
   Fixture { traces, runs }
 }
@@ -57,7 +57,7 @@ test "only an open request can be acknowledged" {
 
 test "two runs of one trace don't wait for each other" {
   var it = fixture([(0, 5), (6, 9)])
-  it.runs.create(it.traces, "r2", "t")
+  it.runs.create(it.traces, "r2", "t", Settings {})
   it.runs.continue_from("r2", 1)
   expect it.runs.release_next(it.traces, "r2") is :released(1, _)
   expect it.release() == [1]

@@ -3,9 +3,22 @@ import server/saved_state
 import server/store
 import ./crew { Crew }
 import ./runs { Runs }
+import ./terms { Count, Name }
 import ./traces { Traces }
 
-pub type State { pub traces: Traces = Traces(), pub runs: Runs = Runs(), pub crew: Crew = Crew() }
+// What a run keeps only while the server is up. The defaults are what it needs after a restart.
+pub data Playback {
+  // The open requests after this many may have no driver. It's none if they all have one.
+  resending_after: Count? = 0,
+}
+
+pub type State {
+  pub traces: Traces = Traces(),
+  pub runs: Runs = Runs(),
+  pub crew: Crew = Crew(),
+  pub playbacks: store.Table<Name, Playback, store.Unsaved> = store.Table(),
+}
+
 pub State is store.Tables
 
 pub const database = saved_state.Database<State>.new()

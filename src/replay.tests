@@ -1,0 +1,74 @@
+import ./runs { Settings }
+import ./traces { Request }
+
+// Starts a run named "r". Its trace has five requests that overlap, and then one that doesn't.
+fn started(settings: Settings) -> State {
+  var state = State {}
+  state.traces.create("t")
+  for index, session in ["ann", "bo", "ann", "bo", "ann"] {
+    state.traces.add("t", index + 1, Request { session, start: 0, finish: 9, outcome: "ok" }, [])
+  }
+
+  state.traces.add("t", 6, Request { session: "ann", start: 10, finish: 11, outcome: "ok" }, [])
+  state.traces.seal("t", 6)
+  state.runs.create(state.traces, "r", "t", settings)
+  state.runs.continue_from("r", 1)
+  state
+}
+
+// Returns a driver's requests in the order that it gets them, with a star after each repeat.
+fn line_of(state: State, id: DriverId) -> Text {
+  var words = List<Text>(), turn = 0
+  while state.crew.delivery_after(id, turn) is some((number, delivery)) {
+    words.push(if delivery.is_repeat { "{number}*" } else { "{number}" })
+    turn = delivery.turn
+  }
+
+  words.join(" ")
+}
+
+test "nothing goes out until the run has as many drivers as it asked for" {
+  var state = started(Settings { drivers: 2 })
+  join(edit state, "r", 1)
+  expect line_of(state, 1) == ""
+
+  join(edit state, "r", 2)
+  expect line_of(state, 1) == "1 3 5" and line_of(state, 2) == "2 4"
+}
+
+test "a driver's open requests pass to the others when it leaves, ahead of new ones" {
+  var state = started(Settings { drivers: 2 })
+  state.runs.set_breakpoint("r", 5)
+  for id in [1, 2] { join(edit state, "r", id) }
+
+  acknowledge(edit state, "r", 1, 1)
+  leave(edit state, "r", 1)
+  state.runs.continue_from("r", 5)
+  advance(edit state, "r")
+  expect line_of(state, 2) == "2 4"
+
+  join(edit state, "r", 3)
+  expect line_of(state, 3) == "3* 5" and line_of(state, 2) == "2 4"
+}
+
+test "only the driver that has a request can acknowledge it" {
+  var state = started(Settings {})
+  for id in [1, 2] { join(edit state, "r", id) }
+
+  expect acknowledge(edit state, "r", 2, 1) fails :unsent
+  leave(edit state, "r", 1)
+  expect acknowledge(edit state, "r", 1, 1) fails :unsent
+  expect acknowledge(edit state, "r", 2, 1) succeeds
+}
+
+test "the drivers are dismissed at the last acknowledgment" {
+  var state = started(Settings {})
+  join(edit state, "r", 1)
+  for number in 1..=6 {
+    expect state.crew.size("r") == 1
+    acknowledge(edit state, "r", 1, number)
+    advance(edit state, "r")
+  }
+
+  expect state.crew.size("r") == 0
+}
