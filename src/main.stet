@@ -7,6 +7,7 @@ import system
 import tasks
 import server/listener
 import server/saved_state
+import ./driving { DriverIds, IdCounter }
 import ./state { database }
 import ./talk
 
@@ -34,5 +35,7 @@ fn main() {
   system.private_file_modes()
   options = cli.read<Options>("replay")
   data: Path = options.data?.path() else "data"
-  with saved_state.Store = database.open_in(data) { database.upkeep().run(() => serve(options)) }
+  with saved_state.Store = database.open_in(data), DriverIds = IdCounter {} {
+    database.upkeep().run(() => serve(options))
+  }
 }

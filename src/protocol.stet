@@ -3,7 +3,7 @@ import ./runs { DriverCount, Settings }
 import ./terms { Count, Micros, Name, Number, Rejection }
 import ./traces { Payload, Request }
 
-pub type Command = add(Addition) | change(Change) | query(Query)
+pub type Command = add(Addition) | change(Change) | query(Query) | drive(Name)
 pub data Addition { trace: Name, number: Number, request: Request, payload: Payload }
 
 pub type Change =
@@ -20,6 +20,9 @@ pub type Steering =
 
 pub type Query = list_traces | list_runs | status(Name)
 
+pub type DriverMessage = acknowledge(Acknowledgment) | ping
+pub data Acknowledgment { number: Number, outcome: Name }
+
 pub fn parse_command(line: [u8]) -> Command {
   var words = Words { rest: line }
   command: Command = match words.next().utf8_lossy() {
@@ -31,6 +34,7 @@ pub fn parse_command(line: [u8]) -> Command {
     "CLEAR" => :change(:steer(words.name(), :clear_breakpoint(words.number())))
     "PAUSE" => :change(:steer(words.name(), :pause))
     "CONTINUE" => :change(:steer(words.name(), :continue_from(words.number())))
+    "DRIVE" => :drive(words.name())
     "TRACES" => :query(:list_traces)
     "RUNS" => :query(:list_runs)
     "STATUS" => :query(:status(words.name()))
@@ -44,6 +48,24 @@ pub fn parse_command(line: [u8]) -> Command {
 pub fn parse_addition(line: [u8]) -> Addition? {
   :add(addition) = (parse_command(line) catch _ { return none }) else return none
   addition
+}
+
+pub fn parse_driver_message(line: [u8]) -> DriverMessage {
+  var words = Words { rest: line }
+  message: DriverMessage = match words.next().utf8_lossy() {
+    "ACK" => :acknowledge(Acknowledgment { number: words.number(), outcome: words.name() })
+    "PING" => :ping
+    else => fail Rejection.unknown
+  }
+
+  words.finish()
+  message
+}
+
+pub fn parse_acknowledgment(line: [u8]) -> Acknowledgment? {
+  :acknowledge(acknowledgment) =
+    (parse_driver_message(line) catch _ { return none }) else return none
+  acknowledgment
 }
 
 // What's left of a line, whose words are separated by single spaces.

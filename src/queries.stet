@@ -1,5 +1,6 @@
 // Answers an engineer's questions.
 import ./protocol { Query }
+import ./runs { Run }
 import ./state { State }
 import ./terms { Name, Number }
 
@@ -11,7 +12,7 @@ pub fn answer(state: State, query: Query) -> Text {
     }
     :list_runs => {
       runs = state.runs.runs.all().to_list()
-      listing(runs.map(((name, run)) => "{name} {phase(state, name)} {run.trace}"))
+      listing(runs.map(((name, run)) => "{name} {phase(state, name, run)} {run.trace}"))
     }
     :status(name) => status(state, name)
   }
@@ -19,9 +20,10 @@ pub fn answer(state: State, query: Query) -> Text {
 
 fn listing(lines: List<Text>) -> Text { (["OK {lines.size}"] + lines).join("\n") }
 
-fn phase(state: State, name: Name) -> Str {
+fn phase(state: State, name: Name, run: Run) -> Str {
   if state.runs.is_done(name) { return "done" }
   if state.runs.is_paused(name) { return "paused" }
+  if state.crew.size(name) < run.settings.drivers { return "waiting" }
   "running"
 }
 
@@ -33,8 +35,9 @@ fn status(state: State, name: Name) -> Text {
     "acknowledged={run.released - state.runs.open_count(name)}",
     "oldest={number_or_dash(state.runs.first_open(name))}",
     "break={number_or_dash(state.runs.next_breakpoint(name))}",
+    "drivers={state.crew.size(name)}",
   ]
-  "OK {phase(state, name)} {fields.join(" ")}"
+  "OK {phase(state, name, run)} {fields.join(" ")}"
 }
 
 fn number_or_dash(number: Number?) -> Text {

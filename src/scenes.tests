@@ -11,3 +11,18 @@ pub fn with_server(scene: fn()) {
 pub fn send(connection: Str, lines: Str) -> Text {
   write_bytes(connection, "{lines}\n", 5s).bytes().utf8_lossy().trim_end()
 }
+
+pub fn receive(connection: Str, timeout: Duration = 1s) -> Text {
+  write_bytes(connection, "", timeout).bytes().utf8_lossy().trim_end()
+}
+
+// Uploads a trace named "t", and creates a run of it named "r", which is paused at its start. Each
+// request is "SESSION START FINISH OUTCOME PAYLOAD".
+pub fn create_run(requests: [Str], settings: Str = "") {
+  var lines: List<Text> = ["TRACE t"]
+  for index, request in requests { lines.push("ADD t {index + 1} {request}") }
+
+  lines.push("SEAL t {requests.size}")
+  lines.push("REPLAY r t {settings}".trim_end())
+  expect send("engineer", lines.join("\n")) == lines.map(_ => "OK").join("\n")
+}

@@ -1,9 +1,10 @@
 // Everything that the server knows.
+import server/rules
 import server/saved_state
 import server/store
 import ./crew { Crew }
 import ./runs { Runs }
-import ./terms { Count, Name }
+import ./terms { Count, Name, Rejection }
 import ./traces { Traces }
 
 // What a run keeps only while the server is up. The defaults are what it needs after a restart.
@@ -25,4 +26,14 @@ pub const database = saved_state.Database<State>.new()
 
 pub State is saved_state.Stored {
   fn rules(_before: State, _after: State, edit _tx: saved_state.Tx) {}
+}
+
+// Makes a change that adds little or nothing. One large upload mustn't stall every run.
+pub fn change_even_if_full<T: Copy + Owned>(
+  apply: pure fn(edit State) -> T fails Rejection uses nothing,
+) -> T {
+  database.change(rules.no_caller(), (state, tx) => {
+    tx.allow_when_full()
+    apply(edit state)
+  })
 }

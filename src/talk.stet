@@ -5,13 +5,15 @@ import net
 import server/listener
 import server/rules
 import ./commands
+import ./driving
 import ./protocol { Command }
 import ./queries
-import ./state { database }
+import ./state { change_even_if_full, database }
 import ./terms { Rejection }
 import ./wire
 
 pub const options: listener.Options = listener.Options {
+  idle_timeout: 60s,  // This is also how soon a driver that hangs loses its sessions.
   request_read_timeout: 60s,
   shutdown_timeout: 4s,
 }
@@ -25,27 +27,35 @@ pub fn handle_connection(edit connection: listener.Connection) {
         // The client may be speaking another protocol, so its later lines mustn't run as commands.
         Rejection(:unknown) => return connection.send("ERR unknown\n")
         Rejection(reason) => "ERR {reason.name}"
-        error.Error(failure) => {
-          Log.line("can't save a change: {failure}")
-          return connection.send("ERR down\n")
-        }
+        error.Error(failure) => return report_failure(edit connection, failure)
+        listener.EndReason(reason) => fail reason
       }
     }
 
-    connection.send("{reply}\n")
+    connection.send("{reply else return}\n")
   }
 }
 
-fn respond(edit connection: listener.Connection, take command: Command) -> Text {
+// Returns none if the connection has nothing more to do.
+fn respond(edit connection: listener.Connection, take command: Command) -> Text? {
   match take command {
     :add(first) => {
       batch = wire.take_batch(edit connection, first, protocol.parse_addition)
       database.change(rules.no_caller(), (state, _) => commands.add_all(edit state, batch))
     }
-    :change(change) =>
-      database.change(rules.no_caller(), (state, _) => commands.apply(edit state, change))
+    :change(change) => change_even_if_full(state => commands.apply(edit state, change))
     :query(query) => queries.answer(database.state(), query)
+    :drive(run) => {
+      driving.serve(edit connection, run)
+      none
+    }
   }
+}
+
+fn report_failure(edit connection: listener.Connection, failure: error.Error) {
+  Log.line("can't save a change: {failure}")
+  is_out_of_room = failure.status == 507 and failure.had_no_effect()
+  connection.send(if is_out_of_room { "ERR no_room\n" } else { "ERR down\n" })
 }
 
 pub fn send_goodbye(socket: net.Conn, reason: listener.EndReason) {

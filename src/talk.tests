@@ -52,13 +52,13 @@ test "a run begins paused, and its breakpoints outlast a crash" {
     expect send("before", "REPLAY r t") == "ERR unsealed"
     expect send("before", "SEAL t 2\nREPLAY r t\nREPLAY r t") == "OK\nOK\nERR exists"
     expect send("before", "STATUS r")
-      == "OK paused size=2 released=0 acknowledged=0 oldest=- break=1"
+      == "OK paused size=2 released=0 acknowledged=0 oldest=- break=1 drivers=0"
     expect send("before", "BREAK r 2\nCONTINUE r 1") == "OK\nOK"
 
     power_loss()
     start([])
     expect send("after", "STATUS r")
-      == "OK running size=2 released=0 acknowledged=0 oldest=- break=2"
+      == "OK waiting size=2 released=0 acknowledged=0 oldest=- break=2 drivers=0"
     expect send("after", "CLEAR r 2\nCLEAR r 2\nPAUSE r") == "OK\nERR missing\nOK 1"
     expect send("after", "RUNS") == "OK 1\nr paused t"
     expect send("after", "STATUS other") == "ERR missing"

@@ -1,0 +1,104 @@
+// A driver's connection, from its DRIVE command on. It sends only what the store has confirmed, so
+// no driver sees a request whose release a crash could undo.
+import tasks
+import server/listener
+import ./crew { DriverId }
+import ./protocol { Acknowledgment }
+import ./replay
+import ./state { change_even_if_full, database, State }
+import ./terms { Name, Number }
+import ./wire
+
+const max_write_size = 64 << 10  // A write ends with the request that takes it past this.
+
+// How much a driver may send while it isn't reading.
+const max_unread_input = 4 << 20
+
+pub shared port DriverIds = IdCounter { next }
+pub data IdCounter { last: DriverId = 0 }
+
+fn IdCounter.next(edit self) -> DriverId {
+  @last += 1
+  @last
+}
+
+// However the connection ends, even in a panic, this is dropped and the driver leaves its run.
+unique type Seat { run: Name, id: DriverId } cleanup leave(run, id)
+
+// Nobody else can have the driver's sessions until this works, so only a shutdown ends its tries.
+fn leave(run: Name, id: DriverId) {
+  loop {
+    change_even_if_full(state => replay.leave(edit state, run, id)) catch e {
+      Log.line("can't remove a driver yet: {e}")
+      if tasks.sleep(1s) is :woke { continue }
+    }
+
+    return
+  }
+}
+
+// What has been written to one driver.
+type Sent { last_turn: Int = 0, unacknowledged: Set<Number> = Set() }
+
+// Returns when the connection should be closed.
+pub fn serve(edit connection: listener.Connection, run: Name) {
+  seat = Seat { run, id: DriverIds.next() }
+  id = seat.id
+  change_even_if_full(state => replay.join(edit state, run, id))
+  connection.send_while_reading("OK\n", max_unread_input)
+
+  var sent = Sent {}
+  while database.state().crew.driver(run, id) is not none {
+    requests = sent.take_new_requests(database.state(), seat)
+    connection.send_while_reading(requests, max_unread_input)
+
+    turn = sent.last_turn
+    news = database.watch(state => state.crew.driver(run, id)?.turns != turn)
+    connection.mark_idle()
+    line = connection.read_line_or(wire.max_line_size, news.key, () => news.is_due()) else continue
+    reply = respond(edit connection, seat, edit sent, line)
+    connection.send_while_reading("{reply}\n", max_unread_input)
+  }
+
+  connection.send("DONE\n")
+}
+
+// Returns the lines of the driver's next requests, and counts them as sent.
+fn Sent.take_new_requests(edit self, state: State, seat: Seat) -> List<u8> {
+  var lines = List<u8>()
+  while lines.size < max_write_size {
+    (number, delivery) = state.crew.delivery_after(seat.id, @last_turn) else break
+    trace = state.runs.run(seat.run).trace
+    session = state.traces.request(trace, number).session
+    lines.extend("{if delivery.is_repeat { "REPEAT" } else { "REQUEST" }} {number} {session} ")
+    lines.append(state.traces.payload(trace, number))
+    lines.push('\n')
+
+    @last_turn = delivery.turn
+    @unacknowledged.add(number)
+  }
+
+  lines
+}
+
+fn respond(edit connection: listener.Connection, seat: Seat, edit sent: Sent, line: [u8]) -> Text {
+  message = protocol.parse_driver_message(line) catch reason { return "ERR {reason.name}" }
+  :acknowledge(first) = message else return "PONG"
+
+  batch = wire.take_batch(edit connection, first, protocol.parse_acknowledgment)
+    .map(acknowledgment => (acknowledgment, sent.unacknowledged.swap_remove(acknowledgment.number)))
+  (run, id) = (seat.run, seat.id)
+  change_even_if_full(state => {
+    replies = batch.map(((acknowledgment, was_sent)) => {
+      if was_sent { acknowledge(edit state, run, id, acknowledgment) } else { "ERR unsent" }
+    })
+
+    replay.advance(edit state, run)
+    replies.join("\n")
+  })
+}
+
+fn acknowledge(edit state: State, run: Name, id: DriverId, acknowledgment: Acknowledgment) -> Text {
+  replay.acknowledge(edit state, run, id, acknowledgment.number) catch e { return "ERR {e.name}" }
+  "OK {acknowledgment.number}"
+}

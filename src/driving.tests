@@ -1,0 +1,72 @@
+// Drivers that talk to the real server.
+import server/scenarios { close, power_loss, send_sigterm, start, wait, write_bytes }
+import ./scenes { create_run, receive, send, with_server }
+
+with scenarios
+
+// Ann's two requests come one after the other, and Bo's overlaps both.
+fn create_small_run(settings: Str = "") {
+  create_run(["ann 0 10 ok A", "bo 1 50 ok B", "ann 20 30 ok C"], settings)
+}
+
+test "two drivers replay a trace to its end" {
+  with_server(() => {
+    create_small_run()
+    for driver in ["one", "two"] { expect send(driver, "DRIVE r") == "OK" }
+
+    expect send("engineer", "CONTINUE r 1") == "OK"
+    expect receive("one") == "REQUEST 1 ann A"
+    expect receive("two") == "REQUEST 2 bo B"
+    expect send("one", "ACK 1 ok") == "OK 1\nREQUEST 3 ann C"
+    expect send("one", "ACK 3 ok") == "OK 3"
+    expect send("engineer", "STATUS r")
+      == "OK running size=3 released=3 acknowledged=2 oldest=2 break=- drivers=2"
+
+    expect send("two", "ACK 2 ok") == "OK 2\nDONE"
+    last = write_bytes("one", "", 1s)
+    expect last.bytes() == "DONE\n" and last.is_closed()
+    expect send("late", "DRIVE r") == "OK\nDONE"
+    expect send("engineer", "RUNS") == "OK 1\nr done t"
+  })
+}
+
+test "a driver's mistakes are rejected one by one" {
+  with_server(() => {
+    create_small_run()
+    expect send("one", "DRIVE other") == "ERR missing"
+    expect send("one", "CONTINUE r 1\nDRIVE r") == "OK\nOK\nREQUEST 1 ann A\nREQUEST 2 bo B"
+    expect send("one", "ACK 3 ok\nACK 2 ok\nACK 2 ok\nACK 1\nPAUSE r\nPING").lines()
+      == ["ERR unsent", "OK 2", "ERR unsent", "ERR bad", "ERR unknown", "PONG"]
+  })
+}
+
+test "a silent driver loses its sessions, and one that pings keeps them" {
+  with_server(() => {
+    create_small_run()
+    for driver in ["silent", "alive"] { expect send(driver, "DRIVE r") == "OK" }
+
+    expect send("engineer", "CONTINUE r 1") == "OK"
+    expect receive("alive") == "REQUEST 2 bo B"
+    wait(40s)
+    expect send("alive", "PING") == "PONG"
+    wait(40s)
+    expect receive("alive") == "REPEAT 1 ann A"
+    expect write_bytes("silent", "", 1s).is_closed()
+  })
+}
+
+test "a run goes on where it was after a driver or the server dies" {
+  with_server(() => {
+    create_small_run()
+    expect send("first", "CONTINUE r 1\nDRIVE r") == "OK\nOK\nREQUEST 1 ann A\nREQUEST 2 bo B"
+    close("first")
+    wait(1s)
+    expect send("second", "DRIVE r") == "OK\nREPEAT 1 ann A\nREPEAT 2 bo B"
+    expect send("second", "ACK 1 ok") == "OK 1\nREQUEST 3 ann C"
+
+    if each(true, false) { power_loss() } else { send_sigterm() }
+    start([])
+    expect send("third", "DRIVE r") == "OK\nREPEAT 2 bo B\nREPEAT 3 ann C"
+    expect send("third", "ACK 3 ok\nACK 2 ok") == "OK 3\nOK 2\nDONE"
+  })
+}
