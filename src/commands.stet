@@ -17,25 +17,27 @@ fn add(edit state: State, addition: Addition) -> Text {
   "OK"
 }
 
-pub fn apply(edit state: State, change: Change) -> Text {
+pub fn apply(edit state: State, change: Change, now: MonotonicTime) -> Text {
   match change {
     :create_trace(name) => state.traces.create(name)
     :seal(name, size) => state.traces.seal(name, size)
     :create_run(run, trace, settings) => state.runs.create(state.traces, run, trace, settings)
-    :steer(run, steering) => return steer(edit state, run, steering)
+    :steer(run, steering) => return steer(edit state, run, steering, now)
   }
 
   "OK"
 }
 
-fn steer(edit state: State, run: Name, steering: Steering) -> Text {
+fn steer(edit state: State, run: Name, steering: Steering, now: MonotonicTime) -> Text {
+  var reply = "OK"
   match steering {
     :set_breakpoint(number) => state.runs.set_breakpoint(run, number)
     :clear_breakpoint(number) => state.runs.clear_breakpoint(run, number)
     :continue_from(number) => state.runs.continue_from(run, number)
-    :pause => return "OK {state.runs.pause(run)}"
+    :set_speed(speed) => replay.set_speed(edit state, run, speed, now)
+    :pause => reply = "OK {state.runs.pause(run)}"
   }
 
-  replay.advance(edit state, run)
-  "OK"
+  replay.advance(edit state, run, now)
+  reply
 }

@@ -28,7 +28,7 @@ unique type Seat { run: Name, id: DriverId } cleanup leave(run, id)
 // Nobody else can have the driver's sessions until this works, so only a shutdown ends its tries.
 fn leave(run: Name, id: DriverId) {
   loop {
-    change_even_if_full(state => replay.leave(edit state, run, id)) catch e {
+    change_even_if_full((state, now) => replay.leave(edit state, run, id, now)) catch e {
       Log.line("can't remove a driver yet: {e}")
       if tasks.sleep(1s) is :woke { continue }
     }
@@ -44,7 +44,7 @@ type Sent { last_turn: Int = 0, unacknowledged: Set<Number> = Set() }
 pub fn serve(edit connection: listener.Connection, run: Name) {
   seat = Seat { run, id: DriverIds.next() }
   id = seat.id
-  change_even_if_full(state => replay.join(edit state, run, id))
+  change_even_if_full((state, now) => replay.join(edit state, run, id, now))
   connection.send_while_reading("OK\n", max_unread_input)
 
   var sent = Sent {}
@@ -88,12 +88,12 @@ fn respond(edit connection: listener.Connection, seat: Seat, edit sent: Sent, li
   batch = wire.take_batch(edit connection, first, protocol.parse_acknowledgment)
     .map(acknowledgment => (acknowledgment, sent.unacknowledged.swap_remove(acknowledgment.number)))
   (run, id) = (seat.run, seat.id)
-  change_even_if_full(state => {
+  change_even_if_full((state, now) => {
     replies = batch.map(((acknowledgment, was_sent)) => {
       if was_sent { acknowledge(edit state, run, id, acknowledgment) } else { "ERR unsent" }
     })
 
-    replay.advance(edit state, run)
+    replay.advance(edit state, run, now)
     replies.join("\n")
   })
 }

@@ -5,8 +5,8 @@ import ./scenes { create_run, receive, send, with_server }
 with scenarios
 
 // Ann's two requests come one after the other, and Bo's overlaps both.
-fn create_small_run(settings: Str = "") {
-  create_run(["ann 0 10 ok A", "bo 1 50 ok B", "ann 20 30 ok C"], settings)
+fn create_small_run() {
+  create_run(["ann 0 10 ok A", "bo 1 50 ok B", "ann 20 30 ok C"], "speed=max")
 }
 
 test "two drivers replay a trace to its end" {

@@ -10,6 +10,7 @@ import server/saved_state
 import ./driving { DriverIds, IdCounter }
 import ./state { database }
 import ./talk
+import ./timer
 
 data Options is cli.Cli {
   listen: net.Address,  // where engineers and drivers connect
@@ -25,6 +26,7 @@ fn serve(options: Options) {
     port => Console.line("listening on {address.line_with_port(port)}"),
     connection => talk.handle_connection(edit connection),
     talk.send_goodbye,
+    background: timer.keep_time,
   )
   if not has_listened { tasks.quit(1) }
 }

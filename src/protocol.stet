@@ -1,4 +1,5 @@
 // Parses the lines that clients send.
+import ./pace { Percent, Speed }
 import ./runs { DriverCount, Settings }
 import ./terms { Count, Micros, Name, Number, Rejection }
 import ./traces { Payload, Request }
@@ -17,6 +18,7 @@ pub type Steering =
   | clear_breakpoint(Number)
   | pause
   | continue_from(Number)
+  | set_speed(Speed)
 
 pub type Query = list_traces | list_runs | status(Name)
 
@@ -34,6 +36,7 @@ pub fn parse_command(line: [u8]) -> Command {
     "CLEAR" => :change(:steer(words.name(), :clear_breakpoint(words.number())))
     "PAUSE" => :change(:steer(words.name(), :pause))
     "CONTINUE" => :change(:steer(words.name(), :continue_from(words.number())))
+    "SPEED" => :change(:steer(words.name(), :set_speed(speed(words.next()))))
     "DRIVE" => :drive(words.name())
     "TRACES" => :query(:list_traces)
     "RUNS" => :query(:list_runs)
@@ -90,6 +93,12 @@ fn Words.name(edit self) -> Name {
 
 fn digits(word: [u8]) -> Int { word.parse_digits(10) else fail Rejection.bad }
 
+fn speed(word: [u8]) -> Speed {
+  if word == "max" { return :max }
+  percent = word.strip_suffix("%") else fail Rejection.bad
+  :percent(Percent.of(digits(percent)) else fail Rejection.bad)
+}
+
 fn Words.number(edit self) -> Number { Number.of(digits(@next())) else fail Rejection.bad }
 fn Words.count(edit self) -> Count { Count.of(digits(@next())) else fail Rejection.bad }
 fn Words.micros(edit self) -> Micros { Micros.of(digits(@next())) else fail Rejection.bad }
@@ -114,6 +123,7 @@ fn Words.settings(edit self) -> Settings {
   while @rest is not none {
     (key, some(value)) = @next().cut('=') else fail Rejection.bad
     match key.utf8_lossy() {
+      "speed" => settings.speed = speed(value)
       "drivers" => settings.drivers = DriverCount.of(digits(value)) else fail Rejection.bad
       else => fail Rejection.bad
     }

@@ -20,6 +20,8 @@ test "a malformed line is told why" {
     ("REPLAY r t drivers=0", :bad),
     ("REPLAY r t drivers", :bad),
     ("REPLAY r t color=red", :bad),
+    ("REPLAY r t speed=2", :bad),
+    ("SPEED r 0%", :bad),
     ("ADD shop 0 ann 3 7 ok", :bad),
     ("ADD shop 1 ann 3 7", :bad),
     ("ADD shop 1 ann 3 9007199254740993 ok", :bad),

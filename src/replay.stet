@@ -1,20 +1,25 @@
 // Moves a run forward, by handing its requests to its drivers. Nothing here waits.
 import ./crew { DriverId }
+import ./pace { Speed, TraceClock }
 import ./state { Playback, State }
 import ./terms { Name, Number, Rejection }
 
-pub fn join(edit state: State, name: Name, id: DriverId) {
+// Other writers wait for a change, so a larger burst is left for the timer to finish.
+const max_steps_per_change = 1_000
+
+pub fn join(edit state: State, name: Name, id: DriverId, now: MonotonicTime) {
   _ = state.runs.run(name)
   state.crew.join(name, id)
-  advance(edit state, name)
+  advance(edit state, name, now)
 }
 
-// It's safe to repeat, and to call for a driver that never joined.
-pub fn leave(edit state: State, name: Name, id: DriverId) {
+// It's safe to repeat, and to call for a driver that never joined. It leaves the rest to the timer,
+// so that it saves nothing and works on a full disk.
+pub fn leave(edit state: State, name: Name, id: DriverId, now: MonotonicTime) {
   if state.crew.driver(name, id) is none { return }
   state.crew.leave(name, id)
   _ = state.playbacks.update(name, playback => { playback.resending_after = 0 })
-  advance(edit state, name)
+  state.alarms.put(name, now)
 }
 
 // The caller advances the run afterward, once for a whole batch.
@@ -24,33 +29,73 @@ pub fn acknowledge(edit state: State, name: Name, id: DriverId, number: Number) 
   state.crew.finish(name, number)
 }
 
-// Hands out all that may go out. Call it after anything that could free a request.
-pub fn advance(edit state: State, name: Name) {
-  if state.runs.is_done(name) {
-    state.crew.dismiss_all(name)
-    return state.playbacks.remove(name)
-  }
+// The new speed applies from now on, and not to the time that has already passed.
+pub fn set_speed(edit state: State, name: Name, speed: Speed, now: MonotonicTime) {
+  old_speed = state.runs.run(name).settings.speed
+  state.runs.set_speed(name, speed)
+  start = state.runs.next_start(state.traces, name) else return
+  _ = state.playbacks.update(name, playback => {
+    playback.clock = playback.clock.map(clock => clock.restarted(old_speed, start, now))
+  })
+}
 
-  if state.crew.size(name) < state.runs.run(name).settings.drivers { return }
+// Hands out what may go out by now, and sets the run's alarm if more will without anyone's help.
+// Call it after anything that could free a request or hold one back.
+pub fn advance(edit state: State, name: Name, now: MonotonicTime) {
+  if state.runs.is_done(name) { return stop(edit state, name) }
+
   var playback = state.playbacks.get(name) else Playback {}
-  while step(edit state, name, edit playback) {}
+  match hand_out(edit state, name, edit playback, now) {
+    some(time) => state.alarms.put(name, time)
+    none => state.alarms.remove(name)
+  }
 
   state.playbacks.put(name, playback)
 }
 
-// Hands out one request at most, and returns whether there may be more.
-fn step(edit state: State, name: Name, edit playback: Playback) -> Bool {
-  // Repeats come first, or a session's new driver would get its requests out of order.
-  if playback.resending_after is some(skipped) {
-    next = state.runs.first_open(name, skipped)
-    if next is some(number) { resend_if_orphaned(edit state, name, number) }
-    playback.resending_after = next
-    return true
+fn stop(edit state: State, name: Name) {
+  state.crew.dismiss_all(name)
+  state.playbacks.remove(name)
+  state.alarms.remove(name)
+}
+
+// Returns when to go on, or none if that's up to a driver or the engineer.
+fn hand_out(
+  edit state: State,
+  name: Name,
+  edit playback: Playback,
+  now: MonotonicTime,
+) -> MonotonicTime? {
+  settings = state.runs.run(name).settings
+  if state.crew.size(name) < settings.drivers {
+    playback.is_held = true
+    return none
   }
 
-  :released(number, request) = state.runs.release_next(state.traces, name) else return false
-  state.crew.assign(name, number, request.session, is_repeat: false)
-  true
+  for _ in 0..max_steps_per_change {
+    // Repeats come first, or a session's new driver would get its requests out of order.
+    if playback.resending_after is some(skipped) {
+      playback.resending_after = state.runs.first_open(name, skipped)
+      if playback.resending_after is some(number) { resend_if_orphaned(edit state, name, number) }
+      continue
+    }
+
+    start = try state.runs.next_start(state.traces, name)
+    var clock = playback.clock else TraceClock { reading: start, since: now }
+    if playback.is_held { clock = clock.stopped_at(settings.speed, start, now) }
+    playback.clock = clock
+
+    release = state.runs.release_next(state.traces, name, clock.read(settings.speed, now))
+    playback.is_held = release is :held
+    match release {
+      :released(number, request) =>
+        state.crew.assign(name, number, request.session, is_repeat: false)
+      :early => return clock.due(settings.speed, start)
+      :held | :none_left => return none
+    }
+  }
+
+  now
 }
 
 fn resend_if_orphaned(edit state: State, name: Name, number: Number) {

@@ -1,6 +1,8 @@
 import ./runs { Settings }
 import ./traces { Request }
 
+fn now() -> MonotonicTime { Clock.monotonic() }
+
 // Starts a run named "r". Its trace has five requests that overlap, and then one that doesn't.
 fn started(settings: Settings) -> State {
   var state = State {}
@@ -28,46 +30,47 @@ fn line_of(state: State, id: DriverId) -> Text {
 }
 
 test "nothing goes out until the run has as many drivers as it asked for" {
-  var state = started(Settings { drivers: 2 })
-  join(edit state, "r", 1)
+  var state = started(Settings { speed: :max, drivers: 2 })
+  join(edit state, "r", 1, now())
   expect line_of(state, 1) == ""
 
-  join(edit state, "r", 2)
+  join(edit state, "r", 2, now())
   expect line_of(state, 1) == "1 3 5" and line_of(state, 2) == "2 4"
 }
 
 test "a driver's open requests pass to the others when it leaves, ahead of new ones" {
-  var state = started(Settings { drivers: 2 })
+  var state = started(Settings { speed: :max, drivers: 2 })
   state.runs.set_breakpoint("r", 5)
-  for id in [1, 2] { join(edit state, "r", id) }
+  for id in [1, 2] { join(edit state, "r", id, now()) }
 
   acknowledge(edit state, "r", 1, 1)
-  leave(edit state, "r", 1)
+  leave(edit state, "r", 1, now())
   state.runs.continue_from("r", 5)
-  advance(edit state, "r")
+  advance(edit state, "r", now())
   expect line_of(state, 2) == "2 4"
 
-  join(edit state, "r", 3)
+  join(edit state, "r", 3, now())
   expect line_of(state, 3) == "3* 5" and line_of(state, 2) == "2 4"
 }
 
 test "only the driver that has a request can acknowledge it" {
-  var state = started(Settings {})
-  for id in [1, 2] { join(edit state, "r", id) }
+  var state = started(Settings { speed: :max })
+  for id in [1, 2] { join(edit state, "r", id, now()) }
 
   expect acknowledge(edit state, "r", 2, 1) fails :unsent
-  leave(edit state, "r", 1)
+  leave(edit state, "r", 1, now())
+  advance(edit state, "r", now())
   expect acknowledge(edit state, "r", 1, 1) fails :unsent
   expect acknowledge(edit state, "r", 2, 1) succeeds
 }
 
 test "the drivers are dismissed at the last acknowledgment" {
-  var state = started(Settings {})
-  join(edit state, "r", 1)
+  var state = started(Settings { speed: :max })
+  join(edit state, "r", 1, now())
   for number in 1..=6 {
     expect state.crew.size("r") == 1
     acknowledge(edit state, "r", 1, number)
-    advance(edit state, "r")
+    advance(edit state, "r", now())
   }
 
   expect state.crew.size("r") == 0

@@ -5,6 +5,7 @@
 // progress is just how many it has released, and which of those are *open*, or not yet
 // acknowledged.
 import server/store
+import ./pace { Speed }
 import ./terms { Count, Micros, Name, Number, Rejection }
 import ./traces { Request, Traces }
 
@@ -14,6 +15,7 @@ pub type DriverCount = Int where 1 <= it
 
 // What the engineer chose for a run.
 pub data Settings {
+  speed: Speed = :percent(100),
   drivers: DriverCount = 1,  // Nothing is handed out while fewer are connected.
 }
 
@@ -52,18 +54,30 @@ pub fn Runs.create(edit self, traces: Traces, name: Name, trace_name: Name, sett
   if trace.size > 0 { @breakpoints.put((name, 1), Breakpoint {}) }
 }
 
+pub fn Runs.set_speed(edit self, name: Name, speed: Speed) {
+  if not @runs.update(name, run => { run.settings.speed = speed }) { fail Rejection.missing }
+}
+
 // ## Releasing and acknowledging
 
-pub type Release = released(Number, Request) | held | none_left
+pub fn Runs.next_start(self, traces: Traces, name: Name) -> Micros? {
+  run = @run(name)
+  if run.released == run.size { return none }
+  traces.request(run.trace, run.released + 1).start
+}
 
-// Releases the run's next request, unless something holds it back.
-pub fn Runs.release_next(edit self, traces: Traces, name: Name) -> Release {
+pub type Release = released(Number, Request) | held | early | none_left
+
+// Releases the run's next request, unless something holds it back or it starts after `time`.
+pub fn Runs.release_next(edit self, traces: Traces, name: Name, time: Micros) -> Release {
   run = @run(name)
   if run.released == run.size { return :none_left }
 
   number: Number = run.released + 1
   request = traces.request(run.trace, number)
   if @breakpoints.has((name, number)) or @has_open_finished_by(name, request.start) { return :held }
+
+  if request.start > time { return :early }
 
   @open.insert((name, number), Open { finish: request.finish })
   @runs.put(name, Run { ..run, released: number })

@@ -1,3 +1,5 @@
+import ./terms { max_micros }
+
 // A run named "r", of a trace with these starts and finishes.
 data Fixture { traces: Traces, runs: Runs }
 
@@ -17,7 +19,9 @@ fn fixture(spans: [(Micros, Micros)]) -> Fixture {
 // Releases all that may go out, and returns their numbers.
 fn Fixture.release(edit self) -> List<Int> {
   var numbers = List<Int>()
-  while @runs.release_next(@traces, "r") is :released(number, _) { numbers.push(number) }
+  while @runs.release_next(@traces, "r", max_micros) is :released(number, _) {
+    numbers.push(number)
+  }
 
   numbers
 }
@@ -59,10 +63,10 @@ test "two runs of one trace don't wait for each other" {
   var it = fixture([(0, 5), (6, 9)])
   it.runs.create(it.traces, "r2", "t", Settings {})
   it.runs.continue_from("r2", 1)
-  expect it.runs.release_next(it.traces, "r2") is :released(1, _)
+  expect it.runs.release_next(it.traces, "r2", max_micros) is :released(1, _)
   expect it.release() == [1]
   expect it.acknowledge(1) == [2]
-  expect it.runs.release_next(it.traces, "r2") is :held
+  expect it.runs.release_next(it.traces, "r2", max_micros) is :held
 }
 
 test "a run of an empty trace is done at once" { expect fixture([]).runs.is_done("r") }

@@ -18,7 +18,7 @@ pub fn receive(connection: Str, timeout: Duration = 1s) -> Text {
 
 // Uploads a trace named "t", and creates a run of it named "r", which is paused at its start. Each
 // request is "SESSION START FINISH OUTCOME PAYLOAD".
-pub fn create_run(requests: [Str], settings: Str = "") {
+pub fn create_run(requests: [Text], settings: Str = "") {
   var lines: List<Text> = ["TRACE t"]
   for index, request in requests { lines.push("ADD t {index + 1} {request}") }
 

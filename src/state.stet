@@ -3,6 +3,7 @@ import server/rules
 import server/saved_state
 import server/store
 import ./crew { Crew }
+import ./pace { TraceClock }
 import ./runs { Runs }
 import ./terms { Count, Name, Rejection }
 import ./traces { Traces }
@@ -11,6 +12,9 @@ import ./traces { Traces }
 pub data Playback {
   // The open requests after this many may have no driver. It's none if they all have one.
   resending_after: Count? = 0,
+  clock: TraceClock? = none,  // It starts at the next request, once that could go out.
+  // Whether the next request was last waiting for something other than time.
+  is_held: Bool = false,
 }
 
 pub type State {
@@ -18,6 +22,8 @@ pub type State {
   pub runs: Runs = Runs(),
   pub crew: Crew = Crew(),
   pub playbacks: store.Table<Name, Playback, store.Unsaved> = store.Table(),
+  // When each run next has to be advanced, if nothing else happens to it first.
+  pub alarms: store.Table<Name, MonotonicTime, store.Unsaved> = store.Table(),
 }
 
 pub State is store.Tables
@@ -30,10 +36,10 @@ pub State is saved_state.Stored {
 
 // Makes a change that adds little or nothing. One large upload mustn't stall every run.
 pub fn change_even_if_full<T: Copy + Owned>(
-  apply: pure fn(edit State) -> T fails Rejection uses nothing,
+  apply: pure fn(edit State, MonotonicTime) -> T fails Rejection uses nothing,
 ) -> T {
   database.change(rules.no_caller(), (state, tx) => {
     tx.allow_when_full()
-    apply(edit state)
+    apply(edit state, Clock.monotonic())
   })
 }

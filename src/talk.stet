@@ -43,7 +43,7 @@ fn respond(edit connection: listener.Connection, take command: Command) -> Text?
       batch = wire.take_batch(edit connection, first, protocol.parse_addition)
       database.change(rules.no_caller(), (state, _) => commands.add_all(edit state, batch))
     }
-    :change(change) => change_even_if_full(state => commands.apply(edit state, change))
+    :change(change) => change_even_if_full((state, now) => commands.apply(edit state, change, now))
     :query(query) => queries.answer(database.state(), query)
     :drive(run) => {
       driving.serve(edit connection, run)

@@ -9,7 +9,8 @@ pub type Count = Int where 0 <= it <= max_count
 const max_count = 1 << 40  // far more requests than fit in memory
 
 // A time in a trace, or a length of time, in microseconds. It has room for Unix times.
-pub type Micros = Int where 0 <= it <= 1 << 53
+pub type Micros = Int where 0 <= it <= max_micros
+pub const max_micros = 1 << 53
 
 // Why a command was rejected. The client gets "ERR" and the case's name.
 pub type Rejection =

@@ -1,0 +1,44 @@
+// Converts between a trace's time and real time.
+import ./terms { max_micros, Micros }
+
+pub type Percent = Int where 1 <= it <= 100_000_000
+pub type Speed = percent(Percent) | max
+
+// A run's place in its trace's time, which was `reading` at the real time `since`.
+pub data TraceClock { reading: Micros, since: MonotonicTime }
+
+// Returns the latest start whose time has come.
+pub fn TraceClock.read(self, speed: Speed, now: MonotonicTime) -> Micros {
+  require @since <= now
+
+  // **Speed.** The clock never gains more than the chosen share of the real time that has passed.
+  claim if speed is :percent(percent) {
+    (result - @reading) * 100 <= (now - @since).micros() * percent
+  }
+
+  // Nor is it ever a whole microsecond slow, until it has passed every possible start.
+  claim result == max_micros
+    or (speed is :percent(percent)
+      and (result + 1 - @reading) * 100 > (now - @since).micros() * percent)
+
+  :percent(percent) = speed else return max_micros
+  gained = i128((now - @since).micros()) * percent / 100
+  Micros(min(gained + @reading, max_micros))
+}
+
+// Returns when the clock reaches `start`.
+pub fn TraceClock.due(self, speed: Speed, start: Micros) -> MonotonicTime {
+  :percent(percent) = speed else return @since
+  @since + ((start - @reading) * 100).ceil_div(percent) * 1us
+}
+
+// The clock doesn't run on past a request that's held back. If it did, all that fell due in the
+// meantime would go out in one burst, which the trace never had.
+pub fn TraceClock.stopped_at(self, speed: Speed, start: Micros, now: MonotonicTime) -> TraceClock {
+  if @read(speed, now) > start { TraceClock { reading: start, since: now } } else { self }
+}
+
+// Returns a clock that can go on from `now` at any speed. `start` is the next request's.
+pub fn TraceClock.restarted(self, speed: Speed, start: Micros, now: MonotonicTime) -> TraceClock {
+  TraceClock { reading: min(@read(speed, now), start), since: now }
+}

@@ -1,0 +1,74 @@
+// When requests reach a driver of the real server.
+import server/scenarios { checkpoint, wait, write_bytes_until }
+import ./scenes { create_run, receive, send, with_server }
+
+with scenarios
+
+// Three requests that all overlap, and start four seconds apart.
+const overlapping: List<Text> = [
+  "a 1000000 90000000 ok A",
+  "b 5000000 90000000 ok B",
+  "c 9000000 90000000 ok C",
+]
+
+// Expects the driver to get just this line, that many milliseconds after `since`. A scene takes 150
+// ms over any reply, even one that's sent at once. The margin is for two writes to its disk, of 3
+// or 4 ms each, and the timer.
+fn expect_at(since: Int, ms: Int, line: Str) {
+  expect receive("driver", 30s) == line
+  expect 0 <= checkpoint().at - 150 - since - ms <= 10
+}
+
+// Starts the run, and returns when that was.
+fn begin() -> Int {
+  expect send("driver", "DRIVE r") == "OK"
+  wait(3s)  // The time that a run spends paused doesn't count.
+  since = checkpoint().at
+  expect send("engineer", "CONTINUE r 1") == "OK"
+  expect receive("driver") == "REQUEST 1 a A"
+  since
+}
+
+test "requests go out at the chosen speed" {
+  (settings, gap_ms) = each(("", 4_000), ("speed=400%", 1_000), ("speed=50%", 8_000))
+  with_server(() => {
+    create_run(overlapping, settings)
+    since = begin()
+    expect_at(since, gap_ms, "REQUEST 2 b B")
+    expect_at(since, 2 * gap_ms, "REQUEST 3 c C")
+  })
+}
+
+test "a new speed applies to what's left of a gap" {
+  with_server(() => {
+    create_run(overlapping)
+    since = begin()
+    wait(Duration.from_ms(since + 2_000 - checkpoint().at))
+    expect send("engineer", "SPEED r 200%") == "OK"
+    expect_at(since, 3_000, "REQUEST 2 b B")
+    expect_at(since, 5_000, "REQUEST 3 c C")
+  })
+}
+
+test "a late acknowledgment delays the rest of the trace, and an early one doesn't hurry it" {
+  with_server(() => {
+    create_run(["a 0 1000000 ok A", "b 2000000 3000000 ok B", "c 5000000 6000000 ok C"])
+    _ = begin()
+    expect receive("driver", 20s) == ""
+
+    since = checkpoint().at
+    expect send("driver", "ACK 1 ok") == "OK 1\nREQUEST 2 b B"
+    expect send("driver", "ACK 2 ok") == "OK 2"
+    expect_at(since, 3_000, "REQUEST 3 c C")
+  })
+}
+
+test "a burst that's too large for one change goes out whole, and in order" {
+  with_server(() => {
+    requests: List<Text> = List.filled(1_100, "a 0 9 ok A")
+    create_run(requests)
+    expected = List.filled_by(1_100, i => "REQUEST {i + 1} a A\n").join("")
+    reply = write_bytes_until("driver", "CONTINUE r 1\nDRIVE r\n", 5s, it => it.contains("1100"))
+    expect reply.bytes() == "OK\nOK\n{expected}"
+  })
+}
