@@ -5,8 +5,9 @@ import server/listener
 import ./crew { DriverId }
 import ./protocol { Acknowledgment }
 import ./replay
+import ./report { Observation }
 import ./state { change_even_if_full, database, State }
-import ./terms { Name, Number }
+import ./terms { Micros, Name, Number }
 import ./wire
 
 const max_write_size = 64 << 10  // A write ends with the request that takes it past this.
@@ -37,8 +38,8 @@ fn leave(run: Name, id: DriverId) {
   }
 }
 
-// What has been written to one driver.
-type Sent { last_turn: Int = 0, unacknowledged: Set<Number> = Set() }
+// What has been written to one driver, and when.
+type Sent { last_turn: Int = 0, unacknowledged: Map<Number, MonotonicTime> = Map() }
 
 // Returns when the connection should be closed.
 pub fn serve(edit connection: listener.Connection, run: Name) {
@@ -75,10 +76,18 @@ fn Sent.take_new_requests(edit self, state: State, seat: Seat) -> List<u8> {
     lines.push('\n')
 
     @last_turn = delivery.turn
-    @unacknowledged.add(number)
+    @unacknowledged[number] = Clock.monotonic()
   }
 
   lines
+}
+
+// Returns none unless the request was sent and is unacknowledged. If the driver didn't time it, it
+// took from then until now.
+fn Sent.observe(edit self, acknowledgment: Acknowledgment) -> (Number, Observation)? {
+  sent_at = try @unacknowledged.swap_remove(acknowledgment.number)
+  took = acknowledgment.took else Micros((Clock.monotonic() - sent_at).micros())
+  (acknowledgment.number, Observation { outcome: acknowledgment.outcome, took })
 }
 
 fn respond(edit connection: listener.Connection, seat: Seat, edit sent: Sent, line: [u8]) -> Text {
@@ -86,19 +95,22 @@ fn respond(edit connection: listener.Connection, seat: Seat, edit sent: Sent, li
   :acknowledge(first) = message else return "PONG"
 
   batch = wire.take_batch(edit connection, first, protocol.parse_acknowledgment)
-    .map(acknowledgment => (acknowledgment, sent.unacknowledged.swap_remove(acknowledgment.number)))
+  observations = batch.map(acknowledgment => sent.observe(acknowledgment))
   (run, id) = (seat.run, seat.id)
   change_even_if_full((state, now) => {
-    replies = batch.map(((acknowledgment, was_sent)) => {
-      if was_sent { acknowledge(edit state, run, id, acknowledgment) } else { "ERR unsent" }
-    })
-
+    replies = observations.map(observed => acknowledge(edit state, run, id, observed))
     replay.advance(edit state, run, now)
     replies.join("\n")
   })
 }
 
-fn acknowledge(edit state: State, run: Name, id: DriverId, acknowledgment: Acknowledgment) -> Text {
-  replay.acknowledge(edit state, run, id, acknowledgment.number) catch e { return "ERR {e.name}" }
-  "OK {acknowledgment.number}"
+fn acknowledge(
+  edit state: State,
+  run: Name,
+  id: DriverId,
+  observed: (Number, Observation)?,
+) -> Text {
+  (number, seen) = observed else return "ERR unsent"
+  replay.acknowledge(edit state, run, id, number, seen) catch e { return "ERR {e.name}" }
+  "OK {number}"
 }

@@ -70,3 +70,41 @@ test "a run goes on where it was after a driver or the server dies" {
     expect send("third", "ACK 3 ok\nACK 2 ok") == "OK 3\nOK 2\nDONE"
   })
 }
+
+test "the report says where outcomes and timings first departed, and outlasts a crash" {
+  with_server(() => {
+    create_run(["ann 0 10 ok A", "bo 1 50 ok B", "cy 2 30 denied C"], "speed=max tolerance=5")
+    _ = send("driver", "CONTINUE r 1\nDRIVE r")
+    expect send("driver", "ACK 3 ok 900\nACK 1 ok 15") == "OK 3\nOK 1"
+    expect send("engineer", "REPORT r") == """
+      OK 3
+      settled 1 of 3
+      outcomes departed=1 first=3 session=cy start=2 traced=denied replayed=ok
+      timings departed=1 first=3 session=cy start=2 traced=28 replayed=900
+      """
+
+    expect send("driver", "ACK 2 deadlock 49") == "OK 2\nDONE"
+    power_loss()
+    start([])
+    expect send("later", "REPORT r") == """
+      OK 3
+      settled 3 of 3
+      outcomes departed=2 first=2 session=bo start=1 traced=ok replayed=deadlock
+      timings departed=1 first=3 session=cy start=2 traced=28 replayed=900
+      """
+  })
+}
+
+test "the server times a request if its driver doesn't" {
+  with_server(() => {
+    create_run(["ann 0 5000000 ok A", "bo 0 5000000 ok B"], "tolerance=1000000")
+    _ = send("driver", "CONTINUE r 1\nDRIVE r")
+    wait(5s)
+    expect send("driver", "ACK 1 ok") == "OK 1"
+    wait(2s)
+    expect send("driver", "ACK 2 ok") == "OK 2\nDONE"
+    expect send("engineer", "REPORT r").contains(
+      "outcomes departed=0\ntimings departed=1 first=2 session=bo start=0 traced=5000000 replayed=7"
+    )
+  })
+}

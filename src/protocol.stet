@@ -20,10 +20,10 @@ pub type Steering =
   | continue_from(Number)
   | set_speed(Speed)
 
-pub type Query = list_traces | list_runs | status(Name)
+pub type Query = list_traces | list_runs | status(Name) | report(Name)
 
 pub type DriverMessage = acknowledge(Acknowledgment) | ping
-pub data Acknowledgment { number: Number, outcome: Name }
+pub data Acknowledgment { number: Number, outcome: Name, took: Micros? }
 
 pub fn parse_command(line: [u8]) -> Command {
   var words = Words { rest: line }
@@ -41,6 +41,7 @@ pub fn parse_command(line: [u8]) -> Command {
     "TRACES" => :query(:list_traces)
     "RUNS" => :query(:list_runs)
     "STATUS" => :query(:status(words.name()))
+    "REPORT" => :query(:report(words.name()))
     else => fail Rejection.unknown
   }
 
@@ -56,7 +57,7 @@ pub fn parse_addition(line: [u8]) -> Addition? {
 pub fn parse_driver_message(line: [u8]) -> DriverMessage {
   var words = Words { rest: line }
   message: DriverMessage = match words.next().utf8_lossy() {
-    "ACK" => :acknowledge(Acknowledgment { number: words.number(), outcome: words.name() })
+    "ACK" => :acknowledge(words.acknowledgment())
     "PING" => :ping
     else => fail Rejection.unknown
   }
@@ -117,6 +118,11 @@ fn Words.addition(edit self) -> Addition {
   Addition { trace, number, request, payload: @payload() }
 }
 
+fn Words.acknowledgment(edit self) -> Acknowledgment {
+  (number, outcome) = (@number(), @name())
+  Acknowledgment { number, outcome, took: if @rest is none { none } else { @micros() } }
+}
+
 // Reads the rest of the line, as words such as "drivers=4".
 fn Words.settings(edit self) -> Settings {
   var settings = Settings {}
@@ -124,6 +130,7 @@ fn Words.settings(edit self) -> Settings {
     (key, some(value)) = @next().cut('=') else fail Rejection.bad
     match key.utf8_lossy() {
       "speed" => settings.speed = speed(value)
+      "tolerance" => settings.tolerance = Micros.of(digits(value)) else fail Rejection.bad
       "drivers" => settings.drivers = DriverCount.of(digits(value)) else fail Rejection.bad
       else => fail Rejection.bad
     }

@@ -1,8 +1,10 @@
 // Answers an engineer's questions.
 import ./protocol { Query }
+import ./report { Departures, Observation }
 import ./runs { Run }
 import ./state { State }
 import ./terms { Name, Number }
+import ./traces { Request }
 
 pub fn answer(state: State, query: Query) -> Text {
   match query {
@@ -15,6 +17,7 @@ pub fn answer(state: State, query: Query) -> Text {
       listing(runs.map(((name, run)) => "{name} {phase(state, name, run)} {run.trace}"))
     }
     :status(name) => status(state, name)
+    :report(name) => report(state, name)
   }
 }
 
@@ -42,4 +45,32 @@ fn status(state: State, name: Name) -> Text {
 
 fn number_or_dash(number: Number?) -> Text {
   if number is some(n) { "{n}" } else { "-" }
+}
+
+fn report(state: State, name: Name) -> Text {
+  run = state.runs.run(name)
+
+  // A departure after this point may yet turn out not to be the first.
+  settled = if state.runs.first_open(name) is some(oldest) { oldest - 1 } else { run.released }
+  outcomes = describe(state, run, run.report.outcomes, (request, seen) => {
+    "traced={request.outcome} replayed={seen.outcome}"
+  })
+
+  timings = describe(state, run, run.report.timings, (request, seen) => {
+    "traced={request.duration()} replayed={seen.took}"
+  })
+
+  listing(["settled {settled} of {run.size}", "outcomes {outcomes}", "timings {timings}"])
+}
+
+fn describe(
+  state: State,
+  run: Run,
+  departures: Departures,
+  compare: fn(Request, Observation) -> Text,
+) -> Text {
+  (number, seen) = departures.first else return "departed=0"
+  request = state.traces.request(run.trace, number)
+  place = "first={number} session={request.session} start={request.start}"
+  "departed={departures.count} {place} {compare(request, seen)}"
 }

@@ -1,6 +1,7 @@
 // Moves a run forward, by handing its requests to its drivers. Nothing here waits.
 import ./crew { DriverId }
 import ./pace { Speed, TraceClock }
+import ./report { Observation }
 import ./state { Playback, State }
 import ./terms { Name, Number, Rejection }
 
@@ -23,9 +24,9 @@ pub fn leave(edit state: State, name: Name, id: DriverId, now: MonotonicTime) {
 }
 
 // The caller advances the run afterward, once for a whole batch.
-pub fn acknowledge(edit state: State, name: Name, id: DriverId, number: Number) {
+pub fn acknowledge(edit state: State, name: Name, id: DriverId, number: Number, seen: Observation) {
   if state.crew.holder(name, number) != id { fail Rejection.unsent }
-  state.runs.acknowledge(name, number)
+  state.runs.acknowledge(state.traces, name, number, seen)
   state.crew.finish(name, number)
 }
 

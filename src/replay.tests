@@ -1,6 +1,8 @@
 import ./runs { Settings }
 import ./traces { Request }
 
+const as_traced = Observation { outcome: "ok", took: 9 }
+
 fn now() -> MonotonicTime { Clock.monotonic() }
 
 // Starts a run named "r". Its trace has five requests that overlap, and then one that doesn't.
@@ -43,7 +45,7 @@ test "a driver's open requests pass to the others when it leaves, ahead of new o
   state.runs.set_breakpoint("r", 5)
   for id in [1, 2] { join(edit state, "r", id, now()) }
 
-  acknowledge(edit state, "r", 1, 1)
+  acknowledge(edit state, "r", 1, 1, as_traced)
   leave(edit state, "r", 1, now())
   state.runs.continue_from("r", 5)
   advance(edit state, "r", now())
@@ -57,11 +59,11 @@ test "only the driver that has a request can acknowledge it" {
   var state = started(Settings { speed: :max })
   for id in [1, 2] { join(edit state, "r", id, now()) }
 
-  expect acknowledge(edit state, "r", 2, 1) fails :unsent
+  expect acknowledge(edit state, "r", 2, 1, as_traced) fails :unsent
   leave(edit state, "r", 1, now())
   advance(edit state, "r", now())
-  expect acknowledge(edit state, "r", 1, 1) fails :unsent
-  expect acknowledge(edit state, "r", 2, 1) succeeds
+  expect acknowledge(edit state, "r", 1, 1, as_traced) fails :unsent
+  expect acknowledge(edit state, "r", 2, 1, as_traced) succeeds
 }
 
 test "the drivers are dismissed at the last acknowledgment" {
@@ -69,7 +71,7 @@ test "the drivers are dismissed at the last acknowledgment" {
   join(edit state, "r", 1, now())
   for number in 1..=6 {
     expect state.crew.size("r") == 1
-    acknowledge(edit state, "r", 1, number)
+    acknowledge(edit state, "r", 1, number, as_traced)
     advance(edit state, "r", now())
   }
 

@@ -6,6 +6,7 @@
 // acknowledged.
 import server/store
 import ./pace { Speed }
+import ./report { Observation, Report }
 import ./terms { Count, Micros, Name, Number, Rejection }
 import ./traces { Request, Traces }
 
@@ -16,11 +17,17 @@ pub type DriverCount = Int where 1 <= it
 // What the engineer chose for a run.
 pub data Settings {
   speed: Speed = :percent(100),
-  drivers: DriverCount = 1,  // Nothing is handed out while fewer are connected.
+  tolerance: Micros = 10_000,  // how much faster or slower a request may be than in the trace
+  drivers: DriverCount = 1,    // Nothing is handed out while fewer are connected.
 }
 
-pub data Run { trace: Name, size: Count, settings: Settings, released: Count = 0 }
-  where released <= size
+pub data Run {
+  trace: Name,
+  size: Count,
+  settings: Settings,
+  released: Count = 0,
+  report: Report = Report {},
+} where released <= size
 
 data Open { finish: Micros }
 data OpenIndexes { finish: store.Index<(Name, Micros)> }
@@ -90,8 +97,11 @@ fn Runs.has_open_finished_by(self, name: Name, time: Micros) -> Bool {
   not @open.all_by(it => it.finish).under(name).through((name, time)).limit(1).keys().is_empty()
 }
 
-pub fn Runs.acknowledge(edit self, name: Name, number: Number) {
+pub fn Runs.acknowledge(edit self, traces: Traces, name: Name, number: Number, seen: Observation) {
   if not @open.has((name, number)) { fail Rejection.unsent }
+  var run = @run(name)
+  run.report.record(number, traces.request(run.trace, number), seen, run.settings.tolerance)
+  @runs.put(name, run)
   @open.remove((name, number))
 }
 

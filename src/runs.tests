@@ -27,7 +27,7 @@ fn Fixture.release(edit self) -> List<Int> {
 }
 
 fn Fixture.acknowledge(edit self, number: Number) -> List<Int> {
-  @runs.acknowledge("r", number)
+  @runs.acknowledge(@traces, "r", number, Observation { outcome: "ok", took: 0 })
   @release()
 }
 

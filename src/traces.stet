@@ -11,6 +11,8 @@ pub type Payload = List<u8> where it.size <= max_payload_size
 pub data Request { session: Name, start: Micros, finish: Micros, outcome: Name }
   where start <= finish
 
+pub fn Request.duration(self) -> Micros { @finish - @start }
+
 pub type Stage = uploading | sealed
 pub data Trace { stage: Stage = :uploading, size: Count = 0 }
 
