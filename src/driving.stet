@@ -61,7 +61,7 @@ pub fn serve(edit connection: listener.Connection, run: Name) {
     connection.send_while_reading("{reply}\n", max_unread_input)
   }
 
-  connection.send("DONE\n")
+  connection.send(if database.state().runs.is_done(run) { "DONE\n" } else { "DROPPED\n" })
 }
 
 // Returns the lines of the driver's next requests, and counts them as sent.
@@ -99,7 +99,9 @@ fn respond(edit connection: listener.Connection, seat: Seat, edit sent: Sent, li
   (run, id) = (seat.run, seat.id)
   change_even_if_full((state, now) => {
     replies = observations.map(observed => acknowledge(edit state, run, id, observed))
-    replay.advance(edit state, run, now)
+
+    // The run may have been dropped since the driver was last looked for.
+    if state.crew.driver(run, id) is not none { replay.advance(edit state, run, now) }
     replies.join("\n")
   })
 }

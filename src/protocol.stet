@@ -1,10 +1,11 @@
 // Parses the lines that clients send.
+import ./dropping { Target }
 import ./pace { Percent, Speed }
 import ./runs { DriverCount, Settings }
 import ./terms { Count, Micros, Name, Number, Rejection }
 import ./traces { Payload, Request }
 
-pub type Command = add(Addition) | change(Change) | query(Query) | drive(Name)
+pub type Command = add(Addition) | change(Change) | query(Query) | drop(Target) | drive(Name)
 pub data Addition { trace: Name, number: Number, request: Request, payload: Payload }
 
 pub type Change =
@@ -37,6 +38,7 @@ pub fn parse_command(line: [u8]) -> Command {
     "PAUSE" => :change(:steer(words.name(), :pause))
     "CONTINUE" => :change(:steer(words.name(), :continue_from(words.number())))
     "SPEED" => :change(:steer(words.name(), :set_speed(speed(words.next()))))
+    "DROP" => :drop(words.target())
     "DRIVE" => :drive(words.name())
     "TRACES" => :query(:list_traces)
     "RUNS" => :query(:list_runs)
@@ -116,6 +118,14 @@ fn Words.addition(edit self) -> Addition {
   if finish < start { fail Rejection.backward }
   request = Request { session, start, finish, outcome }
   Addition { trace, number, request, payload: @payload() }
+}
+
+fn Words.target(edit self) -> Target {
+  match @next().utf8_lossy() {
+    "TRACE" => :trace(@name())
+    "RUN" => :run(@name())
+    else => fail Rejection.bad
+  }
 }
 
 fn Words.acknowledgment(edit self) -> Acknowledgment {

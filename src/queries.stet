@@ -24,6 +24,7 @@ pub fn answer(state: State, query: Query) -> Text {
 fn listing(lines: List<Text>) -> Text { (["OK {lines.size}"] + lines).join("\n") }
 
 fn phase(state: State, name: Name, run: Run) -> Str {
+  if run.is_dropping { return "dropping" }
   if state.runs.is_done(name) { return "done" }
   if state.runs.is_paused(name) { return "paused" }
   if state.crew.size(name) < run.settings.drivers { return "waiting" }

@@ -54,7 +54,7 @@ pub fn advance(edit state: State, name: Name, now: MonotonicTime) {
   state.playbacks.put(name, playback)
 }
 
-fn stop(edit state: State, name: Name) {
+pub fn stop(edit state: State, name: Name) {
   state.crew.dismiss_all(name)
   state.playbacks.remove(name)
   state.alarms.remove(name)

@@ -27,6 +27,7 @@ pub data Run {
   settings: Settings,
   released: Count = 0,
   report: Report = Report {},
+  is_dropping: Bool = false,
 } where released <= size
 
 data Open { finish: Micros }
@@ -49,7 +50,11 @@ pub Runs is store.Tables
 
 pub fn Runs.new() -> Runs { Runs {} }
 
-pub fn Runs.run(self, name: Name) -> Run { @runs.get(name) else fail Rejection.missing }
+pub fn Runs.run(self, name: Name) -> Run {
+  run = @runs.get(name) else fail Rejection.missing
+  if run.is_dropping { fail Rejection.missing }
+  run
+}
 
 // A run begins at a breakpoint, so that the engineer can set more and bring in drivers.
 pub fn Runs.create(edit self, traces: Traces, name: Name, trace_name: Name, settings: Settings) {
@@ -62,7 +67,9 @@ pub fn Runs.create(edit self, traces: Traces, name: Name, trace_name: Name, sett
 }
 
 pub fn Runs.set_speed(edit self, name: Name, speed: Speed) {
-  if not @runs.update(name, run => { run.settings.speed = speed }) { fail Rejection.missing }
+  var run = @run(name)
+  run.settings.speed = speed
+  @runs.put(name, run)
 }
 
 // ## Releasing and acknowledging
@@ -115,7 +122,8 @@ pub fn Runs.first_open(self, name: Name, skipped: Count = 0) -> Number? {
 }
 
 pub fn Runs.is_done(self, name: Name) -> Bool {
-  @runs.get(name) is some(run) and run.released == run.size and @first_open(name) is none
+  run = @run(name) catch _ { return false }
+  run.released == run.size and @first_open(name) is none
 }
 
 // ## Breakpoints
@@ -136,7 +144,7 @@ pub fn Runs.pause(edit self, name: Name) -> Number {
 }
 
 pub fn Runs.clear_breakpoint(edit self, name: Name, number: Number) {
-  if not @breakpoints.has((name, number)) { fail Rejection.missing }
+  if @is_dropping(name) or not @breakpoints.has((name, number)) { fail Rejection.missing }
   @breakpoints.remove((name, number))
 }
 
@@ -155,4 +163,27 @@ pub fn Runs.is_paused(self, name: Name) -> Bool {
   @runs.get(name) is some(run)
     and run.released < run.size
     and @breakpoints.has((name, run.released + 1))
+}
+
+// ## Dropping
+
+pub fn Runs.has_run_of(self, trace: Name) -> Bool {
+  @runs.all().values().any(run => run.trace == trace)
+}
+
+pub fn Runs.is_dropping(self, name: Name) -> Bool { @runs.get(name)?.is_dropping == true }
+
+pub fn Runs.mark_dropping(edit self, name: Name) {
+  if not @runs.update(name, run => { run.is_dropping = true }) { fail Rejection.missing }
+}
+
+// Removes part of a run that's being dropped, and returns whether there may be more.
+pub fn Runs.sweep(edit self, name: Name, limit: Int) -> Bool {
+  require @is_dropping(name)
+
+  if @open.remove_range(:under(name), limit).size == limit { return true }
+  if @breakpoints.remove_range(:under(name), limit).size == limit { return true }
+
+  @runs.remove(name)
+  false
 }

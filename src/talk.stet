@@ -6,6 +6,7 @@ import server/listener
 import server/rules
 import ./commands
 import ./driving
+import ./dropping
 import ./protocol { Command }
 import ./queries
 import ./state { change_even_if_full, database }
@@ -45,6 +46,10 @@ fn respond(edit connection: listener.Connection, take command: Command) -> Text?
     }
     :change(change) => change_even_if_full((state, now) => commands.apply(edit state, change, now))
     :query(query) => queries.answer(database.state(), query)
+    :drop(target) => {
+      dropping.drop(target)
+      "OK"
+    }
     :drive(run) => {
       driving.serve(edit connection, run)
       none

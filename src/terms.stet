@@ -27,3 +27,4 @@ pub type Rejection =
   | unsent    // That request isn't waiting for this driver's acknowledgment.
   | passed    // That request has already gone out, so it's too late to stop before it.
   | running   // The run isn't stopped at that breakpoint.
+  | in_use    // The trace has a run, which has to be dropped first.

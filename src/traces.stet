@@ -13,7 +13,7 @@ pub data Request { session: Name, start: Micros, finish: Micros, outcome: Name }
 
 pub fn Request.duration(self) -> Micros { @finish - @start }
 
-pub type Stage = uploading | sealed
+pub type Stage = uploading | sealed | dropping
 pub data Trace { stage: Stage = :uploading, size: Count = 0 }
 
 pub type Traces {
@@ -27,7 +27,11 @@ pub Traces is store.Tables
 
 pub fn Traces.new() -> Traces { Traces {} }
 
-pub fn Traces.trace(self, name: Name) -> Trace { @traces.get(name) else fail Rejection.missing }
+pub fn Traces.trace(self, name: Name) -> Trace {
+  trace = @traces.get(name) else fail Rejection.missing
+  if trace.stage is :dropping { fail Rejection.missing }
+  trace
+}
 
 pub fn Traces.request(self, name: Name, number: Number) -> Request {
   @requests.get((name, number)) else panic("a trace has every request up to its size")
@@ -63,4 +67,18 @@ pub fn Traces.seal(edit self, name: Name, size: Count) {
   trace = @trace(name)
   if size != trace.size { fail Rejection.count }
   @traces.put(name, Trace { ..trace, stage: :sealed })
+}
+
+pub fn Traces.mark_dropping(edit self, name: Name) {
+  if not @traces.update(name, trace => { trace.stage = :dropping }) { fail Rejection.missing }
+}
+
+// Removes part of a trace that's being dropped, and returns whether there may be more.
+pub fn Traces.sweep(edit self, name: Name, limit: Int) -> Bool {
+  if @traces.get(name)?.stage != :dropping { return false }
+  _ = @payloads.remove_range(:under(name), limit)
+  if @requests.remove_range(:under(name), limit).size == limit { return true }
+
+  @traces.remove(name)
+  false
 }

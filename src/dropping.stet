@@ -1,0 +1,40 @@
+// Removes traces and runs. One may have too many rows for a single change, so it's first marked,
+// which hides it from every command, and is then swept away in batches. Its name stays taken until
+// the last batch. If that's interrupted, dropping it again finishes the job.
+import ./replay
+import ./state { change_even_if_full, State }
+import ./terms { Name, Rejection }
+
+const rows_per_sweep = 5_000
+
+pub type Target = trace(Name) | run(Name)
+
+pub fn drop(target: Target) {
+  change_even_if_full((state, _) => mark(edit state, target))
+  while change_even_if_full((state, _) => sweep(edit state, target, rows_per_sweep)) {}
+}
+
+fn mark(edit state: State, target: Target) {
+  match target {
+    :trace(name) => {
+      if state.runs.has_run_of(name) { fail Rejection.in_use }
+      state.traces.mark_dropping(name)
+    }
+    :run(name) => {
+      state.runs.mark_dropping(name)
+      replay.stop(edit state, name)
+    }
+  }
+}
+
+// Removes up to `limit` rows from each table, and returns whether there may be more. It leaves
+// alone what isn't marked, since another client may have finished the job and used the name again.
+fn sweep(edit state: State, target: Target, limit: Int) -> Bool {
+  match target {
+    :trace(name) => state.traces.sweep(name, limit)
+    :run(name) => {
+      state.runs.is_dropping(name)
+        and (state.crew.sweep(name, limit) or state.runs.sweep(name, limit))
+    }
+  }
+}
