@@ -179,7 +179,7 @@ pub fn Runs.mark_dropping(edit self, name: Name) {
 
 // Removes part of a run that's being dropped, and returns whether there may be more.
 pub fn Runs.sweep(edit self, name: Name, limit: Int) -> Bool {
-  require @is_dropping(name)
+  proved require @is_dropping(name)
 
   if @open.remove_range(:under(name), limit).size == limit { return true }
   if @breakpoints.remove_range(:under(name), limit).size == limit { return true }

@@ -34,7 +34,8 @@ pub State is saved_state.Stored {
   fn rules(_before: State, _after: State, edit _tx: saved_state.Tx) {}
 }
 
-// Makes a change that adds little or nothing. One large upload mustn't stall every run.
+// Makes a change that adds little or nothing, and so may use the store's reserve. It's given the
+// time at which it runs.
 pub fn change_even_if_full<T: Copy + Owned>(
   apply: pure fn(edit State, MonotonicTime) -> T fails Rejection uses nothing,
 ) -> T {

@@ -2,6 +2,7 @@
 // what's on disk.
 import error
 import net
+import server/config
 import server/listener
 import server/rules
 import ./commands
@@ -41,6 +42,12 @@ pub fn handle_connection(edit connection: listener.Connection) {
 fn respond(edit connection: listener.Connection, take command: Command) -> Text? {
   match take command {
     :add(first) => {
+      // The store would take a little more than this, and leave the runs no room to go on.
+      if not config.has_memory_for_growth(3 * wire.max_line_size) {
+        connection.send("ERR no_room\n")
+        return none
+      }
+
       batch = wire.take_batch(edit connection, first, protocol.parse_addition)
       database.change(rules.no_caller(), (state, _) => commands.add_all(edit state, batch))
     }

@@ -1,0 +1,192 @@
+#!/usr/bin/env python3
+"""Runs the built server on real sockets, a real disk and a real clock, with large traces.
+
+PROGRAM and PORT have to be set. REQUESTS sets the size of the large traces.
+"""
+import os
+import random
+import socket
+import subprocess
+import threading
+import time
+from concurrent.futures import ThreadPoolExecutor
+
+PORT = int(os.environ["PORT"])
+REQUESTS = int(os.environ.get("REQUESTS", 50_000))
+
+
+class Server:
+    def start(self, **settings):
+        command = [os.environ["PROGRAM"], "--listen", f"127.0.0.1:{PORT}", "--data", "data"]
+        self.process = subprocess.Popen(command, stdout=subprocess.PIPE, env=os.environ | settings)
+        assert self.process.stdout.readline().startswith(b"listening")
+
+    def kill(self):
+        self.process.kill()
+        self.process.wait()
+
+
+class Client:
+    def __init__(self):
+        self.socket = socket.create_connection(("127.0.0.1", PORT), timeout=60)
+        self.socket.setsockopt(socket.IPPROTO_TCP, socket.TCP_NODELAY, 1)
+        self.lines = self.socket.makefile("rb")
+
+    def ask(self, line):
+        self.socket.sendall(line.encode() + b"\n")
+        return self.lines.readline().decode().strip()
+
+    def close(self):
+        self.lines.close()
+        self.socket.close()
+
+
+def create_run(name, trace, settings):
+    """Each request is (session, start, finish, payload). The trace and the run share the name."""
+    lines = [f"TRACE {name}".encode()]
+    for number, (session, start, finish, payload) in enumerate(trace, 1):
+        lines.append(f"ADD {name} {number} {session} {start} {finish} ok ".encode() + payload)
+    lines += [f"SEAL {name} {len(trace)}".encode(), f"REPLAY {name} {name} {settings}".encode()]
+    lines.append(f"CONTINUE {name} 1".encode())
+
+    engineer = Client()
+    with ThreadPoolExecutor(1) as writer:
+        writer.submit(engineer.socket.sendall, b"\n".join(lines) + b"\n")
+        for _ in lines:
+            reply = engineer.lines.readline()
+            assert reply == b"OK\n", reply
+    engineer.close()
+
+
+def drive(name, on_request, on_confirmed=lambda number: None):
+    """Acknowledges each request after `on_request`, and returns whether the run got to its end."""
+    driver = Client()
+    assert driver.ask(f"DRIVE {name}") == "OK"
+    try:
+        for line in driver.lines:
+            if not line.endswith(b"\n"):
+                break  # The server was killed partway through it.
+            match line[:-1].split(b" ", 3):
+                case [b"DONE"]:
+                    return True
+                case [b"OK", number]:
+                    on_confirmed(int(number))
+                case [b"REQUEST" | b"REPEAT" as kind, number, session, payload]:
+                    on_request(kind, int(number), session, payload)
+                    driver.socket.sendall(b"ACK %s ok 0\n" % number)
+                case _:
+                    raise AssertionError(line)
+    except ConnectionError:
+        pass
+    finally:
+        driver.close()
+    return False
+
+
+def busy_trace_with_a_kill(server):
+    rng, start, trace = random.Random(1), 1_800_000_000_000_000, []
+    for _ in range(REQUESTS):
+        start += rng.randrange(20)
+        trace.append((f"s{rng.randrange(500)}", start, start + rng.randrange(5_000), b"x" * 100))
+    create_run("busy", trace, "speed=max drivers=8")
+
+    lock, seen, confirmed, halfway = threading.Lock(), set(), set(), threading.Event()
+    finishes = sorted((finish, number) for number, (_, _, finish, _) in enumerate(trace, 1))
+    finishes.reverse()
+
+    def replay(sessions, driver):
+        def on_request(kind, number, session, _):
+            with lock:
+                while finishes and finishes[-1][0] < trace[number - 1][1]:
+                    assert finishes.pop()[1] in seen, f"{number} went out too soon"
+                assert number not in confirmed and (kind == b"REPEAT" or number not in seen)
+                owner, previous = sessions.get(session, (driver, 0))
+                assert owner == driver and previous < number
+                sessions[session] = (driver, number)
+                seen.add(number)
+                if len(seen) > REQUESTS // 2:
+                    halfway.set()
+
+        return drive("busy", on_request, confirmed.add)
+
+    with ThreadPoolExecutor(8) as pool:
+        interrupted = pool.map(replay, [{}] * 8, range(8))
+        was_halfway = halfway.wait(300)
+        server.kill()
+        assert not any(list(interrupted)) and was_halfway
+        server.start()
+        assert all(list(pool.map(replay, [{}] * 8, range(8))))
+    assert len(seen) == REQUESTS
+
+
+def everything_overlaps(_server):
+    create_run("wide", [(f"s{i}", 0, 1, b"") for i in range(REQUESTS)], "speed=max")
+    silent = Client()
+    assert silent.ask("DRIVE wide") == "OK"
+    for number in range(1, REQUESTS + 1):
+        assert silent.lines.readline().startswith(b"REQUEST %d " % number)
+    silent.close()
+
+    repeats = []
+    assert drive("wide", lambda kind, number, *_: repeats.append((kind, number)))
+    assert repeats == [(b"REPEAT", number) for number in range(1, REQUESTS + 1)]
+
+
+def largest_payloads(_server):
+    payload = bytes(byte for byte in range(256) if byte != 10).ljust(1 << 20, b"x")
+    create_run("large", [("s" * 255, 0, 1, payload)] * 20, "speed=max")
+    received = []
+    assert drive("large", lambda kind, number, session, payload: received.append(payload))
+    assert received == [payload] * 20
+
+
+def never_early(_server):
+    create_run("paced", [("s", i * 20_000, 10**7, b"") for i in range(100)], "speed=200%")
+    arrivals, began = [], time.monotonic()
+    assert drive("paced", lambda *_: arrivals.append(time.monotonic() - began))
+    delays = sorted(arrival - i * 0.01 for i, arrival in enumerate(arrivals))
+    assert delays[0] >= 0
+    print(f"median delay {delays[50] * 1000:.1f} ms, and longest {delays[-1] * 1000:.1f} ms")
+
+
+def drop_everything(_server):
+    engineer = Client()
+    for name in ["busy", "wide", "large", "paced"]:
+        assert engineer.ask(f"DROP RUN {name}") == "OK"
+        assert engineer.ask(f"DROP TRACE {name}") == "OK"
+    assert engineer.ask("TRACES") == "OK 0"
+
+
+def replay_with_memory_full(server):
+    server.kill()
+    server.start(STET_MEMORY="256M")
+    create_run("small", [(f"s{i}", i, i + 50, b"") for i in range(10_000)], "speed=max")
+    hog, number = Client(), 1
+    assert hog.ask("TRACE hog") == "OK"
+    while (reply := hog.ask(f"ADD hog {number} s 0 0 ok " + "x" * 200_000)) == "OK":
+        number += 1
+    assert reply == "ERR no_room", reply
+
+    assert drive("small", lambda *_: None)
+    assert Client().ask("DROP TRACE hog") == "OK"
+    create_run("next", [("s", 0, 1, b"")], "speed=max")
+
+
+server = Server()
+server.start()
+try:
+    for check in [
+        busy_trace_with_a_kill,
+        everything_overlaps,
+        largest_payloads,
+        never_early,
+        drop_everything,
+        replay_with_memory_full,
+    ]:
+        began = time.monotonic()
+        check(server)
+        print(f"{check.__name__}: {time.monotonic() - began:.1f} s", flush=True)
+    server.process.terminate()
+    assert server.process.wait(20) == 0
+finally:
+    server.kill()
