@@ -96,6 +96,6 @@ pub fn Crew.delivery_after(self, id: DriverId, turn: Int) -> (Number, Delivery)?
 
 // Removes some of what a dropped run's drivers left behind, and returns whether there may be more.
 pub fn Crew.sweep(edit self, run: Name, limit: Int) -> Bool {
-  @owners.remove_range(:under(run), limit).size == limit
-    or @deliveries.remove_range(:under(run), limit).size == limit
+  @owners.remove_range(:under(run), limit).size >= limit
+    or @deliveries.remove_range(:under(run), limit).size >= limit
 }

@@ -56,8 +56,59 @@ pub fn Runs.run(self, name: Name) -> Run {
   run
 }
 
+// ## What's always true
+
+pub spec fn Runs.is_valid(self, traces: Traces) -> Bool {
+  traces.is_valid() and @agrees_with(traces) and @keeps_order(traces) and @respects_breakpoints()
+}
+
+// **Order.** If a request has gone out, every one that finished before it has been acknowledged.
+spec fn Runs.keeps_order(self, traces: Traces) -> Bool {
+  every name: Name, sent: Number, other: Number {
+    if @runs.row(name) is some(run)
+        and sent <= run.released
+        and traces.requests.row((run.trace, sent)) is some(later)
+        and traces.requests.row((run.trace, other)) is some(earlier)
+        and earlier.finish < later.start {
+      @is_acknowledged(name, other)
+    }
+  }
+}
+
+// **Breakpoints.** No request at or past a breakpoint has gone out.
+spec fn Runs.respects_breakpoints(self) -> Bool {
+  every name: Name, number: Number {
+    if @breakpoints.row((name, number)) is not none {
+      @runs.row(name) is some(run) and run.released < number
+    }
+  }
+}
+
+// Each run's trace is sealed, and each open request has been released and has its trace's finish.
+spec fn Runs.agrees_with(self, traces: Traces) -> Bool {
+  (every name: Name {
+    if @runs.row(name) is some(run) { traces.is_sealed(run.trace) }
+  })
+    and every name: Name, number: Number {
+      if @open.row((name, number)) is some(open) {
+        @runs.row(name) is some(run)
+          and number <= run.released
+          and traces.requests.row((run.trace, number)) is some(request)
+          and request.finish == open.finish
+      }
+    }
+}
+
+spec fn Runs.is_acknowledged(self, name: Name, number: Number) -> Bool {
+  @runs.row(name) is some(run) and number <= run.released and @open.row((name, number)) is none
+}
+
+// ## Settings
+
 // A run begins at a breakpoint, so that the engineer can set more and bring in drivers.
 pub fn Runs.create(edit self, traces: Traces, name: Name, trace_name: Name, settings: Settings) {
+  claim if (old self).is_valid(traces) { @is_valid(traces) }
+
   if @runs.has(name) { fail Rejection.exists }
   trace = traces.trace(trace_name)
   if trace.stage is not :sealed { fail Rejection.unsealed }
@@ -84,6 +135,38 @@ pub type Release = released(Number, Request) | held | early | none_left
 
 // Releases the run's next request, unless something holds it back or it starts after `time`.
 pub fn Runs.release_next(edit self, traces: Traces, name: Name, time: Micros) -> Release {
+  claim if (old self).is_valid(traces) { @is_valid(traces) }
+
+  // Requests go out by number, with none skipped or repeated, and none before its time.
+  claim if succeeds and result is :released(number, request) {
+    (old self).runs.row(name) is some(before)
+      and number == before.released + 1
+      and @runs.row(name)?.released == number
+      and traces.requests.row((before.trace, number)) == request
+      and request.start <= time
+  }
+
+  // Releasing a request doesn't acknowledge one, or remove a breakpoint.
+  claim every any_run: Name, other: Number {
+    @is_acknowledged(any_run, other) == (old self).is_acknowledged(any_run, other)
+  }
+
+  claim identical(@breakpoints, old @breakpoints)
+
+  // **Overlaps.** Only a breakpoint, or an open request that it didn't overlap, holds one back.
+  claim if succeeds and (old self).is_valid(traces) and result is not :released(_, _) {
+    @runs.row(name) is some(run)
+      and (run.released == run.size
+        or (traces.requests.row((run.trace, run.released + 1)) is some(next)
+          and (next.start > time
+            or @breakpoints.row((name, run.released + 1)) is not none
+            or any other: Number {
+              @open.row((name, other)) is not none
+                and traces.requests.row((run.trace, other)) is some(earlier)
+                and earlier.finish <= next.start
+            })))
+  }
+
   run = @run(name)
   if run.released == run.size { return :none_left }
 
@@ -101,10 +184,25 @@ pub fn Runs.release_next(edit self, traces: Traces, name: Name, time: Micros) ->
 fn Runs.has_open_finished_by(self, name: Name, time: Micros) -> Bool {
   claim result == any n: Number { @open.row((name, n)) is some(open) and open.finish <= time }
 
-  not @open.all_by(it => it.finish).under(name).through((name, time)).limit(1).keys().is_empty()
+  found = @open.all_by(it => it.finish).under(name).through((name, time)).limit(1).keys()
+  prove if found.size > 0 {
+    found[0].0 == name and @open.row((name, found[0].1)) is some(open) and open.finish <= time
+  }
+
+  not found.is_empty()
 }
 
 pub fn Runs.acknowledge(edit self, traces: Traces, name: Name, number: Number, seen: Observation) {
+  claim if (old self).is_valid(traces) { @is_valid(traces) }
+
+  // It acknowledges that request, and no other.
+  claim if (old self).is_valid(traces) {
+    every any_run: Name, other: Number {
+      is_target = succeeds and any_run == name and other == number
+      @is_acknowledged(any_run, other) == (is_target or (old self).is_acknowledged(any_run, other))
+    }
+  }
+
   if not @open.has((name, number)) { fail Rejection.unsent }
   var run = @run(name)
   run.report.record(number, traces.request(run.trace, number), seen, run.settings.tolerance)
@@ -168,6 +266,10 @@ pub fn Runs.is_paused(self, name: Name) -> Bool {
 // ## Dropping
 
 pub fn Runs.has_run_of(self, trace: Name) -> Bool {
+  claim if not result {
+    every name: Name { @runs.row(name)?.trace != trace }
+  }
+
   @runs.all().values().any(run => run.trace == trace)
 }
 
@@ -181,8 +283,8 @@ pub fn Runs.mark_dropping(edit self, name: Name) {
 pub fn Runs.sweep(edit self, name: Name, limit: Int) -> Bool {
   proved require @is_dropping(name)
 
-  if @open.remove_range(:under(name), limit).size == limit { return true }
-  if @breakpoints.remove_range(:under(name), limit).size == limit { return true }
+  if @open.remove_range(:under(name), limit).size >= limit { return true }
+  if @breakpoints.remove_range(:under(name), limit).size >= limit { return true }
 
   @runs.remove(name)
   false

@@ -31,8 +31,15 @@ pub State is store.Tables
 pub const database = saved_state.Database<State>.new()
 
 pub State is saved_state.Stored {
-  fn rules(_before: State, _after: State, edit _tx: saved_state.Tx) {}
+  // No change that the server can make breaks the order of a run, or passes a breakpoint.
+  fn rules(before: State, after: State, edit _tx: saved_state.Tx) {
+    proved require if before.is_valid() { after.is_valid() }
+  }
 }
+
+pub spec fn State.is_valid(self) -> Bool { @runs.is_valid(@traces) }
+
+pub proof fn new_state_is_valid() { claim State {}.is_valid() }
 
 // Makes a change that adds little or nothing, and so may use the store's reserve. It's given the
 // time at which it runs.

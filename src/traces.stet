@@ -25,6 +25,36 @@ pub type Traces {
 
 pub Traces is store.Tables
 
+// Every request belongs to a trace, and a higher number never starts earlier.
+pub spec fn Traces.is_valid(self) -> Bool {
+  (every name: Name, number: Number {
+    if @requests.row((name, number)) is not none {
+      @traces.row(name) is some(trace) and number <= trace.size
+    }
+  })
+    and every name: Name, low: Number, high: Number {
+      if @requests.row((name, low)) is some(a) and @requests.row((name, high)) is some(b) {
+        high <= low or a.start <= b.start
+      }
+    }
+}
+
+// Whether every trace that was sealed in `before` is still sealed, and has the same requests.
+pub spec fn Traces.keeps_sealed(self, before: Traces) -> Bool {
+  (every name: Name {
+    if before.is_sealed(name) { @is_sealed(name) }
+  })
+    and every name: Name, number: Number {
+      if before.is_sealed(name) {
+        @requests.row((name, number)) == before.requests.row((name, number))
+      }
+    }
+}
+
+pub spec fn Traces.is_sealed(self, name: Name) -> Bool {
+  @traces.row(name) is some(trace) and trace.stage is :sealed
+}
+
 pub fn Traces.new() -> Traces { Traces {} }
 
 pub fn Traces.trace(self, name: Name) -> Trace {
@@ -51,6 +81,8 @@ pub fn Traces.create(edit self, name: Name) {
 pub fn Traces.add(edit self, name: Name, number: Number, request: Request, payload: Payload) {
   // Several of these share one change, so a rejected one mustn't leave anything behind.
   claim if fails { identical(self, old self) }
+  claim if (old self).is_valid() { @is_valid() }
+  claim @keeps_sealed(old self)
 
   trace = @trace(name)
   if trace.stage is not :uploading { fail Rejection.sealed }
@@ -75,9 +107,12 @@ pub fn Traces.mark_dropping(edit self, name: Name) {
 
 // Removes part of a trace that's being dropped, and returns whether there may be more.
 pub fn Traces.sweep(edit self, name: Name, limit: Int) -> Bool {
+  claim if (old self).is_valid() { @is_valid() }
+  claim @keeps_sealed(old self)
+
   if @traces.get(name)?.stage != :dropping { return false }
   _ = @payloads.remove_range(:under(name), limit)
-  if @requests.remove_range(:under(name), limit).size == limit { return true }
+  if @requests.remove_range(:under(name), limit).size >= limit { return true }
 
   @traces.remove(name)
   false
