@@ -72,6 +72,19 @@ fn Crew.choose_owner(edit self, run: Name, session: Name) -> DriverId {
 
 // Puts a request in line for its session's driver. The run has to have a driver.
 pub fn Crew.assign(edit self, run: Name, number: Number, session: Name, is_repeat: Bool) {
+  // **Sessions.** The request goes to its session's driver, and no connected driver loses a
+  // session.
+  claim @holder(run, number) is some(holder) and @owner(run, session) == holder
+  claim every any_run: Name, any_session: Name {
+    if (old self).owner(any_run, any_session) is some(kept) { @owner(any_run, any_session) == kept }
+  }
+
+  // It takes that driver's next turn, and every other request stays where it was.
+  claim @deliveries.row((run, number)) is some(added)
+    and (old self).driver(run, added.driver)?.turns == added.turn - 1
+    and @driver(run, added.driver)?.turns == added.turn
+  claim @deliveries.differs_only_at(old @deliveries, (run, number))
+
   id = @owner(run, session) else @choose_owner(run, session)
   driver = @driver(run, id) else panic("an owner is connected")
   turn = driver.turns + 1

@@ -18,8 +18,30 @@ pub fn Report.record(
   seen: Observation,
   tolerance: Micros,
 ) {
+  spec traced = request.finish - request.start
+  claim if seen.outcome == request.outcome {
+    @outcomes == old @outcomes
+  } else {
+    @outcomes.adds_to(old @outcomes, number, seen)
+  }
+
+  claim if traced - tolerance <= seen.took <= traced + tolerance {
+    @timings == old @timings
+  } else {
+    @timings.adds_to(old @timings, number, seen)
+  }
+
   if seen.outcome != request.outcome { @outcomes.add(number, seen) }
   if (seen.took - request.duration()).abs() > tolerance { @timings.add(number, seen) }
+}
+
+// **First departure.** It counts one more, and names whichever of the two is earlier in the trace.
+spec fn Departures.adds_to(self, before: Departures, number: Number, seen: Observation) -> Bool {
+  @count == before.count + 1
+    and @first is some((first, _))
+    and first <= number
+    and (if before.first is some((previous, _)) { first <= previous })
+    and (@first == before.first or @first == (number, seen))
 }
 
 fn Departures.add(edit self, number: Number, seen: Observation) {
