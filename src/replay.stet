@@ -82,7 +82,7 @@ fn hand_out(
     }
 
     start = try state.runs.next_start(state.traces, name)
-    var clock = playback.clock else TraceClock { reading: start, since: now }
+    var clock = playback.clock else start_clock(state, name, now)
     if playback.is_held { clock = clock.stopped_at(settings.speed, start, now) }
     playback.clock = clock
 
@@ -97,6 +97,12 @@ fn hand_out(
   }
 
   now
+}
+
+// Nobody knows how much of a gap had passed before a restart, so all of it is waited out again.
+fn start_clock(state: State, name: Name, now: MonotonicTime) -> TraceClock {
+  run = state.runs.run(name)
+  TraceClock { reading: state.traces.request(run.trace, max(run.released, 1)).start, since: now }
 }
 
 fn resend_if_orphaned(edit state: State, name: Name, number: Number) {

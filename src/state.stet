@@ -12,7 +12,7 @@ import ./traces { Traces }
 pub data Playback {
   // The open requests after this many may have no driver. It's none if they all have one.
   resending_after: Count? = 0,
-  clock: TraceClock? = none,  // It starts at the next request, once that could go out.
+  clock: TraceClock? = none,  // It starts once the run has its drivers.
   // Whether the next request was last waiting for something other than time.
   is_held: Bool = false,
 }

@@ -1,5 +1,5 @@
 // When requests reach a driver of the real server.
-import server/scenarios { checkpoint, wait, write_bytes_until }
+import server/scenarios { checkpoint, close, power_loss, start, wait, write_bytes_until }
 import ./scenes { create_run, receive, send, with_server }
 
 with scenarios
@@ -70,5 +70,20 @@ test "a burst that's too large for one change goes out whole, and in order" {
     expected = List.filled_by(1_100, i => "REQUEST {i + 1} a A\n").join("")
     reply = write_bytes_until("driver", "CONTINUE r 1\nDRIVE r\n", 5s, it => it.contains("1100"))
     expect reply.bytes() == "OK\nOK\n{expected}"
+  })
+}
+
+test "a restart doesn't cut a gap short" {
+  with_server(() => {
+    create_run(overlapping)
+    _ = begin()
+    power_loss()
+    close("driver")
+    start([])
+    wait(1m)
+
+    since = checkpoint().at
+    expect send("driver", "DRIVE r") == "OK\nREPEAT 1 a A"
+    expect_at(since, 4_000, "REQUEST 2 b B")
   })
 }
