@@ -1,6 +1,6 @@
 // The whole server, with crashes, a bad disk and clients that act at the same time.
 import tasks
-import server/scenarios { power_loss, set_disk_fault, start }
+import server/scenarios { close, power_loss, set_disk_fault, start, wait }
 import ./scenes { create_run, receive, send, with_server }
 
 with scenarios
@@ -17,8 +17,15 @@ test "whatever fails, a confirmed acknowledgment is kept, and no request is skip
     expect send("first", "ACK 2 ok 10") == "OK 2"
     reply = simulate(() => send("first", "ACK 1 broken 10"))
 
-    power_loss()
-    start([])
+    // The same has to hold if the server stays up, with whatever the failure left in its memory.
+    if each(true, false) {
+      power_loss()
+      start([])
+    } else {
+      close("first")
+      wait(5s)
+    }
+
     resumed = send("second", "DRIVE r")
     was_saved = resumed == "OK\nREPEAT 3 cy C"
     expect was_saved
