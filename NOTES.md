@@ -5,6 +5,7 @@
 - **What becomes of a request that was out when its driver or the server died?** Nobody knows whether it ran. It's sent again, and marked as a repeat so that the driver can decide.
 - **How strongly are overlaps preserved?** Requests that overlapped never wait for each other's acknowledgments. The server can't make a driver keep one running until the other starts, so one that finishes early can still lose its overlap.
 - **Which timings can depart from the trace?** How long each request took. A late start isn't reported, since it follows from the chosen speed, a breakpoint or an earlier request.
+- **Does a trace arrive sorted?** Here it has to be uploaded in order of start, and a request that goes back in time is rejected. One number then gives its place in the upload, the replay and the report.
 - **Who may do what?** The spec names no accounts, so anyone who can reach the port may act as an engineer or a driver.
 
 ## Rules that must always hold
@@ -15,3 +16,15 @@
 5. A crash loses nothing that was confirmed: no request is skipped, and an acknowledged one is never sent again.
 6. The replay never runs faster than the speed that I chose.
 7. The report names the earliest request that departed from the trace, whatever order the acknowledgments came in.
+
+## Other rules that a user would notice
+- Requests with the same start go out in the order that they were uploaded.
+- A session's requests may overlap each other. They're sent in order, without waiting for acknowledgments, so a repeat can follow a later request of its session that was already acknowledged.
+- A new session goes to the driver that has been given the fewest so far, and stays until that connection ends. Nothing is moved to even out the load, so set `drivers=` to keep the first one back after a crash from getting every active session.
+- A driver that pings but never acknowledges holds up its run until it's stopped, or the run is dropped.
+- While the next request is held back, the trace's clock stops at its start. So a delay shifts the rest of the run, and isn't made up for by a burst.
+- After a restart, a run that wasn't paused goes on as soon as it has its drivers. The gap before its next request is waited out again in full.
+- Requests before a breakpoint still go out, are repeated and can be acknowledged while the run is paused.
+- A driver can acknowledge only what it was sent on its current connection, and only once.
+- A trace can have many runs at once, and can't be dropped while it has any.
+- There can be 10,000 traces and 10,000 runs. Uploads are refused at about 70% of the memory limit, so that runs have room to go on.
