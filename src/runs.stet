@@ -63,13 +63,15 @@ pub spec fn Runs.is_valid(self, traces: Traces) -> Bool {
 }
 
 // **Order.** If a request has gone out, every one that finished before it has been acknowledged.
+// So has one that finished at the very instant that it started, if that one is earlier in the
+// trace.
 spec fn Runs.keeps_order(self, traces: Traces) -> Bool {
   every name: Name, sent: Number, other: Number {
     if @runs.row(name) is some(run)
         and sent <= run.released
         and traces.requests.row((run.trace, sent)) is some(later)
         and traces.requests.row((run.trace, other)) is some(earlier)
-        and earlier.finish < later.start {
+        and (earlier.finish < later.start or (earlier.finish == later.start and other < sent)) {
       @is_acknowledged(name, other)
     }
   }
@@ -84,10 +86,13 @@ spec fn Runs.respects_breakpoints(self) -> Bool {
   }
 }
 
-// Each run's trace is sealed, and each open request has been released and has its trace's finish.
+// Each run is of the whole of a sealed trace, and each open request has been released and has its
+// trace's finish.
 spec fn Runs.agrees_with(self, traces: Traces) -> Bool {
   (every name: Name {
-    if @runs.row(name) is some(run) { traces.is_sealed(run.trace) }
+    if @runs.row(name) is some(run) {
+      traces.is_sealed(run.trace) and traces.traces.row(run.trace)?.size == run.size
+    }
   })
     and every name: Name, number: Number {
       if @open.row((name, number)) is some(open) {
@@ -163,6 +168,7 @@ pub fn Runs.release_next(edit self, traces: Traces, name: Name, time: Micros) ->
             or any other: Number {
               @open.row((name, other)) is not none
                 and traces.requests.row((run.trace, other)) is some(earlier)
+                and other <= run.released
                 and earlier.finish <= next.start
             })))
   }

@@ -42,7 +42,7 @@ pub spec fn Traces.is_valid(self) -> Bool {
 // Whether every trace that was sealed in `before` is still sealed, and has the same requests.
 pub spec fn Traces.keeps_sealed(self, before: Traces) -> Bool {
   (every name: Name {
-    if before.is_sealed(name) { @is_sealed(name) }
+    if before.is_sealed(name) { @traces.row(name) == before.traces.row(name) }
   })
     and every name: Name, number: Number {
       if before.is_sealed(name) {
