@@ -108,6 +108,27 @@ spec fn Runs.is_acknowledged(self, name: Name, number: Number) -> Bool {
   @runs.row(name) is some(run) and number <= run.released and @open.row((name, number)) is none
 }
 
+// A run is live until it's marked to be dropped.
+pub spec fn Runs.is_live(self, name: Name) -> Bool {
+  @runs.row(name) is some(run) and not run.is_dropping
+}
+
+// ## What no change does
+
+// **Progress.** A live run stays on its trace, and takes back no release and no acknowledgment.
+pub spec fn Runs.keeps_progress(self, before: Runs) -> Bool {
+  (every name: Name {
+    if before.runs.row(name) is some(was) and not was.is_dropping {
+      @runs.row(name) is some(run) and run.trace == was.trace and run.released >= was.released
+    }
+  })
+    and every name: Name, number: Number {
+      if before.is_live(name) and before.is_acknowledged(name, number) {
+        @is_acknowledged(name, number)
+      }
+    }
+}
+
 // ## Settings
 
 // A run begins at a breakpoint, so that the engineer can set more and bring in drivers.

@@ -31,13 +31,20 @@ pub State is store.Tables
 pub const database = saved_state.Database<State>.new()
 
 pub State is saved_state.Stored {
-  // No change that the server can make breaks the order of a run, or passes a breakpoint.
   fn rules(before: State, after: State, edit _tx: saved_state.Tx) {
+    // No change that the server can make breaks the order of a run, or passes a breakpoint.
     proved require if before.is_valid() { after.is_valid() }
+
+    // Nor does one undo an upload, a release or an acknowledgment, until that's being dropped.
+    proved require if before.is_valid() { after.keeps_progress(before) }
   }
 }
 
 pub spec fn State.is_valid(self) -> Bool { @runs.is_valid(@traces) }
+
+pub spec fn State.keeps_progress(self, before: State) -> Bool {
+  @traces.keeps_uploads(before.traces) and @runs.keeps_progress(before.runs)
+}
 
 pub proof fn new_state_is_valid() { claim State {}.is_valid() }
 

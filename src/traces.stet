@@ -51,6 +51,23 @@ pub spec fn Traces.keeps_sealed(self, before: Traces) -> Bool {
     }
 }
 
+// Whether every trace that wasn't being dropped in `before` still has the requests that it had.
+pub spec fn Traces.keeps_uploads(self, before: Traces) -> Bool {
+  (every name: Name {
+    if before.traces.row(name) is some(was) and was.stage is not :dropping {
+      @traces.row(name) is some(trace) and trace.size >= was.size
+    }
+  })
+    and every name: Name, number: Number {
+      if before.traces.row(name) is some(was)
+          and was.stage is not :dropping
+          and number <= was.size {
+        @requests.row((name, number)) == before.requests.row((name, number))
+          and @payloads.row((name, number)) == before.payloads.row((name, number))
+      }
+    }
+}
+
 pub spec fn Traces.is_sealed(self, name: Name) -> Bool {
   @traces.row(name) is some(trace) and trace.stage is :sealed
 }
@@ -82,7 +99,7 @@ pub fn Traces.add(edit self, name: Name, number: Number, request: Request, paylo
   // Several of these share one change, so a rejected one mustn't leave anything behind.
   claim if fails { identical(self, old self) }
   claim if (old self).is_valid() { @is_valid() }
-  claim @keeps_sealed(old self)
+  claim @keeps_sealed(old self) and @keeps_uploads(old self)
 
   trace = @trace(name)
   if trace.stage is not :uploading { fail Rejection.sealed }
@@ -108,7 +125,7 @@ pub fn Traces.mark_dropping(edit self, name: Name) {
 // Removes part of a trace that's being dropped, and returns whether there may be more.
 pub fn Traces.sweep(edit self, name: Name, limit: Int) -> Bool {
   claim if (old self).is_valid() { @is_valid() }
-  claim @keeps_sealed(old self)
+  claim @keeps_sealed(old self) and @keeps_uploads(old self)
 
   if @traces.get(name)?.stage != :dropping { return false }
   _ = @payloads.remove_range(:under(name), limit)
