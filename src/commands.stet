@@ -1,4 +1,5 @@
 // Carries out an engineer's commands, and words their replies. Nothing here waits.
+import ./causes
 import ./protocol { Addition, Change, Steering }
 import ./replay
 import ./state { State }
@@ -18,6 +19,8 @@ fn add(edit state: State, addition: Addition) -> Text {
 }
 
 pub fn apply(edit state: State, change: Change, now: MonotonicTime) -> Text {
+  claim if succeeds { causes.justifies(:command(change), old state, state) }
+
   match change {
     :create_trace(name) => state.traces.create(name)
     :seal(name, size) => state.traces.seal(name, size)
@@ -29,6 +32,10 @@ pub fn apply(edit state: State, change: Change, now: MonotonicTime) -> Text {
 }
 
 fn steer(edit state: State, run: Name, steering: Steering, now: MonotonicTime) -> Text {
+  claim if succeeds {
+    causes.justifies(:command(:steer(run, steering)), old state, state)
+  }
+
   var reply = "OK"
   match steering {
     :set_breakpoint(number) => state.runs.set_breakpoint(run, number)

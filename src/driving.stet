@@ -2,6 +2,7 @@
 // no driver sees a request whose release a crash could undo.
 import tasks
 import server/listener
+import ./causes
 import ./crew { DriverId }
 import ./protocol { Acknowledgment }
 import ./replay
@@ -82,36 +83,109 @@ fn Sent.take_new_requests(edit self, state: State, seat: Seat) -> List<u8> {
   lines
 }
 
-// Returns none unless the request was sent and is unacknowledged. If the driver didn't time it, it
-// took from then until now.
-fn Sent.observe(edit self, acknowledgment: Acknowledgment) -> (Number, Observation)? {
+// What came of a request that was sent and is unacknowledged. It's none for any other ACK.
+pub type Observed = (Number, Observation)?
+
+// If the driver didn't time the request, it took from when it was sent until now.
+fn Sent.observe(edit self, acknowledgment: Acknowledgment) -> Observed {
   sent_at = try @unacknowledged.swap_remove(acknowledgment.number)
   took = acknowledgment.took else Micros((Clock.monotonic() - sent_at).micros())
   (acknowledgment.number, Observation { outcome: acknowledgment.outcome, took })
 }
 
+fn Sent.observe_all(edit self, batch: [Acknowledgment]) -> List<Observed> {
+  claim result.size == batch.size and are_from(result, batch)
+
+  var observations = List<Observed>()
+  for done, acknowledgment in batch {
+    invariant observations.size == done and are_from(observations, batch)
+
+    observations.push(@observe(acknowledgment))
+  }
+
+  observations
+}
+
+spec fn are_from(observations: [Observed], batch: [Acknowledgment]) -> Bool {
+  every index, observed in observations {
+    if observed is some((number, _)) { index < batch.size and batch[index].number == number }
+  }
+}
+
 fn respond(edit connection: listener.Connection, seat: Seat, edit sent: Sent, line: [u8]) -> Text {
+  // It acknowledges only the requests that this driver's lines named.
+  claim before causes.act_on(cause) {
+    cause is :acknowledgments(run, id, observations)
+      and run == seat.run
+      and id == seat.id
+      and any wire.take_batch<Acknowledgment>(_, _, _) returned batch {
+        are_from(observations, batch)
+      }
+  }
+
   message = protocol.parse_driver_message(line) catch reason { return "ERR {reason.name}" }
   :acknowledge(first) = message else return "PONG"
 
   batch = wire.take_batch(edit connection, first, protocol.parse_acknowledgment)
-  observations = batch.map(acknowledgment => sent.observe(acknowledgment))
-  (run, id) = (seat.run, seat.id)
-  change_even_if_full((state, now) => {
-    replies = observations.map(observed => acknowledge(edit state, run, id, observed))
-
-    // The run may have been dropped since the driver was last looked for.
-    if state.crew.driver(run, id) is not none { replay.advance(edit state, run, now) }
-    replies.join("\n")
-  })
+  causes.act_on(:acknowledgments(seat.run, seat.id, sent.observe_all(batch)))
 }
 
-fn acknowledge(
+// Returns a line for each, since some may be rejected and others not.
+pub fn take_acknowledgments(
   edit state: State,
   run: Name,
   id: DriverId,
-  observed: (Number, Observation)?,
+  observations: List<Observed>,
+  now: MonotonicTime,
 ) -> Text {
+  claim if succeeds {
+    causes.justifies(:acknowledgments(run, id, observations), old state, state)
+  }
+
+  replies = acknowledge_all(edit state, run, id, observations)
+
+  // The run may have been dropped since the driver was last looked for.
+  if state.crew.driver(run, id) is not none { replay.advance(edit state, run, now) }
+  replies.join("\n")
+}
+
+fn acknowledge_all(
+  edit state: State,
+  run: Name,
+  id: DriverId,
+  observations: [Observed],
+) -> List<Text> {
+  claim if (old state).is_valid() { only_acknowledged(old state, state, run, observations) }
+
+  var replies = List<Text>()
+  for observed in observations {
+    invariant if (old state).is_valid() { only_acknowledged(old state, state, run, observations) }
+
+    replies.push(acknowledge(edit state, run, id, observed))
+  }
+
+  replies
+}
+
+spec fn only_acknowledged(
+  before: State,
+  after: State,
+  run: Name,
+  observations: [Observed],
+) -> Bool {
+  after.is_valid()
+    and identical(after.traces, before.traces)
+    and after.runs.only_acknowledged_since(before.runs)
+    and every name: Name, number: Number {
+      if after.runs.is_acknowledged(name, number)
+          and not before.runs.is_acknowledged(name, number) {
+        name == run
+          and any observed in observations { observed is some((named, _)) and named == number }
+      }
+    }
+}
+
+fn acknowledge(edit state: State, run: Name, id: DriverId, observed: Observed) -> Text {
   (number, seen) = observed else return "ERR unsent"
   replay.acknowledge(edit state, run, id, number, seen) catch e { return "ERR {e.name}" }
   "OK {number}"

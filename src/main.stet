@@ -7,10 +7,21 @@ import system
 import tasks
 import server/listener
 import server/saved_state
+import ./causes
 import ./driving { DriverIds, IdCounter }
 import ./state { database }
 import ./talk
 import ./timer
+
+// Every change is made by one of these, each of which proves that it needs no other cause.
+claim never uses saved_state.Database.change except [
+  causes.act_on,
+  state.change,
+  state.change_even_if_full,
+]
+
+// A cause comes only from a client's connection.
+claim never uses causes.act_on except [talk.respond]
 
 data Options is cli.Cli {
   listen: net.Address,  // where engineers and drivers connect

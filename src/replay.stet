@@ -43,6 +43,9 @@ pub fn set_speed(edit state: State, name: Name, speed: Speed, now: MonotonicTime
 // Hands out what may go out by now, and sets the run's alarm if more will without anyone's help.
 // Call it after anything that could free a request or hold one back.
 pub fn advance(edit state: State, name: Name, now: MonotonicTime) {
+  claim if succeeds and (old state).is_valid() { state.is_valid() }
+  claim state.only_released_since(old state)
+
   if state.runs.is_done(name) { return stop(edit state, name) }
 
   var playback = state.playbacks.get(name) else Playback {}
@@ -67,6 +70,9 @@ fn hand_out(
   edit playback: Playback,
   now: MonotonicTime,
 ) -> MonotonicTime? {
+  claim if succeeds and (old state).is_valid() { state.is_valid() }
+  claim state.only_released_since(old state)
+
   settings = state.runs.run(name).settings
   if state.crew.size(name) < settings.drivers {
     playback.is_held = true
@@ -74,6 +80,9 @@ fn hand_out(
   }
 
   for _ in 0..max_steps_per_change {
+    invariant if (old state).is_valid() { state.is_valid() }
+    invariant state.only_released_since(old state)
+
     // Repeats come first, or a session's new driver would get its requests out of order.
     if playback.resending_after is some(skipped) {
       playback.resending_after = state.runs.first_open(name, skipped)

@@ -104,8 +104,12 @@ spec fn Runs.agrees_with(self, traces: Traces) -> Bool {
     }
 }
 
-spec fn Runs.is_acknowledged(self, name: Name, number: Number) -> Bool {
+pub spec fn Runs.is_acknowledged(self, name: Name, number: Number) -> Bool {
   @runs.row(name) is some(run) and number <= run.released and @open.row((name, number)) is none
+}
+
+pub spec fn Runs.has_breakpoint(self, name: Name, number: Number) -> Bool {
+  @breakpoints.row((name, number)) is not none
 }
 
 // A run is live until it's marked to be dropped.
@@ -127,6 +131,37 @@ pub spec fn Runs.keeps_progress(self, before: Runs) -> Bool {
         @is_acknowledged(name, number)
       }
     }
+}
+
+// Whether nothing has happened to any run since `before`, except that requests were released.
+pub spec fn Runs.only_released_since(self, before: Runs) -> Bool {
+  identical(@breakpoints, before.breakpoints)
+    and @has_same_runs_as(before)
+    and every name: Name, number: Number {
+      @is_acknowledged(name, number) == before.is_acknowledged(name, number)
+    }
+}
+
+// The same, except that requests were acknowledged.
+pub spec fn Runs.only_acknowledged_since(self, before: Runs) -> Bool {
+  identical(@breakpoints, before.breakpoints)
+    and @has_same_runs_as(before)
+    and every name: Name, number: Number {
+      if before.is_acknowledged(name, number) { @is_acknowledged(name, number) }
+    }
+}
+
+// Whether it has the same runs as `before`, and none of them has gone backward.
+spec fn Runs.has_same_runs_as(self, before: Runs) -> Bool {
+  every name: Name {
+    match before.runs.row(name) {
+      none => @runs.row(name) is none
+      some(was) => @runs.row(name) is some(run)
+        and run.trace == was.trace
+        and run.is_dropping == was.is_dropping
+        and run.released >= was.released
+    }
+  }
 }
 
 // ## Settings
@@ -173,11 +208,7 @@ pub fn Runs.release_next(edit self, traces: Traces, name: Name, time: Micros) ->
   }
 
   // Releasing a request doesn't acknowledge one, or remove a breakpoint.
-  claim every any_run: Name, other: Number {
-    @is_acknowledged(any_run, other) == (old self).is_acknowledged(any_run, other)
-  }
-
-  claim identical(@breakpoints, old @breakpoints)
+  claim @only_released_since(old self)
 
   // **Overlaps.** Only a breakpoint, or an open request that it didn't overlap, holds one back.
   claim if succeeds and (old self).is_valid(traces) and result is not :released(_, _) {
@@ -221,6 +252,8 @@ fn Runs.has_open_finished_by(self, name: Name, time: Micros) -> Bool {
 
 pub fn Runs.acknowledge(edit self, traces: Traces, name: Name, number: Number, seen: Observation) {
   claim if (old self).is_valid(traces) { @is_valid(traces) }
+
+  claim @only_acknowledged_since(old self)
 
   // It acknowledges that request, and no other.
   claim if (old self).is_valid(traces) {

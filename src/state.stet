@@ -2,6 +2,7 @@
 import server/rules
 import server/saved_state
 import server/store
+import ./causes
 import ./crew { Crew }
 import ./pace { TraceClock }
 import ./runs { Runs }
@@ -46,7 +47,23 @@ pub spec fn State.keeps_progress(self, before: State) -> Bool {
   @traces.keeps_uploads(before.traces) and @runs.keeps_progress(before.runs)
 }
 
+// Whether all that's saved is as it was in `before`, except that requests were released.
+pub spec fn State.only_released_since(self, before: State) -> Bool {
+  identical(@traces, before.traces) and @runs.only_released_since(before.runs)
+}
+
 pub proof fn new_state_is_valid() { claim State {}.is_valid() }
+
+// Makes a change that may add much, and so is refused while there's little room. Like the next
+// function, it can't make one that needs a cause (see src/causes.stet).
+pub fn change<T: Copy + Owned>(apply: pure fn(edit State) -> T uses nothing) -> T {
+  database.change(rules.no_caller(), (state, _) => {
+    before = snapshot(state)
+    outcome = apply(edit state)
+    must_need_no_cause(before, state)
+    outcome
+  })
+}
 
 // Makes a change that adds little or nothing, and so may use the store's reserve. It's given the
 // time at which it runs.
@@ -55,6 +72,16 @@ pub fn change_even_if_full<T: Copy + Owned>(
 ) -> T {
   database.change(rules.no_caller(), (state, tx) => {
     tx.allow_when_full()
-    apply(edit state, Clock.monotonic())
+    before = snapshot(state)
+    outcome = apply(edit state, Clock.monotonic())
+    must_need_no_cause(before, state)
+    outcome
   })
+}
+
+// These two are only for the proof, and do nothing as the server runs.
+fn snapshot(state: State) -> ProofOnly<State> { proof_only(state) }
+
+fn must_need_no_cause(before: ProofOnly<State>, after: State) {
+  proved require causes.justifies(none, before, after)
 }

@@ -4,13 +4,13 @@ import error
 import net
 import server/config
 import server/listener
-import server/rules
+import ./causes
 import ./commands
 import ./driving
 import ./dropping
 import ./protocol { Command }
 import ./queries
-import ./state { change_even_if_full, database }
+import ./state { change, database }
 import ./terms { Rejection }
 import ./wire
 
@@ -40,6 +40,15 @@ pub fn handle_connection(edit connection: listener.Connection) {
 
 // Returns none if the connection has nothing more to do.
 fn respond(edit connection: listener.Connection, take command: Command) -> Text? {
+  // It acts on what the client said, and on nothing else.
+  claim before causes.act_on(cause) {
+    match cause {
+      :command(asked) => command == :change(asked)
+      :drop(target) => command == :drop(target)
+      :acknowledgments(run, _, _) => command == :drive(run)
+    }
+  }
+
   match take command {
     :add(first) => {
       // The store would take a little more than this, and leave the runs no room to go on.
@@ -49,9 +58,9 @@ fn respond(edit connection: listener.Connection, take command: Command) -> Text?
       }
 
       batch = wire.take_batch(edit connection, first, protocol.parse_addition)
-      database.change(rules.no_caller(), (state, _) => commands.add_all(edit state, batch))
+      change(state => commands.add_all(edit state, batch))
     }
-    :change(change) => change_even_if_full((state, now) => commands.apply(edit state, change, now))
+    :change(asked) => causes.act_on(:command(asked))
     :query(query) => queries.answer(database.state(), query)
     :drop(target) => {
       dropping.drop(target)

@@ -72,6 +72,11 @@ pub spec fn Traces.is_sealed(self, name: Name) -> Bool {
   @traces.row(name) is some(trace) and trace.stage is :sealed
 }
 
+// A trace is live until it's marked to be dropped.
+pub spec fn Traces.is_live(self, name: Name) -> Bool {
+  @traces.row(name) is some(trace) and trace.stage is not :dropping
+}
+
 pub fn Traces.new() -> Traces { Traces {} }
 
 pub fn Traces.trace(self, name: Name) -> Trace {
@@ -100,6 +105,7 @@ pub fn Traces.add(edit self, name: Name, number: Number, request: Request, paylo
   claim if fails { identical(self, old self) }
   claim if (old self).is_valid() { @is_valid() }
   claim @keeps_sealed(old self) and @keeps_uploads(old self)
+  claim every any_name: Name { @is_live(any_name) == (old self).is_live(any_name) }
 
   trace = @trace(name)
   if trace.stage is not :uploading { fail Rejection.sealed }
@@ -126,6 +132,7 @@ pub fn Traces.mark_dropping(edit self, name: Name) {
 pub fn Traces.sweep(edit self, name: Name, limit: Int) -> Bool {
   claim if (old self).is_valid() { @is_valid() }
   claim @keeps_sealed(old self) and @keeps_uploads(old self)
+  claim every any_name: Name { @is_live(any_name) == (old self).is_live(any_name) }
 
   if @traces.get(name)?.stage != :dropping { return false }
   _ = @payloads.remove_range(:under(name), limit)

@@ -1,0 +1,89 @@
+// A breakpoint is lifted, a request is acknowledged, or something is dropped only because a client
+// said so. `act_on` makes those changes, and is proved to do no more than it was told. Every other
+// change is proved to do none of those things (see src/state.stet).
+import server/rules
+import ./commands
+import ./crew { DriverId }
+import ./driving { Observed }
+import ./dropping { Target }
+import ./protocol { Change }
+import ./state { database, State }
+import ./terms { Name, Number }
+
+pub type Cause =
+  | command(Change)
+  | drop(Target)
+  | acknowledgments(run: Name, driver: DriverId, observations: List<Observed>)
+
+// Returns the client's reply. These changes add little or nothing, so may use the store's reserve.
+pub fn act_on(cause: Cause) -> Text {
+  database.change(rules.no_caller(), (state, tx) => {
+    tx.allow_when_full()
+    apply(edit state, cause, Clock.monotonic())
+  })
+}
+
+fn apply(edit state: State, cause: Cause, now: MonotonicTime) -> Text {
+  claim if succeeds { justifies(cause, old state, state) }
+
+  match cause {
+    :command(change) => commands.apply(edit state, change, now)
+    :drop(target) => {
+      dropping.mark(edit state, target)
+      "OK"
+    }
+    :acknowledgments(run, id, observations) =>
+      driving.take_acknowledgments(edit state, run, id, observations, now)
+  }
+}
+
+// All that a change has to prove.
+pub spec fn justifies(cause: Cause?, before: State, after: State) -> Bool {
+  if before.is_valid() {
+    after.is_valid()
+      and after.keeps_progress(before)
+      and explains_breakpoints(cause, before, after)
+      and explains_acknowledgments(cause, before, after)
+      and explains_drops(cause, before, after)
+  }
+}
+
+// **Breakpoints.** One goes only by a CONTINUE or a CLEAR that names it, or with its dropped run.
+spec fn explains_breakpoints(cause: Cause?, before: State, after: State) -> Bool {
+  every name: Name, number: Number {
+    if before.runs.is_live(name)
+        and before.runs.has_breakpoint(name, number)
+        and not after.runs.has_breakpoint(name, number) {
+      cause is some(:command(:steer(run, :continue_from(named) | :clear_breakpoint(named))))
+        and run == name
+        and named == number
+    }
+  }
+}
+
+// **Acknowledgments.** A request counts as acknowledged only by an ACK that names it.
+spec fn explains_acknowledgments(cause: Cause?, before: State, after: State) -> Bool {
+  every name: Name, number: Number {
+    if after.runs.is_live(name)
+        and after.runs.is_acknowledged(name, number)
+        and not before.runs.is_acknowledged(name, number) {
+      cause is some(:acknowledgments(run, _, observations))
+        and run == name
+        and any observed in observations { observed is some((named, _)) and named == number }
+    }
+  }
+}
+
+// **Drops.** A run or a trace is dropped only by a DROP that names it.
+spec fn explains_drops(cause: Cause?, before: State, after: State) -> Bool {
+  (every name: Name {
+    if before.runs.is_live(name) and not after.runs.is_live(name) {
+      cause is some(:drop(:run(named))) and named == name
+    }
+  })
+    and every name: Name {
+      if before.traces.is_live(name) and not after.traces.is_live(name) {
+        cause is some(:drop(:trace(named))) and named == name
+      }
+    }
+}
