@@ -7,10 +7,21 @@ import ./terms { Name }
 
 // Returns a line for each request, since some may be rejected and others not.
 pub fn add_all(edit state: State, batch: [Addition]) -> Text {
-  batch.map(addition => add(edit state, addition)).join("\n")
+  claim causes.justifies(none, old state, state)
+
+  replies = batch.map(addition => {
+    invariant causes.justifies(none, old state, state)
+
+    add(edit state, addition)
+  })
+
+  replies.join("\n")
 }
 
 fn add(edit state: State, addition: Addition) -> Text {
+  claim causes.justifies(none, old state, state)
+  claim identical(state, State { ..old state, traces: state.traces })
+
   state.traces.add(addition.trace, addition.number, addition.request, addition.payload) catch e {
     return "ERR {e.name}"
   }

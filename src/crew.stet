@@ -39,9 +39,53 @@ pub Crew is store.Tables
 
 pub fn Crew.new() -> Crew { Crew {} }
 
+// ## What's always true
+
+// Each of a connected driver's requests has its own place in that driver's line.
+pub spec fn Crew.is_valid(self) -> Bool {
+  (every run: Name, number: Number {
+    if @delivery(run, number) is some(delivery) { delivery.turn <= @turns(run, delivery.driver) }
+  })
+    and every run: Name, one: Number, other: Number {
+      if @delivery(run, one) is some(a) and @delivery(run, other) is some(b) and one != other {
+        a.driver != b.driver or a.turn != b.turn
+      }
+    }
+}
+
+pub spec fn Crew.is_connected(self, run: Name, id: DriverId) -> Bool {
+  @drivers.row((run, id)) is not none
+}
+
+pub spec fn Crew.turns(self, run: Name, id: DriverId) -> Int {
+  @drivers.row((run, id))?.turns else 0
+}
+
+pub spec fn Crew.has_session(self, run: Name, id: DriverId, session: Name) -> Bool {
+  @is_connected(run, id) and @owners.row((run, session)) == id
+}
+
+// The request's place in a connected driver's line.
+pub spec fn Crew.delivery(self, run: Name, number: Number) -> Delivery? {
+  delivery = try @deliveries.row((run, number))
+  if @is_connected(run, delivery.driver) { delivery } else { none }
+}
+
 // ## Drivers
 
-pub fn Crew.join(edit self, run: Name, id: DriverId) { @drivers.insert((run, id), Driver {}) }
+pub fn Crew.join(edit self, run: Name, id: DriverId) {
+  // It joins with no requests.
+  claim every any_run: Name, number: Number {
+    @delivery(any_run, number) == (old self).delivery(any_run, number)
+  }
+
+  claim @drivers.differs_only_at(old @drivers, (run, id)) and not (old self).is_connected(run, id)
+  claim identical(@owners, old @owners)
+
+  left_behind = @deliveries.all_by(it => it.turn).under(id).limit(1).keys()
+  if not left_behind.is_empty() { panic("a driver's id is never used again") }
+  @drivers.insert((run, id), Driver {})
+}
 
 pub fn Crew.leave(edit self, run: Name, id: DriverId) { @drivers.remove((run, id)) }
 
@@ -72,18 +116,25 @@ fn Crew.choose_owner(edit self, run: Name, session: Name) -> DriverId {
 
 // Puts a request in line for its session's driver. The run has to have a driver.
 pub fn Crew.assign(edit self, run: Name, number: Number, session: Name, is_repeat: Bool) {
-  // **Sessions.** The request goes to its session's driver, and no connected driver loses a
-  // session.
-  claim @holder(run, number) is some(holder) and @owner(run, session) == holder
-  claim every any_run: Name, any_session: Name {
-    if (old self).owner(any_run, any_session) is some(kept) { @owner(any_run, any_session) == kept }
+  // **Sessions.** The request goes to its session's driver, and takes that driver's next turn.
+  claim @delivery(run, number) is some(added)
+    and @has_session(run, added.driver, session)
+    and added.is_repeat == is_repeat
+    and added.turn == (old self).turns(run, added.driver) + 1
+    and added.turn == @turns(run, added.driver)
+
+  // No connected driver loses a session, and every other request stays where it was.
+  claim every any_run: Name, id: DriverId, any_session: Name {
+    if (old self).has_session(any_run, id, any_session) { @has_session(any_run, id, any_session) }
   }
 
-  // It takes that driver's next turn, and every other request stays where it was.
-  claim @deliveries.row((run, number)) is some(added)
-    and (old self).driver(run, added.driver)?.turns == added.turn - 1
-    and @driver(run, added.driver)?.turns == added.turn
   claim @deliveries.differs_only_at(old @deliveries, (run, number))
+  claim every any_run: Name, id: DriverId {
+    @is_connected(any_run, id) == (old self).is_connected(any_run, id)
+      and @turns(any_run, id) >= (old self).turns(any_run, id)
+  }
+
+  claim if (old self).is_valid() { @is_valid() }
 
   id = @owner(run, session) else @choose_owner(run, session)
   driver = @driver(run, id) else panic("an owner is connected")

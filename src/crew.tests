@@ -1,3 +1,6 @@
+import sim
+import tasks
+
 fn crew_of(size: Int) -> Crew {
   var crew = Crew()
   for id in 1..=size { crew.join("r", id) }
@@ -41,6 +44,21 @@ test "a driver that leaves has no sessions and no requests" {
 
   crew.assign("r", 1, "ann", true)
   expect crew.owner("r", "ann") == 2 and crew.holder("r", 1) == 2
+}
+
+// Returns the requests of a driver that joins after driver 1 has left with one open.
+fn line_of_newcomer(id: DriverId) -> List<Int> {
+  var crew = crew_of(1)
+  crew.assign("r", 1, "ann", false)
+  crew.leave("r", 1)
+  crew.join("r", id)
+  crew.line_of(id)
+}
+
+test "a driver can't join under an id that would give it another's requests" {
+  expect line_of_newcomer(2) == []
+  sim.allow_panics(1)
+  expect tasks.isolated(() => line_of_newcomer(1)) fails tasks.StopReport { .. }
 }
 
 test "a driver gets only its own run's requests" {

@@ -2,6 +2,7 @@
 import ./crew { DriverId }
 import ./pace { Speed, TraceClock }
 import ./report { Observation }
+import ./sessions
 import ./state { Playback, State }
 import ./terms { Name, Number, Rejection }
 
@@ -9,6 +10,9 @@ import ./terms { Name, Number, Rejection }
 const max_steps_per_change = 1_000
 
 pub fn join(edit state: State, name: Name, id: DriverId, now: MonotonicTime) {
+  claim if succeeds and (old state).is_valid() { state.is_valid() }
+  claim state.only_released_since(old state)
+
   _ = state.runs.run(name)
   state.crew.join(name, id)
   advance(edit state, name, now)
@@ -17,6 +21,9 @@ pub fn join(edit state: State, name: Name, id: DriverId, now: MonotonicTime) {
 // It's safe to repeat, and to call for a driver that never joined. It leaves the rest to the timer,
 // so that it saves nothing and works on a full disk.
 pub fn leave(edit state: State, name: Name, id: DriverId, now: MonotonicTime) {
+  claim if (old state).is_valid() { state.is_valid() }
+  claim state.only_released_since(old state)
+
   if state.crew.driver(name, id) is none { return }
   state.crew.leave(name, id)
   _ = state.playbacks.update(name, playback => { playback.resending_after = 0 })
@@ -25,6 +32,8 @@ pub fn leave(edit state: State, name: Name, id: DriverId, now: MonotonicTime) {
 
 // The caller advances the run afterward, once for a whole batch.
 pub fn acknowledge(edit state: State, name: Name, id: DriverId, number: Number, seen: Observation) {
+  claim if (old state).is_valid() { state.is_valid() }
+
   if state.crew.holder(name, number) != id { fail Rejection.unsent }
   state.runs.acknowledge(state.traces, name, number, seen)
   state.crew.finish(name, number)
@@ -32,6 +41,9 @@ pub fn acknowledge(edit state: State, name: Name, id: DriverId, number: Number, 
 
 // The new speed applies from now on, and not to the time that has already passed.
 pub fn set_speed(edit state: State, name: Name, speed: Speed, now: MonotonicTime) {
+  claim if (old state).is_valid() { state.is_valid() }
+  claim state.only_released_since(old state)
+
   old_speed = state.runs.run(name).settings.speed
   state.runs.set_speed(name, speed)
   start = state.runs.next_start(state.traces, name) else return
@@ -70,7 +82,12 @@ fn hand_out(
   edit playback: Playback,
   now: MonotonicTime,
 ) -> MonotonicTime? {
-  claim if succeeds and (old state).is_valid() { state.is_valid() }
+  claim if succeeds
+      and (old state).is_valid()
+      and sessions.has_resent(old state, name, old playback) {
+    state.is_valid() and sessions.has_resent(state, name, playback)
+  }
+
   claim state.only_released_since(old state)
 
   settings = state.runs.run(name).settings
@@ -80,7 +97,10 @@ fn hand_out(
   }
 
   for _ in 0..max_steps_per_change {
-    invariant if (old state).is_valid() { state.is_valid() }
+    invariant if (old state).is_valid() and sessions.has_resent(old state, name, old playback) {
+      state.is_valid() and sessions.has_resent(state, name, playback)
+    }
+
     invariant state.only_released_since(old state)
 
     // Repeats come first, or a session's new driver would get its requests out of order.

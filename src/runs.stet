@@ -108,6 +108,10 @@ pub spec fn Runs.is_acknowledged(self, name: Name, number: Number) -> Bool {
   @runs.row(name) is some(run) and number <= run.released and @open.row((name, number)) is none
 }
 
+pub spec fn Runs.is_open(self, name: Name, number: Number) -> Bool {
+  @open.row((name, number)) is not none
+}
+
 pub spec fn Runs.has_breakpoint(self, name: Name, number: Number) -> Bool {
   @breakpoints.row((name, number)) is not none
 }
@@ -207,6 +211,12 @@ pub fn Runs.release_next(edit self, traces: Traces, name: Name, time: Micros) ->
       and request.start <= time
   }
 
+  // That's the only one that it opens.
+  claim every any_run: Name, other: Number {
+    is_target = succeeds and any_run == name and result is :released(number, _) and other == number
+    @is_open(any_run, other) == (is_target or (old self).is_open(any_run, other))
+  }
+
   // Releasing a request doesn't acknowledge one, or remove a breakpoint.
   claim @only_released_since(old self)
 
@@ -256,6 +266,11 @@ pub fn Runs.acknowledge(edit self, traces: Traces, name: Name, number: Number, s
   claim @only_acknowledged_since(old self)
 
   // It acknowledges that request, and no other.
+  claim every any_run: Name, other: Number {
+    is_target = succeeds and any_run == name and other == number
+    @is_open(any_run, other) == (not is_target and (old self).is_open(any_run, other))
+  }
+
   claim if (old self).is_valid(traces) {
     every any_run: Name, other: Number {
       is_target = succeeds and any_run == name and other == number
@@ -274,6 +289,11 @@ pub fn Runs.open_count(self, name: Name) -> Int { @open.count_under(name) }
 
 // Returns the lowest-numbered open request that comes after the first `skipped` of the trace.
 pub fn Runs.first_open(self, name: Name, skipped: Count = 0) -> Number? {
+  claim if result is some(first) { first > skipped and @is_open(name, first) }
+  claim every other: Number {
+    if other > skipped and @is_open(name, other) { result is some(first) and first <= other }
+  }
+
   number = try Number.of(skipped + 1)
   (_, found) = try @open.all().under(name).from((name, number)).limit(1).keys().first()
   found

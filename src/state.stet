@@ -6,6 +6,7 @@ import ./causes
 import ./crew { Crew }
 import ./pace { TraceClock }
 import ./runs { Runs }
+import ./sessions
 import ./terms { Count, Name, Rejection }
 import ./traces { Traces }
 
@@ -41,7 +42,7 @@ pub State is saved_state.Stored {
   }
 }
 
-pub spec fn State.is_valid(self) -> Bool { @runs.is_valid(@traces) }
+pub spec fn State.is_valid(self) -> Bool { @runs.is_valid(@traces) and sessions.are_valid(self) }
 
 pub spec fn State.keeps_progress(self, before: State) -> Bool {
   @traces.keeps_uploads(before.traces) and @runs.keeps_progress(before.runs)
@@ -53,6 +54,12 @@ pub spec fn State.only_released_since(self, before: State) -> Bool {
 }
 
 pub proof fn new_state_is_valid() { claim State {}.is_valid() }
+
+// A restart keeps the traces and the runs, and loses the rest.
+pub proof fn restarted_state_is_valid(before: State) {
+  require before.is_valid()
+  claim State { traces: before.traces, runs: before.runs }.is_valid()
+}
 
 // Makes a change that may add much, and so is refused while there's little room. Like the next
 // function, it can't make one that needs a cause (see src/causes.stet).
