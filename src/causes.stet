@@ -7,6 +7,7 @@ import ./crew { DriverId }
 import ./driving { Observed }
 import ./dropping { Target }
 import ./protocol { Change }
+import ./sessions
 import ./state { database, State }
 import ./terms { Name, Number }
 
@@ -42,6 +43,7 @@ pub spec fn justifies(cause: Cause?, before: State, after: State) -> Bool {
   if before.is_valid() {
     after.is_valid()
       and after.keeps_progress(before)
+      and sessions.stay(before, after)
       and explains_breakpoints(cause, before, after)
       and explains_acknowledgments(cause, before, after)
       and explains_drops(cause, before, after)
@@ -61,14 +63,16 @@ spec fn explains_breakpoints(cause: Cause?, before: State, after: State) -> Bool
   }
 }
 
-// **Acknowledgments.** A request counts as acknowledged only by an ACK that names it.
+// **Acknowledgments.** A request counts as acknowledged only by an ACK that names it, from the
+// driver that had it.
 spec fn explains_acknowledgments(cause: Cause?, before: State, after: State) -> Bool {
   every name: Name, number: Number {
     if after.runs.is_live(name)
         and after.runs.is_acknowledged(name, number)
         and not before.runs.is_acknowledged(name, number) {
-      cause is some(:acknowledgments(run, _, observations))
+      cause is some(:acknowledgments(run, driver, observations))
         and run == name
+        and before.crew.delivery(name, number)?.driver == driver
         and any observed in observations { observed is some((named, _)) and named == number }
     }
   }

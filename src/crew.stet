@@ -80,7 +80,7 @@ pub fn Crew.join(edit self, run: Name, id: DriverId) {
   }
 
   claim @drivers.differs_only_at(old @drivers, (run, id)) and not (old self).is_connected(run, id)
-  claim identical(@owners, old @owners)
+  claim identical(@owners, old @owners) and @turns(run, id) == 0
 
   left_behind = @deliveries.all_by(it => it.turn).under(id).limit(1).keys()
   if not left_behind.is_empty() { panic("a driver's id is never used again") }

@@ -155,11 +155,13 @@ fn acknowledge_all(
   id: DriverId,
   observations: [Observed],
 ) -> List<Text> {
-  claim if (old state).is_valid() { only_acknowledged(old state, state, run, observations) }
+  claim if (old state).is_valid() { only_acknowledged(old state, state, run, id, observations) }
 
   var replies = List<Text>()
   for observed in observations {
-    invariant if (old state).is_valid() { only_acknowledged(old state, state, run, observations) }
+    invariant if (old state).is_valid() {
+      only_acknowledged(old state, state, run, id, observations)
+    }
 
     replies.push(acknowledge(edit state, run, id, observed))
   }
@@ -171,15 +173,22 @@ spec fn only_acknowledged(
   before: State,
   after: State,
   run: Name,
+  id: DriverId,
   observations: [Observed],
 ) -> Bool {
-  after.is_valid()
+  after.goes_on_from(before)
     and identical(after.traces, before.traces)
+    and (every name: Name, number: Number {
+      if after.crew.delivery(name, number) is some(kept) {
+        before.crew.delivery(name, number) == kept
+      }
+    })
     and after.runs.only_acknowledged_since(before.runs)
     and every name: Name, number: Number {
       if after.runs.is_acknowledged(name, number)
           and not before.runs.is_acknowledged(name, number) {
         name == run
+          and before.crew.delivery(name, number)?.driver == id
           and any observed in observations { observed is some((named, _)) and named == number }
       }
     }

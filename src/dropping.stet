@@ -16,6 +16,8 @@ pub fn drop(target: Target) {
 }
 
 pub fn mark(edit state: State, target: Target) {
+  claim if succeeds { causes.justifies(:drop(target), old state, state) }
+
   match target {
     :trace(name) => {
       if state.runs.has_run_of(name) { fail Rejection.in_use }

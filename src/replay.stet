@@ -2,15 +2,19 @@
 import ./crew { DriverId }
 import ./pace { Speed, TraceClock }
 import ./report { Observation }
+import ./runs { Release }
 import ./sessions
 import ./state { Playback, State }
-import ./terms { Name, Number, Rejection }
+import ./terms { Micros, Name, Number, Rejection }
 
 // Other writers wait for a change, so a larger burst is left for the timer to finish.
 const max_steps_per_change = 1_000
 
 pub fn join(edit state: State, name: Name, id: DriverId, now: MonotonicTime) {
-  claim if succeeds and (old state).is_valid() { state.is_valid() }
+  claim if succeeds and (old state).is_valid() {
+    state.is_valid() and sessions.stay(old state, state)
+  }
+
   claim state.only_released_since(old state)
 
   _ = state.runs.run(name)
@@ -21,7 +25,7 @@ pub fn join(edit state: State, name: Name, id: DriverId, now: MonotonicTime) {
 // It's safe to repeat, and to call for a driver that never joined. It leaves the rest to the timer,
 // so that it saves nothing and works on a full disk.
 pub fn leave(edit state: State, name: Name, id: DriverId, now: MonotonicTime) {
-  claim if (old state).is_valid() { state.is_valid() }
+  claim if (old state).is_valid() { state.goes_on_from(old state) }
   claim state.only_released_since(old state)
 
   if state.crew.driver(name, id) is none { return }
@@ -32,7 +36,7 @@ pub fn leave(edit state: State, name: Name, id: DriverId, now: MonotonicTime) {
 
 // The caller advances the run afterward, once for a whole batch.
 pub fn acknowledge(edit state: State, name: Name, id: DriverId, number: Number, seen: Observation) {
-  claim if (old state).is_valid() { state.is_valid() }
+  claim if (old state).is_valid() { state.goes_on_from(old state) }
 
   if state.crew.holder(name, number) != id { fail Rejection.unsent }
   state.runs.acknowledge(state.traces, name, number, seen)
@@ -41,7 +45,7 @@ pub fn acknowledge(edit state: State, name: Name, id: DriverId, number: Number, 
 
 // The new speed applies from now on, and not to the time that has already passed.
 pub fn set_speed(edit state: State, name: Name, speed: Speed, now: MonotonicTime) {
-  claim if (old state).is_valid() { state.is_valid() }
+  claim if (old state).is_valid() { state.goes_on_from(old state) }
   claim state.only_released_since(old state)
 
   old_speed = state.runs.run(name).settings.speed
@@ -55,7 +59,7 @@ pub fn set_speed(edit state: State, name: Name, speed: Speed, now: MonotonicTime
 // Hands out what may go out by now, and sets the run's alarm if more will without anyone's help.
 // Call it after anything that could free a request or hold one back.
 pub fn advance(edit state: State, name: Name, now: MonotonicTime) {
-  claim if succeeds and (old state).is_valid() { state.is_valid() }
+  claim if succeeds and (old state).is_valid() { state.goes_on_from(old state) }
   claim state.only_released_since(old state)
 
   if state.runs.is_done(name) { return stop(edit state, name) }
@@ -84,8 +88,8 @@ fn hand_out(
 ) -> MonotonicTime? {
   claim if succeeds
       and (old state).is_valid()
-      and sessions.has_resent(old state, name, old playback) {
-    state.is_valid() and sessions.has_resent(state, name, playback)
+      and sessions.has_resent(old state, name, old playback.resending_after) {
+    state.goes_on_from(old state) and sessions.has_resent(state, name, playback.resending_after)
   }
 
   claim state.only_released_since(old state)
@@ -97,8 +101,9 @@ fn hand_out(
   }
 
   for _ in 0..max_steps_per_change {
-    invariant if (old state).is_valid() and sessions.has_resent(old state, name, old playback) {
-      state.is_valid() and sessions.has_resent(state, name, playback)
+    invariant if (old state).is_valid()
+        and sessions.has_resent(old state, name, old playback.resending_after) {
+      state.goes_on_from(old state) and sessions.has_resent(state, name, playback.resending_after)
     }
 
     invariant state.only_released_since(old state)
@@ -115,17 +120,32 @@ fn hand_out(
     if playback.is_held { clock = clock.stopped_at(settings.speed, start, now) }
     playback.clock = clock
 
-    release = state.runs.release_next(state.traces, name, clock.read(settings.speed, now))
+    release = release_next(edit state, name, clock.read(settings.speed, now))
     playback.is_held = release is :held
     match release {
-      :released(number, request) =>
-        state.crew.assign(name, number, request.session, is_repeat: false)
+      :released(_, _) => {}
       :early => return clock.due(settings.speed, start)
       :held | :none_left => return none
     }
   }
 
   now
+}
+
+// Releases the next request, if it may go out by that time in the trace, and gives it to a driver.
+fn release_next(edit state: State, name: Name, time: Micros) -> Release {
+  claim if (old state).is_valid() and sessions.all_have_drivers(old state, name) {
+    state.goes_on_from(old state) and sessions.all_have_drivers(state, name)
+  }
+
+  claim state.only_released_since(old state)
+
+  release = state.runs.release_next(state.traces, name, time)
+  if release is :released(number, request) {
+    state.crew.assign(name, number, request.session, is_repeat: false)
+  }
+
+  release
 }
 
 // Nobody knows how much of a gap had passed before a restart, so all of it is waited out again.
@@ -135,6 +155,12 @@ fn start_clock(state: State, name: Name, now: MonotonicTime) -> TraceClock {
 }
 
 fn resend_if_orphaned(edit state: State, name: Name, number: Number) {
+  claim if (old state).is_valid() and sessions.is_next_to_resend(old state, name, number) {
+    state.goes_on_from(old state) and if succeeds { sessions.has_resent(state, name, number) }
+  }
+
+  claim identical(state, State { ..old state, crew: state.crew })
+
   if state.crew.holder(name, number) is not none { return }
   request = state.traces.request(state.runs.run(name).trace, number)
   state.crew.assign(name, number, request.session, is_repeat: true)

@@ -1,6 +1,8 @@
 // What's proved about which driver has each session and request. None of this runs.
-import ./state { Playback, State }
-import ./terms { Name, Number }
+import ./state { State }
+import ./terms { Count, Name, Number }
+
+// ## What's always true
 
 pub spec fn are_valid(state: State) -> Bool {
   state.crew.is_valid()
@@ -8,7 +10,9 @@ pub spec fn are_valid(state: State) -> Bool {
     and requests_are_with_their_sessions(state)
     and requests_are_in_order(state)
     and every name: Name {
-      if state.playbacks.row(name) is some(playback) { has_resent(state, name, playback) }
+      if state.playbacks.row(name) is some(playback) {
+        has_resent(state, name, playback.resending_after)
+      }
     }
 }
 
@@ -38,13 +42,19 @@ spec fn requests_are_in_order(state: State) -> Bool {
   }
 }
 
-// **Handover.** Every open request has a driver, except those that are still to be resent.
-pub spec fn has_resent(state: State, name: Name, playback: Playback) -> Bool {
+// **Handover.** Every open request has a driver, up to `through` if there is one.
+pub spec fn has_resent(state: State, name: Name, through: Count?) -> Bool {
   every number: Number {
-    if state.runs.is_open(name, number) and number <= (playback.resending_after else number) {
+    if state.runs.is_open(name, number) and number <= (through else number) {
       state.crew.delivery(name, number) is not none
     }
   }
+}
+
+pub spec fn all_have_drivers(state: State, name: Name) -> Bool { has_resent(state, name, none) }
+
+pub spec fn is_next_to_resend(state: State, name: Name, number: Number) -> Bool {
+  state.runs.is_open(name, number) and has_resent(state, name, number - 1)
 }
 
 spec fn drivers_have_live_runs(state: State) -> Bool {
@@ -56,4 +66,47 @@ spec fn drivers_have_live_runs(state: State) -> Bool {
 pub spec fn session_of(state: State, name: Name, number: Number) -> Name? {
   run = try state.runs.runs.row(name)
   state.traces.requests.row((run.trace, number))?.session
+}
+
+// ## What no change does
+
+// **Staying.** While a driver is connected it keeps its sessions, and each of its requests keeps
+// its place in line until it's acknowledged.
+pub spec fn stay(before: State, after: State) -> Bool {
+  (every name: Name, id: Int, session: Name {
+    if before.crew.has_session(name, id, session) and after.crew.is_connected(name, id) {
+      after.crew.has_session(name, id, session)
+    }
+  })
+    and (every name: Name, number: Number {
+      if before.crew.delivery(name, number) is some(delivery)
+          and after.crew.is_connected(name, delivery.driver) {
+        after.crew.delivery(name, number) == delivery or after.runs.is_acknowledged(name, number)
+      }
+    })
+    and lines_grow_at_the_back(before, after)
+}
+
+// A request joins a line behind all that the driver has been given. It's marked as a repeat if it
+// had been released already.
+spec fn lines_grow_at_the_back(before: State, after: State) -> Bool {
+  (every name: Name, id: Int {
+    if before.crew.is_connected(name, id) and after.crew.is_connected(name, id) {
+      after.crew.turns(name, id) >= before.crew.turns(name, id)
+    }
+  })
+    and every name: Name, number: Number {
+      if after.crew.delivery(name, number) is some(added)
+          and before.crew.delivery(name, number) != added {
+        added.turn > before.crew.turns(name, added.driver)
+          and (added.is_repeat or not before.runs.is_open(name, number))
+      }
+    }
+}
+
+// Unlike `stay` alone, this holds of several steps if it holds of each.
+pub spec fn stay_and_none_join(before: State, after: State) -> Bool {
+  stay(before, after) and every name: Name, id: Int {
+    if after.crew.is_connected(name, id) { before.crew.is_connected(name, id) }
+  }
 }

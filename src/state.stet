@@ -34,11 +34,15 @@ pub const database = saved_state.Database<State>.new()
 
 pub State is saved_state.Stored {
   fn rules(before: State, after: State, edit _tx: saved_state.Tx) {
-    // No change that the server can make breaks the order of a run, or passes a breakpoint.
+    // No change that the server can make breaks the order of a run or of a session, splits a
+    // session between drivers, or passes a breakpoint.
     proved require if before.is_valid() { after.is_valid() }
 
     // Nor does one undo an upload, a release or an acknowledgment, until that's being dropped.
     proved require if before.is_valid() { after.keeps_progress(before) }
+
+    // Nor does one take a session or a request from a driver that's still connected.
+    proved require if before.is_valid() { sessions.stay(before, after) }
   }
 }
 
@@ -46,6 +50,11 @@ pub spec fn State.is_valid(self) -> Bool { @runs.is_valid(@traces) and sessions.
 
 pub spec fn State.keeps_progress(self, before: State) -> Bool {
   @traces.keeps_uploads(before.traces) and @runs.keeps_progress(before.runs)
+}
+
+// What a step within a change has to keep, if it starts from a valid state and no driver joins.
+pub spec fn State.goes_on_from(self, before: State) -> Bool {
+  @is_valid() and sessions.stay_and_none_join(before, self)
 }
 
 // Whether all that's saved is as it was in `before`, except that requests were released.

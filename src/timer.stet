@@ -28,12 +28,12 @@ fn serve_next_alarm() {
 fn earliest_alarm(state: State) -> MonotonicTime? { state.alarms.all().values().min() }
 
 fn advance_due_runs(edit state: State, now: MonotonicTime) {
-  claim if succeeds and (old state).is_valid() { state.is_valid() }
+  claim if succeeds and (old state).is_valid() { state.goes_on_from(old state) }
   claim state.only_released_since(old state)
 
   due = state.alarms.all().to_list().filter(((_, time)) => time <= now)
   for (run, _) in due.sorted_by(((_, time)) => time).first_items(max_runs_per_change) {
-    invariant if (old state).is_valid() { state.is_valid() }
+    invariant if (old state).is_valid() { state.goes_on_from(old state) }
     invariant state.only_released_since(old state)
 
     replay.advance(edit state, run, now)
