@@ -151,10 +151,23 @@ pub fn Crew.holder(self, run: Name, number: Number) -> DriverId? {
 
 pub fn Crew.finish(edit self, run: Name, number: Number) { @deliveries.remove((run, number)) }
 
-// Returns the driver's first open request after that turn.
-pub fn Crew.delivery_after(self, id: DriverId, turn: Int) -> (Number, Delivery)? {
-  later = @deliveries.all_by(it => it.turn).under(id).after((id, turn)).limit(1).to_list()
-  ((_, number), delivery) = try later.first()
+// Returns the driver's first open request after that turn, if it's still connected.
+pub fn Crew.delivery_after(self, run: Name, id: DriverId, turn: Int) -> (Number, Delivery)? {
+  claim if result is some((number, first)) {
+    @delivery(run, number) == first and first.driver == id and first.turn > turn
+  }
+
+  claim every other: Number {
+    if @delivery(run, other) is some(waiting) and waiting.driver == id and waiting.turn > turn {
+      result is some((_, first)) and first.turn <= waiting.turn
+    }
+  }
+
+  if not @drivers.has((run, id)) { return none }
+  later = @deliveries.all_by(it => it.turn).after((id, turn)).limit(1).to_list()
+  ((its_run, number), delivery) = try later.first()
+  if delivery.driver != id { return none }
+  if its_run != run { panic("a driver has just one run") }
   (number, delivery)
 }
 

@@ -9,9 +9,9 @@ fn crew_of(size: Int) -> Crew {
 }
 
 // Returns the numbers of a driver's requests, in the order that it gets them.
-fn Crew.line_of(self, id: DriverId) -> List<Int> {
+fn Crew.line_of(self, id: DriverId, run: Name = "r") -> List<Int> {
   var numbers = List<Int>(), turn = 0
-  while @delivery_after(id, turn) is some((number, delivery)) {
+  while @delivery_after(run, id, turn) is some((number, delivery)) {
     numbers.push(number)
     turn = delivery.turn
   }
@@ -67,7 +67,8 @@ test "a driver gets only its own run's requests" {
   crew.assign("r", 1, "ann", false)
   crew.assign("r", 2, "bo", false)
   crew.assign("r2", 3, "ann", false)
-  expect crew.line_of(1) == [1, 2] and crew.line_of(2) == [3]
+  expect crew.line_of(1) == [1, 2] and crew.line_of(2, "r2") == [3]
+  expect crew.line_of(2) == []
 
   crew.dismiss_all("r")
   expect crew.size("r") == 0 and crew.size("r2") == 1

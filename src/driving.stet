@@ -69,7 +69,7 @@ pub fn serve(edit connection: listener.Connection, run: Name) {
 fn Sent.take_new_requests(edit self, state: State, seat: Seat) -> List<u8> {
   var lines = List<u8>()
   while lines.size < max_write_size {
-    (number, delivery) = state.crew.delivery_after(seat.id, @last_turn) else break
+    (number, delivery) = replay.next_to_send(state, seat.run, seat.id, @last_turn) else break
     trace = state.runs.run(seat.run).trace
     session = state.traces.request(trace, number).session
     lines.extend("{if delivery.is_repeat { "REPEAT" } else { "REQUEST" }} {number} {session} ")

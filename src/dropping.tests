@@ -44,7 +44,7 @@ test "what's half dropped can't be used, and then its name starts afresh" {
   // These are the late sweeps of a second client that was dropping the old ones.
   expect not sweep(edit state, :run("r"), 9) and not sweep(edit state, :trace("t"), 9)
   expect state.runs.open_count("r") == 3 and state.traces.trace("t").size == 3
-  expect state.crew.delivery_after(3, 0) is some((1, first)) and not first.is_repeat
+  expect state.crew.delivery_after("r", 3, 0) is some((1, first)) and not first.is_repeat
 }
 
 test "dropping a run dismisses its drivers, and frees its trace" with scenarios {

@@ -1,5 +1,5 @@
 // Moves a run forward, by handing its requests to its drivers. Nothing here waits.
-import ./crew { DriverId }
+import ./crew { Delivery, DriverId }
 import ./pace { Speed, TraceClock }
 import ./report { Observation }
 import ./runs { Release }
@@ -32,6 +32,52 @@ pub fn leave(edit state: State, name: Name, id: DriverId, now: MonotonicTime) {
   state.crew.leave(name, id)
   _ = state.playbacks.update(name, playback => { playback.resending_after = 0 })
   state.alarms.put(name, now)
+}
+
+// Returns what to send a driver next, if it has been sent all its requests up to that turn.
+pub fn next_to_send(state: State, name: Name, id: DriverId, turn: Int) -> (Number, Delivery)? {
+  claim if state.is_valid() and result is some((number, _)) {
+    is_safe_to_send(state, name, id, turn, number)
+  }
+
+  // It skips none of the driver's requests.
+  claim every other: Number {
+    if state.is_valid()
+        and state.crew.delivery(name, other) is some(waiting)
+        and waiting.driver == id
+        and waiting.turn > turn {
+      result is some((number, next)) and (number == other or next.turn < waiting.turn)
+    }
+  }
+
+  state.crew.delivery_after(name, id, turn)
+}
+
+// The spec's three rules, as they look to a driver that's about to be sent this request.
+spec fn is_safe_to_send(state: State, name: Name, id: DriverId, turn: Int, number: Number) -> Bool {
+  state.runs.runs.row(name) is some(run)
+    and state.traces.requests.row((run.trace, number)) is some(request)
+    and not state.runs.is_acknowledged(name, number)
+    and state.crew.has_session(name, id, request.session)
+    and (every stop: Number {
+      if state.runs.has_breakpoint(name, stop) { number < stop }
+    })
+    // Any that's still to be acknowledged overlapped it or comes later. And if that one is earlier
+    // in the same session, this driver has been sent it.
+    and every other: Number {
+      if state.traces.requests.row((run.trace, other)) is some(pending)
+          and not state.runs.is_acknowledged(name, other) {
+        pending.finish >= request.start
+          and if other < number {
+            pending.finish > request.start
+              and if pending.session == request.session {
+                state.crew.delivery(name, other) is some(sent)
+                  and sent.driver == id
+                  and sent.turn <= turn
+              }
+          }
+      }
+    }
 }
 
 // The caller advances the run afterward, once for a whole batch.

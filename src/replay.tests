@@ -23,7 +23,7 @@ fn started(settings: Settings) -> State {
 // Returns a driver's requests in the order that it gets them, with a star after each repeat.
 fn line_of(state: State, id: DriverId) -> Text {
   var words = List<Text>(), turn = 0
-  while state.crew.delivery_after(id, turn) is some((number, delivery)) {
+  while next_to_send(state, "r", id, turn) is some((number, delivery)) {
     words.push(if delivery.is_repeat { "{number}*" } else { "{number}" })
     turn = delivery.turn
   }

@@ -300,6 +300,16 @@ pub fn Runs.first_open(self, name: Name, skipped: Count = 0) -> Number? {
 }
 
 pub fn Runs.is_done(self, name: Name) -> Bool {
+  // A run is never done while it has skipped a request.
+  claim if result {
+    @runs.row(name) is some(run)
+      and every number: Number { number > run.size or @is_acknowledged(name, number) }
+  }
+
+  claim if @is_live(name) and @runs.row(name) is some(run) and run.released == run.size {
+    result or any number: Number { @is_open(name, number) }
+  }
+
   run = @run(name) catch _ { return false }
   run.released == run.size and @first_open(name) is none
 }
