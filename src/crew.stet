@@ -57,6 +57,8 @@ pub spec fn Crew.is_connected(self, run: Name, id: DriverId) -> Bool {
   @drivers.row((run, id)) is not none
 }
 
+pub spec fn Crew.connected_count(self, run: Name) -> Int { @drivers.count_in(:under(run)) }
+
 pub spec fn Crew.turns(self, run: Name, id: DriverId) -> Int {
   @drivers.row((run, id))?.turns else 0
 }

@@ -108,6 +108,11 @@ pub fn advance(edit state: State, name: Name, now: MonotonicTime) {
   claim if succeeds and (old state).is_valid() { state.goes_on_from(old state) }
   claim state.only_released_since(old state)
 
+  // Given its drivers, a run is never left stuck. Handing over is finished, or goes on at once.
+  claim if succeeds and (old state).is_valid() and has_its_drivers(old state, name) {
+    is_left_until(state, name, state.alarms.row(name), now)
+  }
+
   if state.runs.is_done(name) { return stop(edit state, name) }
 
   var playback = state.playbacks.get(name) else Playback {}
@@ -117,6 +122,16 @@ pub fn advance(edit state: State, name: Name, now: MonotonicTime) {
   }
 
   state.playbacks.put(name, playback)
+}
+
+spec fn has_its_drivers(state: State, name: Name) -> Bool {
+  state.runs.runs.row(name) is some(run)
+    and state.crew.connected_count(name) >= run.settings.drivers
+}
+
+spec fn is_left_until(state: State, name: Name, alarm: MonotonicTime?, now: MonotonicTime) -> Bool {
+  (alarm == now or sessions.all_have_drivers(state, name))
+    and (alarm is not none or state.runs.has_to_wait(state.traces, name))
 }
 
 pub fn stop(edit state: State, name: Name) {
@@ -135,7 +150,9 @@ fn hand_out(
   claim if succeeds
       and (old state).is_valid()
       and sessions.has_resent(old state, name, old playback.resending_after) {
-    state.goes_on_from(old state) and sessions.has_resent(state, name, playback.resending_after)
+    state.goes_on_from(old state)
+      and sessions.has_resent(state, name, playback.resending_after)
+      and if has_its_drivers(old state, name) { is_left_until(state, name, result, now) }
   }
 
   claim state.only_released_since(old state)
@@ -185,6 +202,9 @@ fn release_next(edit state: State, name: Name, time: Micros) -> Release {
   }
 
   claim state.only_released_since(old state)
+  claim if succeeds and (old state).is_valid() and result is :held | :none_left {
+    state.runs.has_to_wait(state.traces, name)
+  }
 
   release = state.runs.release_next(state.traces, name, time)
   if release is :released(number, request) {

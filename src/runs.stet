@@ -220,19 +220,15 @@ pub fn Runs.release_next(edit self, traces: Traces, name: Name, time: Micros) ->
   // Releasing a request doesn't acknowledge one, or remove a breakpoint.
   claim @only_released_since(old self)
 
-  // **Overlaps.** Only a breakpoint, or an open request that it didn't overlap, holds one back.
-  claim if succeeds and (old self).is_valid(traces) and result is not :released(_, _) {
-    @runs.row(name) is some(run)
-      and (run.released == run.size
-        or (traces.requests.row((run.trace, run.released + 1)) is some(next)
-          and (next.start > time
-            or @breakpoints.row((name, run.released + 1)) is not none
-            or any other: Number {
-              @open.row((name, other)) is not none
-                and traces.requests.row((run.trace, other)) is some(earlier)
-                and other <= run.released
-                and earlier.finish <= next.start
-            })))
+  // Nothing else holds it back.
+  claim if succeeds and (old self).is_valid(traces) {
+    match result {
+      :released(_, _) => true
+      :held | :none_left => @has_to_wait(traces, name)
+      :early => @runs.row(name) is some(run)
+        and traces.requests.row((run.trace, run.released + 1)) is some(next)
+        and next.start > time
+    }
   }
 
   run = @run(name)
@@ -247,6 +243,20 @@ pub fn Runs.release_next(edit self, traces: Traces, name: Name, time: Micros) ->
   @open.insert((name, number), Open { finish: request.finish })
   @runs.put(name, Run { ..run, released: number })
   :released(number, request)
+}
+
+// **Overlaps.** A run waits only at its end, at a breakpoint, or for an open request that the next
+// one didn't overlap.
+pub spec fn Runs.has_to_wait(self, traces: Traces, name: Name) -> Bool {
+  @runs.row(name) is some(run)
+    and (run.released == run.size
+      or @has_breakpoint(name, run.released + 1)
+      or (traces.requests.row((run.trace, run.released + 1)) is some(next) and any other: Number {
+        @is_open(name, other)
+          and other <= run.released
+          and traces.requests.row((run.trace, other)) is some(earlier)
+          and earlier.finish <= next.start
+      }))
 }
 
 fn Runs.has_open_finished_by(self, name: Name, time: Micros) -> Bool {
