@@ -23,6 +23,7 @@
 - A new session goes to the driver that has been given the fewest so far, and stays until that connection ends. Nothing is moved to even out the load, so set `drivers=` to keep the first one back after a crash from getting every active session.
 - A driver that pings but never acknowledges holds up its run until it's stopped, or the run is dropped.
 - While the next request is held back, the trace's clock stops at its start. So a delay shifts the rest of the run, and isn't made up for by a burst.
+- If the server itself is late, as when its disk is full, it makes up a quarter of a second at most. The rest of that delay shifts the run too.
 - After a restart, a run that wasn't paused goes on as soon as it has its drivers. The gap before its next request is waited out again in full.
 - Requests before a breakpoint still go out, are repeated and can be acknowledged while the run is paused.
 - A driver can acknowledge only what it was sent on its current connection, and only once.

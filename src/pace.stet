@@ -4,6 +4,10 @@ import ./terms { max_micros, Micros }
 pub type Percent = Int where 1 <= it <= 100_000_000
 pub type Speed = percent(Percent) | max
 
+// How much lateness of its own the server makes up for. It's far more than a timer or a write to
+// the disk usually adds, so that those don't slow a run down.
+const max_catch_up = 250ms
+
 // A run's place in its trace's time, which was `reading` at the real time `since`.
 pub data TraceClock { reading: Micros, since: MonotonicTime }
 
@@ -36,6 +40,12 @@ pub fn TraceClock.due(self, speed: Speed, start: Micros) -> MonotonicTime {
 // meantime would go out in one burst, which the trace never had.
 pub fn TraceClock.stopped_at(self, speed: Speed, start: Micros, now: MonotonicTime) -> TraceClock {
   if @read(speed, now) > start { TraceClock { reading: start, since: now } } else { self }
+}
+
+// The server itself can hold a request back too, as when its disk is full. The clock then stays
+// just ahead of that request's start, so that the rest of the delay shifts the run.
+pub fn TraceClock.kept_near(self, speed: Speed, start: Micros, now: MonotonicTime) -> TraceClock {
+  if now - @since <= max_catch_up { self } else { @stopped_at(speed, start, now - max_catch_up) }
 }
 
 // Returns a clock that can go on from `now` at any speed. `start` is the next request's.

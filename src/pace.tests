@@ -20,3 +20,17 @@ test "a request is due at the first moment that the clock has reached its start"
   expect clock.read(:percent(percent), due) >= start
   expect clock.read(:percent(percent), due - 1us) < start
 }
+
+test "a quarter of a second of lateness is made up for, and no more" {
+  since = Clock.monotonic()
+  clock = TraceClock { reading: 0, since }
+  for (late, reading) in [
+    (0s, 2_000_000),
+    (250ms, 2_500_000),
+    (251ms, 2_500_000),
+    (1h, 2_500_000),
+  ] {
+    now = since + 1s + late
+    expect clock.kept_near(:percent(200), 2_000_000, now).read(:percent(200), now) == reading
+  }
+}

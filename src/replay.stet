@@ -181,6 +181,7 @@ fn hand_out(
     start = try state.runs.next_start(state.traces, name)
     var clock = playback.clock else start_clock(state, name, now)
     if playback.is_held { clock = clock.stopped_at(settings.speed, start, now) }
+    clock = clock.kept_near(settings.speed, start, now)
     playback.clock = clock
 
     release = release_next(edit state, name, clock.read(settings.speed, now))

@@ -1,5 +1,7 @@
 // When requests reach a driver of the real server.
-import server/scenarios { checkpoint, close, power_loss, start, wait, write_bytes_until }
+import server/scenarios {
+  checkpoint, close, power_loss, set_disk_fault, start, wait, write_bytes_until,
+}
 import ./scenes { create_run, receive, send, with_server }
 
 with scenarios
@@ -85,5 +87,21 @@ test "a restart doesn't cut a gap short" {
     since = checkpoint().at
     expect send("driver", "DRIVE r") == "OK\nREPEAT 1 a A"
     expect_at(since, 4_000, "REQUEST 2 b B")
+  })
+}
+
+test "time that's lost to a full disk isn't made up for by a burst" {
+  with_server(() => {
+    create_run(overlapping)
+    _ = begin()
+    set_disk_fault(:full)
+    expect receive("driver", 20s) == ""
+
+    set_disk_fault(:ok)
+    expect receive("driver", 2s) == "REQUEST 2 b B"
+
+    // The clock is left a quarter of a second ahead, less the few milliseconds that saving took.
+    since = checkpoint().at - 150
+    expect_at(since - 5, 3_750, "REQUEST 3 c C")
   })
 }
