@@ -113,6 +113,13 @@ pub fn advance(edit state: State, name: Name, now: MonotonicTime) {
     is_left_until(state, name, state.alarms.row(name), now)
   }
 
+  claim if succeeds and (old state).playbacks.row(name)?.clock is some(was) {
+    keeps_pace(old state, state, name, was, now)
+      and if state.playbacks.row(name) is some(playback) {
+        is_no_faster(old state, name, was, playback.clock)
+      }
+  }
+
   if state.runs.is_done(name) { return stop(edit state, name) }
 
   var playback = state.playbacks.get(name) else Playback {}
@@ -122,6 +129,31 @@ pub fn advance(edit state: State, name: Name, now: MonotonicTime) {
   }
 
   state.playbacks.put(name, playback)
+}
+
+// **Speed.** Nothing was released that the run's clock couldn't have reached by now.
+spec fn keeps_pace(
+  before: State,
+  after: State,
+  name: Name,
+  clock: TraceClock,
+  now: MonotonicTime,
+) -> Bool {
+  every number: Number {
+    if before.runs.runs.row(name) is some(was)
+        and after.runs.runs.row(name) is some(run)
+        and was.released < number <= run.released {
+      before.traces.requests.row((was.trace, number)) is some(request)
+        and clock.reaches(was.settings.speed, request.start, now)
+    }
+  }
+}
+
+// Nor has that clock been set ahead, or thrown away.
+spec fn is_no_faster(before: State, name: Name, was: TraceClock, clock: TraceClock?) -> Bool {
+  before.runs.runs.row(name) is some(run)
+    and clock is some(kept)
+    and kept.never_beats(was, run.settings.speed)
 }
 
 spec fn has_its_drivers(state: State, name: Name) -> Bool {
@@ -157,6 +189,11 @@ fn hand_out(
 
   claim state.only_released_since(old state)
 
+  claim if succeeds and (old playback).clock is some(was) {
+    keeps_pace(old state, state, name, was, now)
+      and is_no_faster(old state, name, was, playback.clock)
+  }
+
   settings = state.runs.run(name).settings
   if state.crew.size(name) < settings.drivers {
     playback.is_held = true
@@ -170,6 +207,10 @@ fn hand_out(
     }
 
     invariant state.only_released_since(old state)
+    invariant if (old playback).clock is some(was) {
+      keeps_pace(old state, state, name, was, now)
+        and is_no_faster(old state, name, was, playback.clock)
+    }
 
     // Repeats come first, or a session's new driver would get its requests out of order.
     if playback.resending_after is some(skipped) {
@@ -205,6 +246,14 @@ fn release_next(edit state: State, name: Name, time: Micros) -> Release {
   claim state.only_released_since(old state)
   claim if succeeds and (old state).is_valid() and result is :held | :none_left {
     state.runs.has_to_wait(state.traces, name)
+  }
+
+  claim every number: Number {
+    if (old state).runs.runs.row(name) is some(was)
+        and state.runs.runs.row(name) is some(run)
+        and was.released < number <= run.released {
+      state.traces.requests.row((was.trace, number)) is some(request) and request.start <= time
+    }
   }
 
   release = state.runs.release_next(state.traces, name, time)

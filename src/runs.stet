@@ -211,6 +211,8 @@ pub fn Runs.release_next(edit self, traces: Traces, name: Name, time: Micros) ->
       and request.start <= time
   }
 
+  claim if fails or result is not :released(_, _) { identical(self, old self) }
+
   // That's the only one that it opens.
   claim every any_run: Name, other: Number {
     is_target = succeeds and any_run == name and result is :released(number, _) and other == number
