@@ -1,40 +1,84 @@
-// Plays generated traces and events against the real server, and checks all that the drivers get
-// against a slow model. The model is written from the spec, and calls none of the server's code.
+// Plays generated traces and events against the real server, and checks all that the drivers and
+// the engineer get against a slow model. The model is written from the spec, and calls none of the
+// server's code.
 import server/scenarios { close, power_loss, start, wait }
 import ./scenes { create_run, receive, send, with_server }
 
 // Small ranges make ties and overlaps common.
 type Small = Int where 0 <= it <= 2
 type Pick = Int where 0 <= it <= 7
-data Shape { gap: Small, length: Pick, session: Small, departs: Bool }
+
+const unit = 10_000_000  // of a trace's times, in microseconds
+const tolerance = 500
+
+// How much longer a request takes in the replay than it did in the trace.
+table Drift | micros: Int {
+  exact     | 0
+  just_slow | 500
+  too_slow  | 501
+  just_fast | -500
+  too_fast  | -501
+}
+
+data Shape { gap: Small, length: Pick, session: Small, departs: Bool, drift: Drift }
 type Shapes = List<Shape> where it.size <= 7
 
-type Event = toggle_driver(Small) | acknowledge(Pick) | set_breakpoint(Pick) | resume | crash
-type Events = List<Event> where it.size <= 20
+type Event =
+  | toggle_driver(Small)
+  | acknowledge(Pick)
+  | acknowledge_wrongly(Small, Pick)
+  | set_breakpoint(Pick)
+  | clear_breakpoint(Pick)
+  | pause
+  | resume
+  | crash
+
+type Events = List<Event> where it.size <= 30
 
 data Entry {
+  number: Int,
   start: Int,
   finish: Int,
   session: Int,
-  departs: Bool,
+  outcome: Text,  // This and `took` are what its driver will say.
+  took: Int,
   has_breakpoint: Bool = false,
   was_sent: Bool = false,
   holder: Int? = none,
   is_acknowledged: Bool = false,
 }
 
-data Model { entries: List<Entry>, drivers: Set<Int> = Set(), owners: Map<Int, Int> = Map() }
+data Model {
+  entries: List<Entry>,
+  needed_drivers: Int,
+  released: Int = 0,
+  drivers: Set<Int> = Set(),
+  owners: Map<Int, Int> = Map(),
+}
 
-fn Model.new(shapes: [Shape]) -> Model {
+fn Model.new(shapes: [Shape], needed_drivers: Int) -> Model {
   var entries = List<Entry>(), start = 0
-  for Shape { gap, length, session, departs } in shapes {
-    start += gap
-    entries.push(Entry { start, finish: start + length, session, departs })
+  for index, Shape { gap, length, session, departs, drift } in shapes {
+    start += gap * unit
+    entries.push(Entry {
+      number: index + 1,
+      start,
+      finish: start + length * unit,
+      session,
+      outcome: if departs { "failed-{index + 1}" } else { "ok" },
+      took: max(length * unit + drift.micros, 0),
+    })
   }
 
   entries[0].has_breakpoint = true
-  Model { entries }
+  Model { entries, needed_drivers }
 }
+
+// ## What should happen
+
+fn Model.has_its_drivers(self) -> Bool { @drivers.size >= @needed_drivers }
+fn Model.is_done(self) -> Bool { @entries.all(entry => entry.is_acknowledged) }
+fn Model.is_paused(self) -> Bool { @entries.get(@released)?.has_breakpoint == true }
 
 fn Model.may_go_out(self, index: Int) -> Bool {
   not @entries[..index + 1].any(entry => entry.has_breakpoint)
@@ -43,11 +87,60 @@ fn Model.may_go_out(self, index: Int) -> Bool {
     )
 }
 
+// Nothing that may go out is kept back.
+fn Model.release(edit self) {
+  if not @has_its_drivers() { return }
+  @released = @entries.count(entry => @may_go_out(entry.number - 1))
+}
+
+fn Model.status(self) -> Text {
+  phase = if @is_done() {
+    "done"
+  } else if @is_paused() {
+    "paused"
+  } else if @has_its_drivers() {
+    "running"
+  } else {
+    "waiting"
+  }
+
+  acknowledged = @entries.count(entry => entry.is_acknowledged)
+  oldest = number_or_dash(@entries[..@released].find_where(entry => not entry.is_acknowledged))
+  stop = number_or_dash(@entries.find_where(entry => entry.has_breakpoint))
+  counts = "size={@entries.size} released={@released} acknowledged={acknowledged}"
+  drivers = if @is_done() { 0 } else { @drivers.size }
+  "OK {phase} {counts} oldest={oldest} break={stop} drivers={drivers}"
+}
+
+fn number_or_dash(index: Int?) -> Text {
+  if index is some(at) { "{at + 1}" } else { "-" }
+}
+
+fn Model.report(self) -> Text {
+  settled = @entries.find_where(entry => not entry.is_acknowledged) else @entries.size
+  acknowledged = @entries.filter(entry => entry.is_acknowledged)
+  outcomes =
+    describe(acknowledged.filter(it => it.outcome != "ok"), it => "traced=ok replayed={it.outcome}")
+  timings = describe(
+    acknowledged.filter(it => (it.start + it.took - it.finish).abs() > tolerance),
+    it => "traced={it.finish - it.start} replayed={it.took}",
+  )
+  "OK 3\nsettled {settled} of {@entries.size}\noutcomes {outcomes}\ntimings {timings}"
+}
+
+fn describe(departed: [Entry], compare: fn(Entry) -> Text) -> Text {
+  first = departed.first() else return "departed=0"
+  place = "first={first.number} session=s{first.session} start={first.start}"
+  "departed={departed.size} {place} {compare(first)}"
+}
+
+// ## What does happen
+
 // Checks the lines that a driver got.
 fn Model.deliver(edit self, driver: Int, lines: [Str]) {
   for line in lines {
     if line == "DONE" {
-      expect @entries.all(entry => entry.is_acknowledged)
+      expect @is_done()
       @disconnect(driver)
       continue
     }
@@ -56,6 +149,7 @@ fn Model.deliver(edit self, driver: Int, lines: [Str]) {
     entry = copy @entries[index]
     expect line
       == "{if entry.was_sent { "REPEAT" } else { "REQUEST" }} {index + 1} s{entry.session} p"
+    expect @has_its_drivers() and index < @released
     expect @may_go_out(index) and not entry.is_acknowledged and entry.holder is none
     expect @owners.get_or_insert(entry.session, driver) == driver
     expect @entries[..index].all(earlier => {
@@ -77,41 +171,84 @@ fn Model.disconnect(edit self, driver: Int) {
 
 // Sends a driver's line, and checks its reply and whatever follows that.
 fn Model.ask(edit self, driver: Int, line: Str, expected: Str) {
+  @release()
   reply = send("driver {driver}", line)
   lines = reply.lines()
   expect lines.first() == expected
   @deliver(driver, lines[1..])
 }
 
+// Checks what the engineer is shown, and what has come to each driver unasked.
+fn Model.look(edit self) {
+  @release()
+  expect send("engineer", "STATUS r\nREPORT r") == "{@status()}\n{@report()}"
+  for driver in @drivers.keys() {
+    if @is_done() {
+      @deliver(driver, receive("driver {driver}").lines())
+      continue
+    }
+
+    // It mustn't take the PING to wake the connection.
+    unasked = send("driver {driver}", "PING").strip_suffix("PONG") else panic("PONG isn't last")
+    @deliver(driver, unasked.lines())
+  }
+
+  if @is_done() { expect @drivers.is_empty() }
+  if @has_its_drivers() {
+    expect @entries[..@released].all(entry => entry.is_acknowledged or entry.holder is not none)
+  }
+}
+
+// Sends an engineer's line, which is either carried out or refused for that reason.
+fn command(line: Str, is_allowed: Bool, refusal: Str) {
+  expect send("engineer", line) == if is_allowed { "OK" } else { "ERR {refusal}" }
+}
+
 fn Model.play(edit self, event: Event) {
   match event {
-    :toggle_driver(driver) if @drivers.has(driver) => @disconnect(driver)
+    :toggle_driver(driver) if @drivers.has(driver) => {
+      @disconnect(driver)
+      wait(50ms)
+    }
     :toggle_driver(driver) => {
       @drivers.add(driver)
       @ask(driver, "DRIVE r", "OK")
     }
     :acknowledge(pick) => {
-      held = List.filled_by(@entries.size, i => i).filter(i => @entries[i].holder is not none)
+      held = @entries.filter(entry => entry.holder is not none)
       if held.is_empty() { return }
-      index = held[pick % held.size]
-      driver = @entries[index].holder.take() else panic("it's held")
-      @entries[index].is_acknowledged = true
-      outcome = if @entries[index].departs { "failed" } else { "ok" }
-      @ask(driver, "ACK {index + 1} {outcome}", "OK {index + 1}")
+      Entry { number, outcome, took, .. } = held[pick % held.size]
+      driver = @entries[number - 1].holder.take() else panic("it's held")
+      @entries[number - 1].is_acknowledged = true
+      @ask(driver, "ACK {number} {outcome} {took}", "OK {number}")
+    }
+    :acknowledge_wrongly(driver, pick) => {
+      if not @drivers.has(driver) or @entries.get(pick)?.holder == driver { return }
+      @ask(driver, "ACK {pick + 1} wrong", "ERR unsent")
     }
     :set_breakpoint(pick) => {
       index = pick % @entries.size
-      is_too_late = @entries[index].was_sent
-      expect send("engineer", "BREAK r {index + 1}")
-        == if is_too_late { "ERR passed" } else { "OK" }
-      if not is_too_late { @entries[index].has_breakpoint = true }
+      command("BREAK r {index + 1}", index >= @released, "passed")
+      if index >= @released { @entries[index].has_breakpoint = true }
+    }
+    :clear_breakpoint(pick) => {
+      // Most picks find a breakpoint, if there is one.
+      index = @entries[pick % @entries.size..]
+          .first_where(it => it.has_breakpoint)
+          .map(it => it.number - 1)
+        else pick % @entries.size
+      command("CLEAR r {index + 1}", @entries[index].has_breakpoint, "missing")
+      @entries[index].has_breakpoint = false
+    }
+    :pause if @released == @entries.size => command("PAUSE r", false, "passed")
+    :pause => {
+      expect send("engineer", "PAUSE r") == "OK {@released + 1}"
+      @entries[@released].has_breakpoint = true
     }
     :resume => {
       index = @entries.find_where(entry => entry.has_breakpoint) else return
-      has_arrived = @entries[..index].all(entry => entry.was_sent)
-      expect send("engineer", "CONTINUE r {index + 1}")
-        == if has_arrived { "OK" } else { "ERR running" }
-      if has_arrived { @entries[index].has_breakpoint = false }
+      command("CONTINUE r {index + 1}", index == @released, "running")
+      if index == @released { @entries[index].has_breakpoint = false }
     }
     :crash => {
       power_loss()
@@ -122,36 +259,39 @@ fn Model.play(edit self, event: Event) {
     }
   }
 
-  wait(50ms)
-  for driver in @drivers.keys() { @deliver(driver, receive("driver {driver}", 100ms).lines()) }
-
-  // Nothing that may go out is kept back.
-  for index, entry in @entries {
-    if @drivers.is_empty() or not @may_go_out(index) { continue }
-    expect entry.is_acknowledged or entry.holder is not none
-  }
+  @look()
 }
 
-test "the server agrees with the model" (first: Shape, rest: Shapes, events: Events)
-    with scenarios {
+fn check(shapes: [Shape], needed_drivers: Int, events: [Event]) {
   with_server(() => {
-    var model = Model([first] + rest)
-    create_run(model.entries.map(it => "s{it.session} {it.start} {it.finish} ok p"), "speed=max")
-    for event in [Event.toggle_driver(0), :toggle_driver(1), :resume] + events { model.play(event) }
+    var model = Model(shapes, needed_drivers)
+    create_run(
+      model.entries.map(it => "s{it.session} {it.start} {it.finish} ok p"),
+      "speed=max tolerance={tolerance} drivers={needed_drivers}",
+    )
+    for driver in 0..max(needed_drivers, 2) { model.play(:toggle_driver(driver)) }
+
+    for event in [Event.resume] + events { model.play(event) }
 
     // Whatever happened, the run can be finished.
-    if model.drivers.is_empty() { model.play(:toggle_driver(0)) }
+    for driver in 0..needed_drivers {
+      if not model.drivers.has(driver) { model.play(:toggle_driver(driver)) }
+    }
+
     for _ in 0..model.entries.size {
       model.play(:resume)
       model.play(:acknowledge(7))
     }
 
-    expect model.drivers.is_empty() and send("engineer", "RUNS") == "OK 1\nr done t"
-    summary = match model.entries.find_where(entry => entry.departs) {
-      some(index) => "{model.entries.count(entry => entry.departs)} first={index + 1} "
-      none => "0\n"
-    }
-
-    expect send("engineer", "REPORT r").contains("outcomes departed={summary}")
+    expect model.is_done() and send("engineer", "RUNS") == "OK 1\nr done t"
   })
+}
+
+test "the server agrees with the model" (
+  first: Shape,
+  rest: Shapes,
+  extra_drivers: Small,
+  events: Events,
+) with scenarios {
+  check([first] + rest, 1 + extra_drivers, events)
 }
