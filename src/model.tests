@@ -1,7 +1,8 @@
 // Plays generated traces and events against the real server, and checks all that the drivers and
 // the engineer get against a slow model. The model is written from the spec, and calls none of the
 // server's code.
-import server/scenarios { close, power_loss, start, wait }
+import random
+import server/scenarios { checkpoint, close, power_loss, start, wait }
 import ./scenes { create_run, receive, send, with_server }
 
 // Small ranges make ties and overlaps common.
@@ -20,6 +21,14 @@ table Drift | micros: Int {
   too_fast  | -501
 }
 
+// Even the fastest of these leaves seconds between two starts, unless they're the same.
+table Speed | word: Str | percent: Int? {
+  normal    | "100%"    | 100
+  slow      | "50%"     | 50
+  fast      | "230%"    | 230
+  max       | "max"     | none
+}
+
 data Shape { gap: Small, length: Pick, session: Small, departs: Bool, drift: Drift }
 type Shapes = List<Shape> where it.size <= 7
 
@@ -31,6 +40,8 @@ type Event =
   | clear_breakpoint(Pick)
   | pause
   | resume
+  | set_speed(Speed)
+  | wait(Pick)
   | crash
 
 type Events = List<Event> where it.size <= 30
@@ -43,6 +54,7 @@ data Entry {
   outcome: Text,  // This and `took` are what its driver will say.
   took: Int,
   has_breakpoint: Bool = false,
+  allowed_at_release: Int = 0,
   was_sent: Bool = false,
   holder: Int? = none,
   is_acknowledged: Bool = false,
@@ -51,12 +63,18 @@ data Entry {
 data Model {
   entries: List<Entry>,
   needed_drivers: Int,
+  speed: Speed,
+  now: Int = 0,  // in milliseconds
+  // How much of the trace's time has to pass before the next request. It's none until the run has
+  // had its drivers since the server started.
+  gap_left: Int? = none,
+  allowed: Int = 0,  // How much of the trace's time the chosen speeds have allowed in all.
   released: Int = 0,
   drivers: Set<Int> = Set(),
   owners: Map<Int, Int> = Map(),
 }
 
-fn Model.new(shapes: [Shape], needed_drivers: Int) -> Model {
+fn Model.new(shapes: [Shape], needed_drivers: Int, speed: Speed) -> Model {
   var entries = List<Entry>(), start = 0
   for index, Shape { gap, length, session, departs, drift } in shapes {
     start += gap * unit
@@ -71,7 +89,7 @@ fn Model.new(shapes: [Shape], needed_drivers: Int) -> Model {
   }
 
   entries[0].has_breakpoint = true
-  Model { entries, needed_drivers }
+  Model { entries, needed_drivers, speed }
 }
 
 // ## What should happen
@@ -87,10 +105,35 @@ fn Model.may_go_out(self, index: Int) -> Bool {
     )
 }
 
-// Nothing that may go out is kept back.
+fn Model.next_gap(self) -> Int {
+  if @released == 0 or @released == @entries.size { return 0 }
+  @entries[@released].start - @entries[@released - 1].start
+}
+
+// Time that passes while the gap is used up is lost.
+fn Model.pass(edit self, ms: Int) {
+  passed = if @speed.percent is some(percent) { ms * 10 * percent } else { 100 * unit }
+  @now += ms
+  @allowed += passed
+  @gap_left = @gap_left.map(left => max(left - passed, 0))
+}
+
+// Nothing that may go out by now is kept back.
 fn Model.release(edit self) {
   if not @has_its_drivers() { return }
-  @released = @entries.count(entry => @may_go_out(entry.number - 1))
+  @gap_left = @gap_left else @next_gap()
+  @pass(0)
+  while @gap_left == 0 and @released < @entries.size and @may_go_out(@released) {
+    // No two requests go out closer together than the speeds in between allowed.
+    expect @entries[..@released].all(earlier => {
+      @entries[@released].start - earlier.start <= @allowed - earlier.allowed_at_release
+    })
+
+    @entries[@released].allowed_at_release = @allowed
+    @released += 1
+    @gap_left = @next_gap()
+    @pass(0)
+  }
 }
 
 fn Model.status(self) -> Text {
@@ -199,12 +242,36 @@ fn Model.look(edit self) {
   }
 }
 
+fn Model.catch_up(edit self) { @pass(checkpoint().at - @now) }
+
+// Lets at least that many milliseconds pass, and checks that each request goes out within a tenth
+// of a second of its time. An event takes up to a second of the scene's time, so this goes on until
+// no request will fall due during one, even if that raises the speed.
+fn Model.wait(edit self, ms: Int) {
+  @catch_up()
+  end = @now + ms
+  while @gap_left is some(left) and left > 0 and @speed.percent is some(percent) {
+    if left - max(end - @now, 0) * 10 * percent > unit / 3 { break }
+    due = @now + left.ceil_div(10 * percent)
+    wait(Duration.from_ms(due - 50 - @now))
+    expect send("engineer", "STATUS r") == @status()
+
+    @pass(due - @now)
+    @look()
+    @catch_up()
+  }
+
+  wait(Duration.from_ms(max(end - @now, 0)))
+  @catch_up()
+}
+
 // Sends an engineer's line, which is either carried out or refused for that reason.
 fn command(line: Str, is_allowed: Bool, refusal: Str) {
   expect send("engineer", line) == if is_allowed { "OK" } else { "ERR {refusal}" }
 }
 
 fn Model.play(edit self, event: Event) {
+  @wait(0)
   match event {
     :toggle_driver(driver) if @drivers.has(driver) => {
       @disconnect(driver)
@@ -250,7 +317,13 @@ fn Model.play(edit self, event: Event) {
       command("CONTINUE r {index + 1}", index == @released, "running")
       if index == @released { @entries[index].has_breakpoint = false }
     }
+    :set_speed(speed) => {
+      expect send("engineer", "SPEED r {speed.word}") == "OK"
+      @speed = speed
+    }
+    :wait(pick) => @wait((pick + 1) * 2_000)
     :crash => {
+      @gap_left = none
       power_loss()
       close("engineer")
       for driver in @drivers.keys() { @disconnect(driver) }
@@ -262,12 +335,12 @@ fn Model.play(edit self, event: Event) {
   @look()
 }
 
-fn check(shapes: [Shape], needed_drivers: Int, events: [Event]) {
+fn check(shapes: [Shape], needed_drivers: Int, speed: Speed, events: [Event]) {
   with_server(() => {
-    var model = Model(shapes, needed_drivers)
+    var model = Model(shapes, needed_drivers, speed)
     create_run(
       model.entries.map(it => "s{it.session} {it.start} {it.finish} ok p"),
-      "speed=max tolerance={tolerance} drivers={needed_drivers}",
+      "speed={speed.word} tolerance={tolerance} drivers={needed_drivers}",
     )
     for driver in 0..max(needed_drivers, 2) { model.play(:toggle_driver(driver)) }
 
@@ -279,6 +352,8 @@ fn check(shapes: [Shape], needed_drivers: Int, events: [Event]) {
     }
 
     for _ in 0..model.entries.size {
+      while (model.gap_left else 0) > 0 { model.play(:wait(7)) }
+
       model.play(:resume)
       model.play(:acknowledge(7))
     }
@@ -291,7 +366,42 @@ test "the server agrees with the model" (
   first: Shape,
   rest: Shapes,
   extra_drivers: Small,
+  speed: Speed,
   events: Events,
 ) with scenarios {
-  check([first] + rest, 1 + extra_drivers, events)
+  check([first] + rest, 1 + extra_drivers, speed, events)
+}
+
+// Generated lists are mostly short, and rule 6 takes several gaps and several events to break.
+test "the server keeps to the model's pace through a long run" (seed: u64) with scenarios {
+  set_time_limit(120s)
+  var rng = random.new(seed)
+  shapes = List.filled_by(12, _ => Shape {
+    gap: rng.below(3),
+    length: rng.below(8),
+    session: rng.below(3),
+    departs: rng.below(4) == 0,
+    drift: Drift.all[rng.below(Drift.all.size)],
+  })
+
+  check(shapes, 1 + rng.below(2), :normal, List.filled_by(60, _ => draw_event(edit rng)))
+}
+
+fn draw_event(edit rng: random.Rng) -> Event {
+  pick: Pick = rng.below(8)
+  match rng.below(20) {
+    0..=4 => :wait(pick)
+    5..=8 => :acknowledge(pick)
+    9..=12 => :toggle_driver(pick % 2)
+    13..=14 => :set_speed(Speed.all[pick % Speed.all.size])
+    15 => :pause
+    16 => :clear_breakpoint(pick)
+    17..=18 => :resume
+    else => :crash
+  }
+}
+
+test "a run that has lost its drivers doesn't hurry once they're back" with scenarios {
+  shape = Shape { gap: 1, length: 7, session: 0, departs: false, drift: :exact }
+  check([shape; 3], 2, :normal, [:toggle_driver(1), :wait(7), :toggle_driver(1), :wait(7)])
 }
