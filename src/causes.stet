@@ -64,7 +64,7 @@ spec fn explains_breakpoints(cause: Cause?, before: State, after: State) -> Bool
 }
 
 // **Acknowledgments.** A request counts as acknowledged only by an ACK that names it, from the
-// driver that had it.
+// driver that had it. If that says it departed, the first departure is no later than it.
 spec fn explains_acknowledgments(cause: Cause?, before: State, after: State) -> Bool {
   every name: Name, number: Number {
     if after.runs.is_live(name)
@@ -73,7 +73,11 @@ spec fn explains_acknowledgments(cause: Cause?, before: State, after: State) -> 
       cause is some(:acknowledgments(run, driver, observations))
         and run == name
         and before.crew.delivery(name, number)?.driver == driver
-        and any observed in observations { observed is some((named, _)) and named == number }
+        and any observed in observations {
+          observed is some((named, seen))
+            and named == number
+            and after.runs.reports(after.traces, name, number, seen)
+        }
     }
   }
 }

@@ -108,7 +108,12 @@ fn Sent.observe_all(edit self, batch: [Acknowledgment]) -> List<Observed> {
 
 spec fn are_from(observations: [Observed], batch: [Acknowledgment]) -> Bool {
   every index, observed in observations {
-    if observed is some((number, _)) { index < batch.size and batch[index].number == number }
+    if observed is some((number, seen)) {
+      batch.get(index) is some(said)
+        and said.number == number
+        and said.outcome == seen.outcome
+        and (said.took is none or said.took == seen.took)
+    }
   }
 }
 
@@ -189,7 +194,11 @@ spec fn only_acknowledged(
           and not before.runs.is_acknowledged(name, number) {
         name == run
           and before.crew.delivery(name, number)?.driver == id
-          and any observed in observations { observed is some((named, _)) and named == number }
+          and any observed in observations {
+            observed is some((named, seen))
+              and named == number
+              and after.runs.reports(after.traces, name, number, seen)
+          }
       }
     }
 }

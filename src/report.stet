@@ -31,6 +31,8 @@ pub fn Report.record(
     @timings.adds_to(old @timings, number, seen)
   }
 
+  claim @follows(old self)
+
   if seen.outcome != request.outcome { @outcomes.add(number, seen) }
   if (seen.took - request.duration()).abs() > tolerance { @timings.add(number, seen) }
 }
@@ -42,6 +44,34 @@ spec fn Departures.adds_to(self, before: Departures, number: Number, seen: Obser
     and first <= number
     and (if before.first is some((previous, _)) { first <= previous })
     and (@first == before.first or @first == (number, seen))
+}
+
+// Whether the request is no earlier than the first departure, in each way that it departed.
+pub spec fn Report.covers(
+  self,
+  number: Number,
+  request: Request,
+  seen: Observation,
+  tolerance: Micros,
+) -> Bool {
+  (seen.outcome == request.outcome or @outcomes.begin_by(number))
+    and ((seen.took - (request.finish - request.start)).abs() <= tolerance
+      or @timings.begin_by(number))
+}
+
+spec fn Departures.begin_by(self, number: Number) -> Bool {
+  @first is some((first, _)) and first <= number
+}
+
+// Whether each first departure is as it was, or has given way to an earlier one.
+pub spec fn Report.follows(self, before: Report) -> Bool {
+  @outcomes.follow(before.outcomes) and @timings.follow(before.timings)
+}
+
+spec fn Departures.follow(self, before: Departures) -> Bool {
+  if before.first is some((previous, _)) {
+    @first == before.first or (@first is some((first, _)) and first < previous)
+  }
 }
 
 fn Departures.add(edit self, number: Number, seen: Observation) {

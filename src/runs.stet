@@ -59,7 +59,11 @@ pub fn Runs.run(self, name: Name) -> Run {
 // ## What's always true
 
 pub spec fn Runs.is_valid(self, traces: Traces) -> Bool {
-  traces.is_valid() and @agrees_with(traces) and @keeps_order(traces) and @respects_breakpoints()
+  traces.is_valid()
+    and @agrees_with(traces)
+    and @keeps_order(traces)
+    and @respects_breakpoints()
+    and @reports_only_departures(traces)
 }
 
 // **Order.** If a request has gone out, every one that finished before it has been acknowledged.
@@ -84,6 +88,37 @@ spec fn Runs.respects_breakpoints(self) -> Bool {
       @runs.row(name) is some(run) and run.released < number
     }
   }
+}
+
+// **Report.** A first departure is of an acknowledged request, which did depart from the trace.
+spec fn Runs.reports_only_departures(self, traces: Traces) -> Bool {
+  every name: Name {
+    if @runs.row(name) is some(run) {
+      (if run.report.outcomes.first is some((number, seen)) {
+        @is_acknowledged(name, number)
+          and traces.requests.row((run.trace, number)) is some(request)
+          and seen.outcome != request.outcome
+      })
+        and if run.report.timings.first is some((number, seen)) {
+          @is_acknowledged(name, number)
+            and traces.requests.row((run.trace, number)) is some(request)
+            and (seen.took - (request.finish - request.start)).abs() > run.settings.tolerance
+        }
+    }
+  }
+}
+
+// Whether the run's report takes account of what was seen of that request.
+pub spec fn Runs.reports(
+  self,
+  traces: Traces,
+  name: Name,
+  number: Number,
+  seen: Observation,
+) -> Bool {
+  @runs.row(name) is some(run)
+    and traces.requests.row((run.trace, number)) is some(request)
+    and run.report.covers(number, request, seen, run.settings.tolerance)
 }
 
 // Each run is of the whole of a sealed trace, and each open request has been released and has its
@@ -123,11 +158,12 @@ pub spec fn Runs.is_live(self, name: Name) -> Bool {
 
 // ## What no change does
 
-// **Progress.** A live run stays on its trace, and takes back no release and no acknowledgment.
+// **Progress.** A live run stays on its trace, and takes back no release and no acknowledgment. Its
+// first departures only give way to earlier ones.
 pub spec fn Runs.keeps_progress(self, before: Runs) -> Bool {
   (every name: Name {
     if before.runs.row(name) is some(was) and not was.is_dropping {
-      @runs.row(name) is some(run) and run.trace == was.trace and run.released >= was.released
+      @runs.row(name) is some(run) and run.follows(was)
     }
   })
     and every name: Name, number: Number {
@@ -137,7 +173,16 @@ pub spec fn Runs.keeps_progress(self, before: Runs) -> Bool {
     }
 }
 
-// Whether nothing has happened to any run since `before`, except that requests were released.
+spec fn Run.follows(self, before: Run) -> Bool {
+  @trace == before.trace
+    and @settings.tolerance == before.settings.tolerance
+    and @released >= before.released
+    and @report.follows(before.report)
+}
+
+// ## What the steps of a change keep
+
+// Whether the runs have gone on from `before` with their breakpoints and acknowledgments unchanged.
 pub spec fn Runs.only_released_since(self, before: Runs) -> Bool {
   identical(@breakpoints, before.breakpoints)
     and @has_same_runs_as(before)
@@ -146,7 +191,7 @@ pub spec fn Runs.only_released_since(self, before: Runs) -> Bool {
     }
 }
 
-// The same, except that requests were acknowledged.
+// The same, but there may be more acknowledgments.
 pub spec fn Runs.only_acknowledged_since(self, before: Runs) -> Bool {
   identical(@breakpoints, before.breakpoints)
     and @has_same_runs_as(before)
@@ -160,10 +205,8 @@ spec fn Runs.has_same_runs_as(self, before: Runs) -> Bool {
   every name: Name {
     match before.runs.row(name) {
       none => @runs.row(name) is none
-      some(was) => @runs.row(name) is some(run)
-        and run.trace == was.trace
-        and run.is_dropping == was.is_dropping
-        and run.released >= was.released
+      some(was) =>
+        @runs.row(name) is some(run) and run.follows(was) and run.is_dropping == was.is_dropping
     }
   }
 }
@@ -276,6 +319,7 @@ pub fn Runs.acknowledge(edit self, traces: Traces, name: Name, number: Number, s
   claim if (old self).is_valid(traces) { @is_valid(traces) }
 
   claim @only_acknowledged_since(old self)
+  claim if succeeds { @reports(traces, name, number, seen) }
 
   // It acknowledges that request, and no other.
   claim every any_run: Name, other: Number {
