@@ -1,12 +1,13 @@
-// A breakpoint is lifted, a request is acknowledged, or something is dropped only because a client
-// said so. `act_on` makes those changes, and is proved to do no more than it was told. Every other
-// change is proved to do none of those things (see src/state.stet).
+// A breakpoint is lifted, a request is acknowledged, a speed is changed or something is dropped
+// only because a client said so. `act_on` makes those changes, and is proved to do no more than it
+// was told. Every other change is proved to do none of those things (see src/state.stet).
 import server/rules
 import ./commands
 import ./crew { DriverId }
 import ./driving { Observed }
 import ./dropping { Target }
 import ./protocol { Change }
+import ./runs { Settings }
 import ./sessions
 import ./state { database, State }
 import ./terms { Name, Number }
@@ -46,6 +47,7 @@ pub spec fn justifies(cause: Cause?, before: State, after: State) -> Bool {
       and sessions.stay(before, after)
       and explains_breakpoints(cause, before, after)
       and explains_acknowledgments(cause, before, after)
+      and explains_settings(cause, before, after)
       and explains_drops(cause, before, after)
   }
 }
@@ -82,6 +84,19 @@ spec fn explains_acknowledgments(cause: Cause?, before: State, after: State) -> 
   }
 }
 
+// **Speed.** A run's settings change only by a SPEED that names it, and then only to that speed.
+spec fn explains_settings(cause: Cause?, before: State, after: State) -> Bool {
+  every name: Name {
+    if before.runs.runs.row(name) is some(was)
+        and after.runs.runs.row(name) is some(run)
+        and run.settings != was.settings {
+      cause is some(:command(:steer(named, :set_speed(speed))))
+        and named == name
+        and run.settings == Settings { ..was.settings, speed }
+    }
+  }
+}
+
 // **Drops.** A run or a trace is dropped only by a DROP that names it.
 spec fn explains_drops(cause: Cause?, before: State, after: State) -> Bool {
   (every name: Name {
@@ -94,4 +109,10 @@ spec fn explains_drops(cause: Cause?, before: State, after: State) -> Bool {
         cause is some(:drop(:trace(named))) and named == name
       }
     }
+}
+
+pub proof fn advancing_needs_no_cause(change: Change, before: State, changed: State, after: State) {
+  require justifies(:command(change), before, changed), identical(changed.crew, before.crew)
+  require after.only_released_since(changed), if changed.is_valid() { after.goes_on_from(changed) }
+  claim justifies(:command(change), before, after)
 }

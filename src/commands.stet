@@ -57,6 +57,10 @@ fn steer(edit state: State, run: Name, steering: Steering, now: MonotonicTime) -
     :pause => reply = "OK {state.runs.pause(run)}"
   }
 
+  // The proof is far quicker if it takes the command and the advance one at a time.
+  spec steered = state
+  prove causes.justifies(:command(:steer(run, steering)), old state, steered)
   replay.advance(edit state, run, now)
+  proof causes.advancing_needs_no_cause(:steer(run, steering), old state, steered, state)
   reply
 }

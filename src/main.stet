@@ -13,7 +13,7 @@ import ./state { database }
 import ./talk
 import ./timer
 
-// Every change is made by one of these, each of which proves that it needs no other cause.
+// Every change is made by one of these, each of which proves that it does no more than it was told.
 claim never uses saved_state.Database.change except [
   causes.act_on,
   state.change,

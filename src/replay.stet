@@ -92,7 +92,6 @@ pub fn acknowledge(edit state: State, name: Name, id: DriverId, number: Number, 
 // The new speed applies from now on, and not to the time that has already passed.
 pub fn set_speed(edit state: State, name: Name, speed: Speed, now: MonotonicTime) {
   claim if (old state).is_valid() { state.goes_on_from(old state) }
-  claim state.only_released_since(old state)
 
   old_speed = state.runs.run(name).settings.speed
   state.runs.set_speed(name, speed)
@@ -113,6 +112,7 @@ pub fn advance(edit state: State, name: Name, now: MonotonicTime) {
     is_left_until(state, name, state.alarms.row(name), now)
   }
 
+  // It keeps to the run's speed.
   claim if succeeds and (old state).playbacks.row(name)?.clock is some(was) {
     keeps_pace(old state, state, name, was, now)
       and if state.playbacks.row(name) is some(playback) {

@@ -159,11 +159,15 @@ pub spec fn Runs.is_live(self, name: Name) -> Bool {
 // ## What no change does
 
 // **Progress.** A live run stays on its trace, and takes back no release and no acknowledgment. Its
-// first departures only give way to earlier ones.
+// first departures only give way to earlier ones. One that's being dropped never comes back.
 pub spec fn Runs.keeps_progress(self, before: Runs) -> Bool {
   (every name: Name {
-    if before.runs.row(name) is some(was) and not was.is_dropping {
-      @runs.row(name) is some(run) and run.follows(was)
+    if before.runs.row(name) is some(was) {
+      if was.is_dropping {
+        not @is_live(name)
+      } else {
+        @runs.row(name) is some(run) and run.follows(was)
+      }
     }
   })
     and every name: Name, number: Number {
@@ -200,13 +204,15 @@ pub spec fn Runs.only_acknowledged_since(self, before: Runs) -> Bool {
     }
 }
 
-// Whether it has the same runs as `before`, and none of them has gone backward.
+// Whether it has the same runs and settings as `before`, and none of them has gone backward.
 spec fn Runs.has_same_runs_as(self, before: Runs) -> Bool {
   every name: Name {
     match before.runs.row(name) {
       none => @runs.row(name) is none
-      some(was) =>
-        @runs.row(name) is some(run) and run.follows(was) and run.is_dropping == was.is_dropping
+      some(was) => @runs.row(name) is some(run)
+        and run.follows(was)
+        and run.is_dropping == was.is_dropping
+        and run.settings == was.settings
     }
   }
 }

@@ -57,7 +57,8 @@ pub spec fn State.goes_on_from(self, before: State) -> Bool {
   @is_valid() and sessions.stay_and_none_join(before, self)
 }
 
-// Whether all that's saved is as it was in `before`, except that requests were released.
+// Whether the traces are as they were in `before`, and so are the runs' settings, breakpoints and
+// acknowledgments.
 pub spec fn State.only_released_since(self, before: State) -> Bool {
   identical(@traces, before.traces) and @runs.only_released_since(before.runs)
 }

@@ -51,11 +51,16 @@ pub spec fn Traces.keeps_sealed(self, before: Traces) -> Bool {
     }
 }
 
-// Whether every trace that wasn't being dropped in `before` still has the requests that it had.
+// Whether every trace that wasn't being dropped in `before` still has the requests that it had, and
+// none that was has come back.
 pub spec fn Traces.keeps_uploads(self, before: Traces) -> Bool {
   (every name: Name {
-    if before.traces.row(name) is some(was) and was.stage is not :dropping {
-      @traces.row(name) is some(trace) and trace.size >= was.size
+    if before.traces.row(name) is some(was) {
+      if was.stage is :dropping {
+        not @is_live(name)
+      } else {
+        @traces.row(name) is some(trace) and trace.size >= was.size
+      }
     }
   })
     and every name: Name, number: Number {
