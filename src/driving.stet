@@ -96,14 +96,7 @@ fn Sent.observe(edit self, acknowledgment: Acknowledgment) -> Observed {
 fn Sent.observe_all(edit self, batch: [Acknowledgment]) -> List<Observed> {
   claim result.size == batch.size and are_from(result, batch)
 
-  var observations = List<Observed>()
-  for done, acknowledgment in batch {
-    invariant observations.size == done and are_from(observations, batch)
-
-    observations.push(@observe(acknowledgment))
-  }
-
-  observations
+  batch.map(acknowledgment => @observe(acknowledgment))
 }
 
 spec fn are_from(observations: [Observed], batch: [Acknowledgment]) -> Bool {

@@ -207,6 +207,8 @@ fn hand_out(
     }
 
     invariant state.only_released_since(old state)
+
+    // The clock may be stopped at each step, but never gets ahead of the one that it began with.
     invariant if (old playback).clock is some(was) {
       keeps_pace(old state, state, name, was, now)
         and is_no_faster(old state, name, was, playback.clock)
