@@ -5,6 +5,7 @@
 - **What becomes of a request that was out when its driver or the server died?** Nobody knows whether it ran. It's sent again, and marked as a repeat so that the driver can decide.
 - **How strongly are overlaps preserved?** Requests that overlapped never wait for each other's acknowledgments. The server can't make a driver keep one running until the other starts, so one that finishes early can still lose its overlap.
 - **Which timings can depart from the trace?** How long each request took. A late start isn't reported, since it follows from the chosen speed, a breakpoint or an earlier request.
+- **May a server that was late catch up?** A little, or every write to the disk would slow the run. So two requests can go out up to a quarter of a second closer together than the speed says, if the first was that late. Neither is ever ahead of its own time.
 - **Does a trace arrive sorted?** Here it has to be uploaded in order of start, and a request that goes back in time is rejected. One number then gives its place in the upload, the replay and the report.
 - **Who may do what?** The spec names no accounts, so anyone who can reach the port may act as an engineer or a driver.
 
