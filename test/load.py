@@ -172,6 +172,20 @@ def replay_with_memory_full(server):
     create_run("next", [("s", 0, 1, b"")], "speed=max")
 
 
+def finished_runs_leave_room(server):
+    server.kill()
+    server.start(STET_MEMORY="64M")
+    rng = random.Random(2)
+    trace = [(rng.randbytes(127).hex(), i, i + 1_000, b"") for i in range(10_000)]
+    create_run("again", trace, "speed=max")
+    engineer = Client()
+    for name in (f"again{i}" for i in range(25)):
+        assert engineer.ask(f"REPLAY {name} again speed=max") == "OK"
+        assert engineer.ask(f"CONTINUE {name} 1") == "OK"
+        assert drive(name, lambda *_: None)
+    create_run("last", [("s", 0, 1, b"")], "speed=max")
+
+
 server = Server()
 server.start()
 try:
@@ -182,6 +196,7 @@ try:
         never_early,
         drop_everything,
         replay_with_memory_full,
+        finished_runs_leave_room,
     ]:
         began = time.monotonic()
         check(server)
