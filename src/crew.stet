@@ -73,6 +73,13 @@ pub spec fn Crew.delivery(self, run: Name, number: Number) -> Delivery? {
   if @is_connected(run, delivery.driver) { delivery } else { none }
 }
 
+// Whether nothing at all is kept for the run.
+pub spec fn Crew.has_forgotten(self, run: Name) -> Bool {
+  (every id: DriverId { @drivers.row((run, id)) is none })
+    and (every session: Name { @owners.row((run, session)) is none })
+    and every number: Number { @deliveries.row((run, number)) is none }
+}
+
 // ## Drivers
 
 pub fn Crew.join(edit self, run: Name, id: DriverId) {

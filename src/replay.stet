@@ -112,6 +112,13 @@ pub fn advance(edit state: State, name: Name, now: MonotonicTime) {
     is_left_until(state, name, state.alarms.row(name), now)
   }
 
+  // A run that's done keeps only what's saved of it. The rest is gone, or is swept again at once.
+  claim if (old state).runs.is_done(name) {
+    state.playbacks.row(name) is none
+      and (state.alarms.row(name) == now
+        or (state.alarms.row(name) is none and state.crew.has_forgotten(name)))
+  }
+
   // It keeps to the run's speed.
   claim if succeeds and (old state).playbacks.row(name)?.clock is some(was) {
     keeps_pace(old state, state, name, was, now)
