@@ -180,7 +180,7 @@ pub fn Crew.delivery_after(self, run: Name, id: DriverId, turn: Int) -> (Number,
   (number, delivery)
 }
 
-// Removes some of what a dropped run's drivers left behind, and returns whether there may be more.
+// Removes some of what a run's dismissed drivers left, and returns whether there may be more.
 pub fn Crew.sweep(edit self, run: Name, limit: Int) -> Bool {
   @owners.remove_range(:under(run), limit).size >= limit
     or @deliveries.remove_range(:under(run), limit).size >= limit

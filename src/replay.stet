@@ -112,12 +112,7 @@ pub fn advance(edit state: State, name: Name, now: MonotonicTime) {
     is_left_until(state, name, state.alarms.row(name), now)
   }
 
-  // A run that's done keeps only what's saved of it. The rest is gone, or is swept again at once.
-  claim if (old state).runs.is_done(name) {
-    state.playbacks.row(name) is none
-      and (state.alarms.row(name) == now
-        or (state.alarms.row(name) is none and state.crew.has_forgotten(name)))
-  }
+  claim if (old state).runs.is_done(name) { is_tidied(state, name, now) }
 
   // It keeps to the run's speed.
   claim if succeeds and (old state).playbacks.row(name)?.clock is some(was) {
@@ -127,7 +122,7 @@ pub fn advance(edit state: State, name: Name, now: MonotonicTime) {
       }
   }
 
-  if state.runs.is_done(name) { return stop(edit state, name) }
+  if state.runs.is_done(name) { return tidy_up(edit state, name, now) }
 
   var playback = state.playbacks.get(name) else Playback {}
   match hand_out(edit state, name, edit playback, now) {
@@ -173,10 +168,27 @@ spec fn is_left_until(state: State, name: Name, alarm: MonotonicTime?, now: Mono
     and (alarm is not none or state.runs.has_to_wait(state.traces, name))
 }
 
+// The run keeps only what's saved of it. The rest is gone, or is swept again at once.
+spec fn is_tidied(state: State, name: Name, now: MonotonicTime) -> Bool {
+  state.playbacks.row(name) is none
+    and (state.alarms.row(name) == now
+      or (state.alarms.row(name) is none and state.crew.has_forgotten(name)))
+}
+
 pub fn stop(edit state: State, name: Name) {
   state.crew.dismiss_all(name)
   state.playbacks.remove(name)
   state.alarms.remove(name)
+}
+
+// Frees what a finished run had in memory. That can be a row for each session of a large trace.
+fn tidy_up(edit state: State, name: Name, now: MonotonicTime) {
+  claim if (old state).is_valid() { state.goes_on_from(old state) }
+  claim identical(state.traces, old state.traces) and identical(state.runs, old state.runs)
+  claim is_tidied(state, name, now)
+
+  stop(edit state, name)
+  if state.crew.sweep(name, max_steps_per_change) { state.alarms.put(name, now) }
 }
 
 // Returns when to go on, or none if that's up to a driver or the engineer.
