@@ -105,3 +105,17 @@ test "time that's lost to a full disk isn't made up for by a burst" {
     expect_at(since - 5, 3_750, "REQUEST 3 c C")
   })
 }
+
+test "a release that's slow to be saved doesn't shorten the gap after it" {
+  with_server(() => {
+    create_run(overlapping)
+    since = begin()
+    set_disk_fault(:slow(3s))
+    wait(Duration.from_ms(since + 4_500 - checkpoint().at))
+    set_disk_fault(:ok)
+    expect_at(since, 7_000, "REQUEST 2 b B")
+
+    // The clock is left a quarter of a second ahead.
+    expect_at(since, 7_000 + 3_750, "REQUEST 3 c C")
+  })
+}
