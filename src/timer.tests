@@ -119,3 +119,38 @@ test "a release that's slow to be saved doesn't shorten the gap after it" {
     expect_at(since, 7_000 + 3_750, "REQUEST 3 c C")
   })
 }
+
+type Seconds = Int where 0 <= it <= 4
+
+// What comes between one request and the next. The next waits for an acknowledgment if there's a
+// `reply_after`, and each write to the disk meanwhile takes `stall`.
+data Step { gap: Seconds, reply_after: Seconds?, stall: Seconds }
+
+test "however slow the disk is, each gap is kept, and grows only by what held it up" (
+  steps: [Step; 4],
+) {
+  var requests = List<Text>(), start = 0
+  for step in steps {
+    finish = if step.reply_after is none { 90_000_000 } else { start }
+    requests.push("a {start} {finish} ok A")
+    start += (1 + step.gap) * 1_000_000
+  }
+
+  with_server(() => {
+    create_run(requests + ["a {start} {start} ok A"])
+    expect send("driver", "CONTINUE r 1\nDRIVE r") == "OK\nOK\nREQUEST 1 a A"
+    for index, Step { gap, reply_after, stall } in steps {
+      since = checkpoint().at
+      set_disk_fault(if stall == 0 { :ok } else { :slow(stall * 1s) }, optional: true)
+      wait((reply_after else 0) * 1s)
+      line = if reply_after is none { "" } else { "ACK {index + 1} ok\n" }
+      expected = "REQUEST {index + 2} a A\n"
+      reply = write_bytes_until("driver", line, 30s, it => it.contains(expected))
+      expect reply.bytes().ends_with(expected)
+
+      // The scene's own 150 ms over each reply can delay an acknowledgment.
+      longest = (max(1 + gap, (reply_after else 0) + stall) + stall) * 1_000 + 200
+      expect (1 + gap) * 1_000 - 260 <= checkpoint().at - since <= longest
+    }
+  })
+}
