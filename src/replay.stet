@@ -5,7 +5,7 @@ import ./report { Observation }
 import ./runs { Release }
 import ./sessions
 import ./state { Playback, State }
-import ./terms { Micros, Name, Number, Rejection }
+import ./terms { Count, Micros, Name, Number, Rejection }
 
 // Other writers wait for a change, so a larger burst is left for the timer to finish.
 const max_steps_per_change = 1_000
@@ -93,12 +93,48 @@ pub fn acknowledge(edit state: State, name: Name, id: DriverId, number: Number, 
 pub fn set_speed(edit state: State, name: Name, speed: Speed, now: MonotonicTime) {
   claim if (old state).is_valid() { state.goes_on_from(old state) }
 
-  old_speed = state.runs.run(name).settings.speed
+  // The clock mustn't be set back later, or it would go over old ground at the new speed.
+  run = state.runs.run(name)
+  note_saved(edit state, name, run.released, now)
+
   state.runs.set_speed(name, speed)
   start = state.runs.next_start(state.traces, name) else return
   _ = state.playbacks.update(name, playback => {
-    playback.clock = playback.clock.map(clock => clock.restarted(old_speed, start, now))
+    playback.clock = playback.clock.map(clock => clock.restarted(run.settings.speed, start, now))
   })
+}
+
+// Notes that the run's first `saved` releases are on disk by now.
+pub fn note_saved(edit state: State, name: Name, saved: Count, now: MonotonicTime) {
+  claim if (old state).is_valid() { state.goes_on_from(old state) }
+  claim identical(state, State { ..old state, playbacks: state.playbacks })
+
+  var playback = state.playbacks.get(name) else return
+  playback.clock = clock_allowing_for_disk(state, name, playback, now)
+  if playback.saving is some(first) and first <= saved {
+    playback.saving = release_after(state, name, saved)
+  }
+
+  state.playbacks.put(name, playback)
+}
+
+// A request goes out only once its release is saved, so a slow disk holds the clock back with it.
+fn clock_allowing_for_disk(
+  state: State,
+  name: Name,
+  playback: Playback,
+  now: MonotonicTime,
+) -> TraceClock? {
+  claim if succeeds and playback.clock is some(was) { is_no_faster(state, name, was, result) }
+
+  run = state.runs.run(name)
+  clock = try playback.clock
+  first = playback.saving else return clock
+  clock.kept_near(run.settings.speed, state.traces.request(run.trace, first).start, now)
+}
+
+fn release_after(state: State, name: Name, count: Count) -> Number? {
+  if count < state.runs.run(name).released { count + 1 } else { none }
 }
 
 // Hands out what may go out by now, and sets the run's alarm if more will without anyone's help.
@@ -125,7 +161,13 @@ pub fn advance(edit state: State, name: Name, now: MonotonicTime) {
   if state.runs.is_done(name) { return tidy_up(edit state, name, now) }
 
   var playback = state.playbacks.get(name) else Playback {}
-  match hand_out(edit state, name, edit playback, now) {
+  playback.clock = clock_allowing_for_disk(state, name, playback, now)
+  released = state.runs.run(name).released
+  next_time = hand_out(edit state, name, edit playback, now)
+  playback.saving = playback.saving else release_after(state, name, released)
+
+  // The timer sees this alarm only once it's saved, and so learns how long that took.
+  match if playback.saving is none { next_time } else { now } {
     some(time) => state.alarms.put(name, time)
     none => state.alarms.remove(name)
   }

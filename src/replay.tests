@@ -77,3 +77,24 @@ test "the drivers are dismissed at the last acknowledgment" {
 
   expect state.crew.size("r") == 0
 }
+
+test "a slow save after a change of speed doesn't replay a gap that has already gone by" {
+  var state = State {}
+  state.traces.create("t")
+  for index, start in [0, 3_600_000_000, 3_601_000_000] {
+    request = Request { session: "ann", start, finish: 4_000_000_000, outcome: "ok" }
+    state.traces.add("t", index + 1, request, [])
+  }
+
+  state.traces.seal("t", 3)
+  state.runs.create(state.traces, "r", "t", Settings { speed: :max })
+  state.runs.set_breakpoint("r", 3)
+  state.runs.continue_from("r", 1)
+  began = now()
+  join(edit state, "r", 1, began)
+  set_speed(edit state, "r", :percent(100), began)
+
+  state.runs.continue_from("r", 3)
+  advance(edit state, "r", began + 5s)
+  expect line_of(state, 1) == "1 2 3"
+}

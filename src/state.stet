@@ -7,7 +7,7 @@ import ./crew { Crew }
 import ./pace { TraceClock }
 import ./runs { Runs }
 import ./sessions
-import ./terms { Count, Name, Rejection }
+import ./terms { Count, Name, Number, Rejection }
 import ./traces { Traces }
 
 // What a run keeps only while the server is up. The defaults are what it needs after a restart.
@@ -17,6 +17,8 @@ pub data Playback {
   clock: TraceClock? = none,  // It starts once the run has its drivers.
   // Whether the next request was last waiting for something other than time.
   is_held: Bool = false,
+  // The first release that isn't yet known to be on disk, and so may not have gone out.
+  saving: Number? = none,
 }
 
 pub type State {

@@ -116,7 +116,7 @@ test "a release that's slow to be saved doesn't shorten the gap after it" {
     expect_at(since, 7_000, "REQUEST 2 b B")
 
     // The clock is left a quarter of a second ahead.
-    expect_at(since, 7_000 + 3_750, "REQUEST 3 c C")
+    expect_at(checkpoint().at - 150, 3_750, "REQUEST 3 c C")
   })
 }
 
