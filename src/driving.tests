@@ -1,5 +1,5 @@
 // Drivers that talk to the real server.
-import server/scenarios { close, power_loss, send_sigterm, start, wait, write_bytes }
+import server/scenarios { checkpoint, close, power_loss, send_sigterm, start, wait, write_bytes }
 import ./scenes { create_run, receive, send, with_server }
 
 with scenarios
@@ -106,5 +106,20 @@ test "the server times a request if its driver doesn't" {
     expect send("engineer", "REPORT r").contains(
       "outcomes departed=0\ntimings departed=1 first=2 session=bo start=0 traced=5000000 replayed=7"
     )
+  })
+}
+
+test "the time that the server spends saving isn't counted against a request" {
+  with_server(() => {
+    requests: List<Text> = List.filled(20, "ann 0 1000000 ok A")
+    create_run(requests)
+    since = checkpoint().at
+    _ = send("driver", "CONTINUE r 1\nDRIVE r")
+    wait(Duration.from_ms(since + 1_007 - checkpoint().at))
+
+    // They all finish on time, but the PINGs keep them from being saved together.
+    replies = send("driver", List.filled_by(20, i => "ACK {i + 1} ok").join("\nPING\n"))
+    expect replies.ends_with("OK 20\nDONE")
+    expect send("engineer", "REPORT r").lines().last() == "timings departed=0"
   })
 }
