@@ -123,3 +123,39 @@ test "the time that the server spends saving isn't counted against a request" {
     expect send("engineer", "REPORT r").lines().last() == "timings departed=0"
   })
 }
+
+// What a driver can send ahead of an ACK. Any line between two ACKs makes them separate writes.
+type Earlier = ack | ping | nonsense
+type Millis = Int where 0 <= it <= 200
+
+test "the server times a request by when its ACK arrived, whatever else it's saving" (
+  earlier_ones: [Earlier; 300],  // enough to be still saving when the scene stops reading replies
+  pause: Millis,
+) {
+  var lines = "", last = 1
+  for earlier in earlier_ones {
+    lines.add(match earlier {
+      :ack => "ACK {last} ok 1\n"
+      :ping => "PING\n"
+      :nonsense => "ACK\n"
+    })
+
+    if earlier is :ack { last += 1 }
+  }
+
+  with_server(() => {
+    requests: List<Text> = List.filled(last, "ann 0 1 ok A")
+    create_run(requests)
+    _ = send("driver", "CONTINUE r 1\nDRIVE r")
+    sent_at = checkpoint().at - 150  // A scene takes that long over any reply.
+    _ = write_bytes("driver", lines, 0s)
+    wait(pause * 1ms)
+    took = (checkpoint().at - sent_at) * 1_000
+    _ = send("driver", "ACK {last} ok")
+
+    // The margin is for the scene's network.
+    (report, replayed) = send("engineer", "REPORT r").cut_last('=')
+    expect report.ends_with("departed=1 first={last} session=ann start=0 traced=1 replayed")
+    expect replayed?.to_int() is some(micros) and 0 <= micros - took <= 5_000
+  })
+}
