@@ -2,14 +2,14 @@
 // no driver sees a request whose release a crash could undo.
 import tasks
 import server/listener
-import ./causes
+import ./causes { Cause }
 import ./crew { DriverId }
+import ./inbox { Arrival, Entry, Inbox }
 import ./protocol { Acknowledgment }
 import ./replay
 import ./report { Observation }
 import ./state { change_even_if_full, database, State }
 import ./terms { Micros, Name, Number }
-import ./wire
 
 const max_write_size = 64 << 10  // A write ends with the request that takes it past this.
 
@@ -49,16 +49,20 @@ pub fn serve(edit connection: listener.Connection, run: Name) {
   change_even_if_full((state, now) => replay.join(edit state, run, id, now))
   connection.send_while_reading("OK\n", max_unread_input)
 
-  var sent = Sent {}
+  var sent = Sent {}, inbox = Inbox()
   while database.state().crew.driver(run, id) is not none {
     requests = sent.take_new_requests(database.state(), seat)
     connection.send_while_reading(requests, max_unread_input)
 
-    turn = sent.last_turn
-    news = database.watch(state => state.crew.driver(run, id)?.turns != turn)
-    connection.mark_idle()
-    line = connection.read_line_or(wire.max_line_size, news.key, () => news.is_due()) else continue
-    reply = respond(edit connection, seat, edit sent, line)
+    if inbox.is_empty() {
+      turn = sent.last_turn
+      news = database.watch(state => state.crew.driver(run, id)?.turns != turn)
+      connection.mark_idle()
+      inbox.read_or(edit connection, news.key, () => news.is_due())
+    }
+
+    entry = inbox.take_next() else continue
+    reply = respond(edit connection, seat, edit sent, edit inbox, entry)
     connection.send_while_reading("{reply}\n", max_unread_input)
   }
 
@@ -86,23 +90,26 @@ fn Sent.take_new_requests(edit self, state: State, seat: Seat) -> List<u8> {
 // What came of a request that was sent and is unacknowledged. It's none for any other ACK.
 pub type Observed = (Number, Observation)?
 
-// If the driver didn't time the request, it took from when it was sent until now.
-fn Sent.observe(edit self, acknowledgment: Acknowledgment) -> Observed {
-  sent_at = try @unacknowledged.swap_remove(acknowledgment.number)
-  took = acknowledgment.took else Micros((Clock.monotonic() - sent_at).micros())
-  (acknowledgment.number, Observation { outcome: acknowledgment.outcome, took })
+// If the driver didn't time the request, it took from when it was sent until its ACK arrived.
+fn Sent.observe(edit self, arrival: Arrival) -> Observed {
+  Acknowledgment { number, outcome, took } = arrival.acknowledgment
+  elapsed = arrival.at - try @unacknowledged.get(number)
+  if elapsed < 0s { return none }  // The ACK came before its request was sent.
+
+  _ = @unacknowledged.swap_remove(number)
+  (number, Observation { outcome, took: took else Micros(elapsed.micros()) })
 }
 
-fn Sent.observe_all(edit self, batch: [Acknowledgment]) -> List<Observed> {
+fn Sent.observe_all(edit self, batch: [Arrival]) -> List<Observed> {
   claim result.size == batch.size and are_from(result, batch)
 
-  batch.map(acknowledgment => @observe(acknowledgment))
+  batch.map(arrival => @observe(arrival))
 }
 
-spec fn are_from(observations: [Observed], batch: [Acknowledgment]) -> Bool {
+spec fn are_from(observations: [Observed], batch: [Arrival]) -> Bool {
   every index, observed in observations {
     if observed is some((number, seen)) {
-      batch.get(index) is some(said)
+      batch.get(index)?.acknowledgment is some(said)
         and said.number == number
         and said.outcome == seen.outcome
         and (said.took is none or said.took == seen.took)
@@ -110,22 +117,30 @@ spec fn are_from(observations: [Observed], batch: [Acknowledgment]) -> Bool {
   }
 }
 
-fn respond(edit connection: listener.Connection, seat: Seat, edit sent: Sent, line: [u8]) -> Text {
+fn respond(
+  edit connection: listener.Connection,
+  seat: Seat,
+  edit sent: Sent,
+  edit inbox: Inbox,
+  take entry: Entry,
+) -> Text {
   // It acknowledges only the requests that this driver's lines named.
   claim before causes.act_on(cause) {
     cause is :acknowledgments(run, id, observations)
       and run == seat.run
       and id == seat.id
-      and any wire.take_batch<Acknowledgment>(_, _, _) returned batch {
-        are_from(observations, batch)
-      }
+      and any Inbox.take_batch(_, _) returned batch { are_from(observations, batch) }
   }
 
-  message = protocol.parse_driver_message(line) catch reason { return "ERR {reason.name}" }
-  :acknowledge(first) = message else return "PONG"
-
-  batch = wire.take_batch(edit connection, first, protocol.parse_acknowledgment)
-  causes.act_on(:acknowledgments(seat.run, seat.id, sent.observe_all(batch)))
+  match take entry {
+    :acknowledge(first) => {
+      cause: Cause = :acknowledgments(seat.run, seat.id, sent.observe_all(inbox.take_batch(first)))
+      inbox.read_during(edit connection, () => causes.act_on(cause))
+    }
+    :ping => "PONG"
+    :rejected(reason) => "ERR {reason.name}"
+    :end(reason) => fail reason
+  }
 }
 
 // Returns a line for each, since some may be rejected and others not.

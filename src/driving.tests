@@ -159,3 +159,23 @@ test "the server times a request by when its ACK arrived, whatever else it's sav
     expect replayed?.to_int() is some(micros) and 0 <= micros - took <= 5_000
   })
 }
+
+test "an ACK that came before its request was sent doesn't count" {
+  with_server(() => {
+    create_small_run()
+    _ = send("driver", "CONTINUE r 1\nDRIVE r")
+    expect send("driver", "ACK 1 ok\nPING\nACK 3 ok") == "OK 1\nREQUEST 3 ann C\nPONG\nERR unsent"
+    expect send("driver", "ACK 3 ok") == "OK 3"
+  })
+}
+
+test "the ACKs that a driver sent just before it closed still count" {
+  with_server(() => {
+    create_small_run()
+    _ = send("driver", "CONTINUE r 1\nDRIVE r")
+    _ = write_bytes("driver", "ACK 1 ok\nACK 2 ok\n", 0s)
+    close("driver")
+    wait(1s)
+    expect send("next", "DRIVE r") == "OK\nREPEAT 3 ann C"
+  })
+}

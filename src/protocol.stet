@@ -68,12 +68,6 @@ pub fn parse_driver_message(line: [u8]) -> DriverMessage {
   message
 }
 
-pub fn parse_acknowledgment(line: [u8]) -> Acknowledgment? {
-  :acknowledge(acknowledgment) =
-    (parse_driver_message(line) catch _ { return none }) else return none
-  acknowledgment
-}
-
 // What's left of a line, whose words are separated by single spaces.
 type Words { rest: [u8]? }
 

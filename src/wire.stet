@@ -5,7 +5,7 @@ import ./traces
 // The largest payload, with room for the words before it.
 pub const max_line_size = traces.max_payload_size + 1_024
 
-const max_batch_size = 1_000
+pub const max_batch_size = 1_000
 
 // Takes the lines that have already arrived, for as long as `parse` accepts them. It never waits.
 // Saving those in one change spares a client that sends ahead a wait for the disk at each line.
