@@ -64,3 +64,19 @@ test "a run begins paused, and its breakpoints outlast a crash" {
     expect send("after", "STATUS other") == "ERR missing"
   })
 }
+
+test "a payload reaches its driver byte for byte, if its line ended in CR LF" (
+  bytes: List<u8>,
+  ends_in_cr: Bool,
+) {
+  payload = concat([bytes.filter(byte => byte != '\n'), if ends_in_cr { "\r" } else { "" }])
+  with_server(() => {
+    // The first of these is read by itself, and the second as part of a batch.
+    upload =
+      concat(["TRACE t\nADD t 1 a 0 9 ok ", payload, "\r\nADD t 2 a 0 9 ok ", payload, "\r\n"])
+    expect write_bytes("engineer", upload, 5s).bytes() == "OK\nOK\nOK\n"
+    expect send("engineer", "SEAL t 2\nREPLAY r t\nCONTINUE r 1") == "OK\nOK\nOK"
+    expect write_bytes("driver", "DRIVE r\n", 5s).bytes()
+      == concat(["OK\nREQUEST 1 a ", payload, "\nREQUEST 2 a ", payload, "\n"])
+  })
+}
