@@ -47,6 +47,7 @@ pub spec fn justifies(cause: Cause?, before: State, after: State) -> Bool {
       and sessions.stay(before, after)
       and explains_breakpoints(cause, before, after)
       and explains_acknowledgments(cause, before, after)
+      and explains_departures(cause, before, after)
       and explains_settings(cause, before, after)
       and explains_drops(cause, before, after)
   }
@@ -81,6 +82,15 @@ spec fn explains_acknowledgments(cause: Cause?, before: State, after: State) -> 
             and after.runs.reports(after.traces, name, number, seen)
         }
     }
+  }
+}
+
+// **Report.** It changes only by that run's ACKs, and a new first departure is what one said.
+spec fn explains_departures(cause: Cause?, before: State, after: State) -> Bool {
+  match cause {
+    some(:acknowledgments(run, _, observations)) =>
+      after.runs.reports_nothing_but(before.runs, run, observations)
+    else => after.runs.has_same_reports_as(before.runs)
   }
 }
 

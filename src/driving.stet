@@ -197,6 +197,7 @@ spec fn only_acknowledged(
       }
     })
     and after.runs.only_acknowledged_since(before.runs)
+    and after.runs.reports_nothing_but(before.runs, run, observations)
     and every name: Name, number: Number {
       if after.runs.is_acknowledged(name, number)
           and not before.runs.is_acknowledged(name, number) {

@@ -74,6 +74,24 @@ spec fn Departures.follow(self, before: Departures) -> Bool {
   }
 }
 
+// Whether each first departure is as it was, or is one of those that were observed.
+pub spec fn Report.comes_from(
+  self,
+  before: Report,
+  observations: [(Number, Observation)?],
+) -> Bool {
+  @outcomes.come_from(before.outcomes, observations)
+    and @timings.come_from(before.timings, observations)
+}
+
+spec fn Departures.come_from(
+  self,
+  before: Departures,
+  observations: [(Number, Observation)?],
+) -> Bool {
+  @first == before.first or any observed in observations { observed == @first }
+}
+
 fn Departures.add(edit self, number: Number, seen: Observation) {
   @count += 1
   if @first is some((earliest, _)) and earliest <= number { return }

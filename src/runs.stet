@@ -186,10 +186,12 @@ spec fn Run.follows(self, before: Run) -> Bool {
 
 // ## What the steps of a change keep
 
-// Whether the runs have gone on from `before` with their breakpoints and acknowledgments unchanged.
+// Whether the runs have gone on from `before` with their breakpoints, acknowledgments and reports
+// unchanged.
 pub spec fn Runs.only_released_since(self, before: Runs) -> Bool {
   identical(@breakpoints, before.breakpoints)
     and @has_same_runs_as(before)
+    and @has_same_reports_as(before)
     and every name: Name, number: Number {
       @is_acknowledged(name, number) == before.is_acknowledged(name, number)
     }
@@ -213,6 +215,29 @@ spec fn Runs.has_same_runs_as(self, before: Runs) -> Bool {
         and run.follows(was)
         and run.is_dropping == was.is_dropping
         and run.settings == was.settings
+    }
+  }
+}
+
+// Whether each run has the report that it had in `before`, or an empty one if it's new.
+pub spec fn Runs.has_same_reports_as(self, before: Runs) -> Bool {
+  every name: Name {
+    if @runs.row(name) is some(run) { run.report == (before.runs.row(name)?.report else Report {}) }
+  }
+}
+
+// Whether only that run's report has changed, and names nothing new that wasn't observed.
+pub spec fn Runs.reports_nothing_but(
+  self,
+  before: Runs,
+  name: Name,
+  observations: [(Number, Observation)?],
+) -> Bool {
+  every any_run: Name {
+    if @runs.row(any_run) is some(run) {
+      before.runs.row(any_run) is some(was)
+        and (run.report == was.report
+          or (any_run == name and run.report.comes_from(was.report, observations)))
     }
   }
 }
@@ -326,6 +351,7 @@ pub fn Runs.acknowledge(edit self, traces: Traces, name: Name, number: Number, s
 
   claim @only_acknowledged_since(old self)
   claim if succeeds { @reports(traces, name, number, seen) }
+  claim @reports_nothing_but(old self, name, [(number, seen)])
 
   // It acknowledges that request, and no other.
   claim every any_run: Name, other: Number {
