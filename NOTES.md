@@ -6,6 +6,8 @@
 - **How strongly are overlaps preserved?** Requests that overlapped never wait for each other's acknowledgments. The server can't make a driver keep one running until the other starts, so one that finishes early can still lose its overlap.
 - **Which timings can depart from the trace?** How long each request took. A late start isn't reported, since it follows from the chosen speed, a breakpoint or an earlier request.
 - **May a server that was late catch up?** A little, or every write to the disk would slow the run. So two requests can go out up to a quarter of a second closer together than the speed says, if the first was that late. Neither is ever ahead of its own time.
+- **May a run be limited in how many requests it has out?** Here it isn't, since a limit would make overlapping requests wait for each other. So a trace with a great many overlaps can use up the memory. Other runs then stall too, and drivers are closed with `ERR no_room`, until that run is dropped or its requests are acknowledged.
+- **Should a driver need a lease?** Here it doesn't. One that hangs for a minute loses its sessions, but when it wakes it still reads the requests that were sent before its connection closed, which another driver has repeated by then. Only the driver can refuse those, and README.md says how. The alternative is to hand nothing over until the engineer says that the old driver is dead.
 - **Does a trace arrive sorted?** Here it has to be uploaded in order of start, and a request that goes back in time is rejected. One number then gives its place in the upload, the replay and the report.
 - **Who may do what?** The spec names no accounts, so anyone who can reach the port may act as an engineer or a driver.
 
@@ -24,9 +26,9 @@
 - A new session goes to the driver that has been given the fewest so far, and stays until that connection ends. Nothing is moved to even out the load, so set `drivers=` to keep the first one back after a crash from getting every active session.
 - A driver that pings but never acknowledges holds up its run until it's stopped, or the run is dropped.
 - While the next request is held back, the trace's clock stops at its start. So a delay shifts the rest of the run, and isn't made up for by a burst.
-- If the server itself is late, as when its disk is full, it makes up a quarter of a second at most. The rest of that delay shifts the run too.
+- If the server itself is late, as when its disk is full or slow, it makes up a quarter of a second at most. The rest of that delay shifts the run too, unless a `SPEED` is taken during the slow write.
 - After a restart, a run that wasn't paused goes on as soon as it has its drivers. The gap before its next request is waited out again in full.
 - Requests before a breakpoint still go out, are repeated and can be acknowledged while the run is paused.
-- A driver can acknowledge only what it was sent on its current connection, and only once.
+- A driver can acknowledge only what it was sent on its current connection before the `ACK` arrived, and only once.
 - A trace can have many runs at once, and can't be dropped while it has any.
-- There can be 10,000 traces and 10,000 runs. Uploads are refused at about 70% of the memory limit, so that runs have room to go on.
+- There can be 10,000 traces and 10,000 runs. Uploads are refused at about 70% of the memory limit, which leaves runs some room to go on.
