@@ -3,7 +3,8 @@
 ## Open questions about the spec
 - **Is a request that finished at the very instant that another started "before" it?** Here it is, provided that it also comes earlier in the trace. Waiting is the safer reading, and the two didn't overlap.
 - **What becomes of a request that was out when its driver or the server died?** Nobody knows whether it ran. It's sent again, and marked as a repeat so that the driver can decide.
-- **How strongly are overlaps preserved?** Requests that overlapped never wait for each other's acknowledgments. The server can't make a driver keep one running until the other starts, so one that finishes early can still lose its overlap.
+- **Does a departed driver's request still count as begun in a free run?** Here it does, since it has been released. The ticket takes that back only under "Holding".
+- **What if a driver goes while the `FINISH` lines that it helped to free are going out?** They're queued for their drivers 1,000 at a time. Those that are queued still go out, and show as `finishing`. The rest of a larger burst are held again, until that driver's requests have begun anew.
 - **Which timings can depart from the trace?** How long each request took. A late start isn't reported, since it follows from the chosen speed, a breakpoint or an earlier request.
 - **May a server that was late catch up?** A little, or every write to the disk would slow the run. So two requests can go out up to a quarter of a second closer together than the speed says, if the first was that late. Neither is ever ahead of its own time.
 - **May a run be limited in how many requests it has out?** Here it isn't, since a limit would make overlapping requests wait for each other. So a trace with a great many overlaps can use up the memory. Other runs then stall too, and drivers are closed with `ERR no_room`, until that run is dropped or its requests are acknowledged.
@@ -13,12 +14,15 @@
 
 ## Rules that must always hold
 1. No request goes out until every request that finished before it in the trace has been acknowledged.
-2. Requests that overlapped in the trace never wait for each other's acknowledgments.
+2. No request waits to go out for the acknowledgment of one that it overlapped in the trace.
 3. A session is with one driver at a time, which gets its requests in order.
 4. Nothing at or past my breakpoint goes out until I continue.
 5. A crash loses nothing that was confirmed: no request is skipped, and an acknowledged one is never sent again.
 6. The replay never runs faster than the speed that I chose.
 7. The report names the earliest request that departed from the trace, whatever order the acknowledgments came in.
+8. No request is told to finish until every request that overlapped it has begun. Two overlap if the later-numbered one starts before the other finishes.
+9. Holding never wedges a run: with enough drivers that begin what they're sent and acknowledge when told, it reaches its next breakpoint or its end.
+10. The report names the earliest request that lost an overlap, and never one that waited for its `FINISH`.
 
 ## Other rules that a user would notice
 - Requests with the same start go out in the order that they were uploaded.
@@ -29,6 +33,8 @@
 - If the server itself is late, as when its disk is full or slow, it makes up a quarter of a second at most. The rest of that delay shifts the run too, unless a `SPEED` is taken during the slow write.
 - After a restart, a run that wasn't paused goes on as soon as it has its drivers. The gap before its next request is waited out again in full.
 - Requests before a breakpoint still go out, are repeated and can be acknowledged while the run is paused.
-- A driver can acknowledge only what it was sent on its current connection before the `ACK` arrived, and only once.
+- A driver can begin or acknowledge only what it was sent on its current connection before that line arrived, and can acknowledge it only once.
+- `ACK`s that arrive together are all taken before anything that they free goes out. So one of them can lose its overlap with a request that an earlier one frees, or never get its `FINISH`.
+- An `ACK` that's taken while its `FINISH` is still queued counts as one without a `FINISH`.
 - A trace can have many runs at once, and can't be dropped while it has any.
 - There can be 10,000 traces and 10,000 runs. Uploads are refused at about 70% of the memory limit, which leaves runs some room to go on.
