@@ -179,3 +179,17 @@ test "the ACKs that a driver sent just before it closed still count" {
     expect send("next", "DRIVE r") == "OK\nREPEAT 3 ann C"
   })
 }
+
+test "the engineer can list what's out, and see what has no driver" {
+  with_server(() => {
+    create_small_run()
+    expect send("engineer", "PENDING r\nPENDING other\nPENDING") == "OK 0\nERR missing\nERR bad"
+    _ = send("driver", "CONTINUE r 1\nDRIVE r")
+    expect send("driver", "ACK 1 ok") == "OK 1\nREQUEST 3 ann C"
+    expect send("engineer", "PENDING r") == "OK 2\n2 bo sent\n3 ann sent"
+
+    close("driver")
+    wait(1s)
+    expect send("engineer", "PENDING r") == "OK 2\n2 bo unassigned\n3 ann unassigned"
+  })
+}

@@ -177,6 +177,17 @@ fn describe(departed: [Entry], compare: fn(Entry) -> Text) -> Text {
   "departed={departed.size} {place} {compare(first)}"
 }
 
+fn Model.pending(self) -> Text {
+  lines = @entries[..@released]
+    .filter(entry => not entry.is_acknowledged)
+    .map(entry => "{entry.number} s{entry.session} {@standing(entry)}")
+  (["OK {lines.size}"] + lines).join("\n")
+}
+
+fn Model.standing(self, entry: Entry) -> Text {
+  if entry.holder is none { "unassigned" } else { "sent" }
+}
+
 // ## What does happen
 
 // Checks the lines that a driver got.
@@ -224,7 +235,8 @@ fn Model.ask(edit self, driver: Int, line: Str, expected: Str) {
 // Checks what the engineer is shown, and what has come to each driver unasked.
 fn Model.look(edit self) {
   @release()
-  expect send("engineer", "STATUS r\nREPORT r") == "{@status()}\n{@report()}"
+  shown = send("engineer", "STATUS r\nREPORT r\nPENDING r")
+  expected = "{@status()}\n{@report()}"
   for driver in @drivers.keys() {
     if @is_done() {
       @deliver(driver, receive("driver {driver}").lines())
@@ -236,6 +248,8 @@ fn Model.look(edit self) {
     @deliver(driver, unasked.lines())
   }
 
+  // The model has only now learned which driver was given each new request.
+  expect shown == "{expected}\n{@pending()}"
   if @is_done() { expect @drivers.is_empty() }
   if @has_its_drivers() {
     expect @entries[..@released].all(entry => entry.is_acknowledged or entry.holder is not none)

@@ -21,7 +21,7 @@ pub type Steering =
   | continue_from(Number)
   | set_speed(Speed)
 
-pub type Query = list_traces | list_runs | status(Name) | report(Name)
+pub type Query = list_traces | list_runs | status(Name) | report(Name) | pending(Name)
 
 pub type DriverMessage = acknowledge(Acknowledgment) | ping
 pub data Acknowledgment { number: Number, outcome: Name, took: Micros? }
@@ -44,6 +44,7 @@ pub fn parse_command(line: [u8]) -> Command {
     "RUNS" => :query(:list_runs)
     "STATUS" => :query(:status(words.name()))
     "REPORT" => :query(:report(words.name()))
+    "PENDING" => :query(:pending(words.name()))
     else => fail Rejection.unknown
   }
 

@@ -6,6 +6,8 @@ import ./state { State }
 import ./terms { Name, Number }
 import ./traces { Request }
 
+const max_pending_lines = 10_000
+
 pub fn answer(state: State, query: Query) -> Text {
   match query {
     :list_traces => {
@@ -18,6 +20,7 @@ pub fn answer(state: State, query: Query) -> Text {
     }
     :status(name) => status(state, name)
     :report(name) => report(state, name)
+    :pending(name) => pending(state, name)
   }
 }
 
@@ -74,4 +77,12 @@ fn describe(
   request = state.traces.request(run.trace, number)
   place = "first={number} session={request.session} start={request.start}"
   "departed={departures.count} {place} {compare(request, seen)}"
+}
+
+fn pending(state: State, name: Name) -> Text {
+  run = state.runs.run(name)
+  listing(state.runs.lowest_open(name, max_pending_lines).map(number => {
+    standing = if state.crew.holder(name, number) is none { "unassigned" } else { "sent" }
+    "{number} {state.traces.request(run.trace, number).session} {standing}"
+  }))
 }

@@ -375,6 +375,10 @@ pub fn Runs.acknowledge(edit self, traces: Traces, name: Name, number: Number, s
 
 pub fn Runs.open_count(self, name: Name) -> Int { @open.count_under(name) }
 
+pub fn Runs.lowest_open(self, name: Name, limit: Int) -> List<Number> {
+  @open.all().under(name).limit(limit).keys().map(((_, number)) => number)
+}
+
 // Returns the lowest-numbered open request that comes after the first `skipped` of the trace.
 pub fn Runs.first_open(self, name: Name, skipped: Count = 0) -> Number? {
   claim if result is some(first) { first > skipped and @is_open(name, first) }

@@ -36,6 +36,10 @@ class Client:
         self.socket.sendall(line.encode() + b"\n")
         return self.lines.readline().decode().strip()
 
+    def listing(self, line):
+        size = int(self.ask(line).removeprefix("OK "))
+        return [self.lines.readline().decode().strip() for _ in range(size)]
+
     def close(self):
         self.lines.close()
         self.socket.close()
@@ -125,6 +129,8 @@ def everything_overlaps(_server):
     assert silent.ask("DRIVE wide") == "OK"
     for number in range(1, REQUESTS + 1):
         assert silent.lines.readline().startswith(b"REQUEST %d " % number)
+    lowest = [f"{i + 1} s{i} sent" for i in range(min(REQUESTS, 10_000))]
+    assert Client().listing("PENDING wide") == lowest
     silent.close()
 
     repeats = []
