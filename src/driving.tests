@@ -77,20 +77,22 @@ test "the report says where outcomes and timings first departed, and outlasts a 
     _ = send("driver", "CONTINUE r 1\nDRIVE r")
     expect send("driver", "ACK 3 ok 900\nACK 1 ok 15") == "OK 3\nOK 1"
     expect send("engineer", "REPORT r") == """
-      OK 3
+      OK 4
       settled 1 of 3
       outcomes departed=1 first=3 session=cy start=2 traced=denied replayed=ok
       timings departed=1 first=3 session=cy start=2 traced=28 replayed=900
+      overlaps departed=0
       """
 
     expect send("driver", "ACK 2 deadlock 49") == "OK 2\nDONE"
     power_loss()
     start([])
     expect send("later", "REPORT r") == """
-      OK 3
+      OK 4
       settled 3 of 3
       outcomes departed=2 first=2 session=bo start=1 traced=ok replayed=deadlock
       timings departed=1 first=3 session=cy start=2 traced=28 replayed=900
+      overlaps departed=0
       """
   })
 }
@@ -120,7 +122,7 @@ test "the time that the server spends saving isn't counted against a request" {
     // They all finish on time, but the PINGs keep them from being saved together.
     replies = send("driver", List.filled_by(20, i => "ACK {i + 1} ok").join("\nPING\n"))
     expect replies.ends_with("OK 20\nDONE")
-    expect send("engineer", "REPORT r").lines().last() == "timings departed=0"
+    expect send("engineer", "REPORT r").lines()[3] == "timings departed=0"
   })
 }
 
@@ -154,7 +156,7 @@ test "the server times a request by when its ACK arrived, whatever else it's sav
     _ = send("driver", "ACK {last} ok")
 
     // The margin is for the scene's network.
-    (report, replayed) = send("engineer", "REPORT r").cut_last('=')
+    (report, replayed) = send("engineer", "REPORT r").lines()[3].cut_last('=')
     expect report.ends_with("departed=1 first={last} session=ann start=0 traced=1 replayed")
     expect replayed?.to_int() is some(micros) and 0 <= micros - took <= 5_000
   })

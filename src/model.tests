@@ -58,6 +58,7 @@ data Entry {
   was_sent: Bool = false,
   holder: Int? = none,
   is_acknowledged: Bool = false,
+  missed: Int? = none,  // the first overlap that it lost
 }
 
 data Model {
@@ -103,6 +104,16 @@ fn Model.may_go_out(self, index: Int) -> Bool {
     and @entries[..index].all(
       entry => entry.is_acknowledged or entry.finish > @entries[index].start
     )
+}
+
+fn overlap(a: Entry, b: Entry) -> Bool {
+  (a.number < b.number and b.start < a.finish) or (b.number < a.number and a.start < b.finish)
+}
+
+fn Model.has_begun(self, entry: Entry) -> Bool { entry.number <= @released }
+
+fn Model.waits_for(self, entry: Entry) -> Int? {
+  @entries.first_where(other => overlap(entry, other) and not @has_begun(other))?.number
 }
 
 fn Model.next_gap(self) -> Int {
@@ -168,7 +179,9 @@ fn Model.report(self) -> Text {
     acknowledged.filter(it => (it.start + it.took - it.finish).abs() > tolerance),
     it => "traced={it.finish - it.start} replayed={it.took}",
   )
-  "OK 3\nsettled {settled} of {@entries.size}\noutcomes {outcomes}\ntimings {timings}"
+  lost =
+    describe(acknowledged.filter(it => it.missed is not none), it => "missed={it.missed else 0}")
+  "OK 4\nsettled {settled} of {@entries.size}\noutcomes {outcomes}\ntimings {timings}\noverlaps {lost}"
 }
 
 fn describe(departed: [Entry], compare: fn(Entry) -> Text) -> Text {
@@ -300,6 +313,7 @@ fn Model.play(edit self, event: Event) {
       if held.is_empty() { return }
       Entry { number, outcome, took, .. } = held[pick % held.size]
       driver = @entries[number - 1].holder.take() else panic("it's held")
+      @entries[number - 1].missed = @waits_for(@entries[number - 1])
       @entries[number - 1].is_acknowledged = true
       @ask(driver, "ACK {number} {outcome} {took}", "OK {number}")
     }

@@ -1,6 +1,6 @@
 // Answers an engineer's questions.
 import ./protocol { Query }
-import ./report { Departures, Observation }
+import ./report { Departures }
 import ./runs { Run }
 import ./state { State }
 import ./terms { Name, Number }
@@ -64,14 +64,24 @@ fn report(state: State, name: Name) -> Text {
     "traced={request.duration()} replayed={seen.took}"
   })
 
-  listing(["settled {settled} of {run.size}", "outcomes {outcomes}", "timings {timings}"])
+  lost = match run.report.overlaps {
+    some(departures) => describe(state, run, departures, (_, missed) => "missed={missed}")
+    none => "unknown"
+  }
+
+  listing([
+    "settled {settled} of {run.size}",
+    "outcomes {outcomes}",
+    "timings {timings}",
+    "overlaps {lost}",
+  ])
 }
 
-fn describe(
+fn describe<T: Copy + Equal>(
   state: State,
   run: Run,
-  departures: Departures,
-  compare: fn(Request, Observation) -> Text,
+  departures: Departures<T>,
+  compare: fn(Request, T) -> Text,
 ) -> Text {
   (number, seen) = departures.first else return "departed=0"
   request = state.traces.request(run.trace, number)

@@ -1,5 +1,6 @@
 // Moves a run forward, by handing its requests to its drivers. Nothing here waits.
 import ./crew { Delivery, DriverId }
+import ./overlaps
 import ./pace { Speed, TraceClock }
 import ./report { Observation }
 import ./runs { Release }
@@ -87,6 +88,9 @@ pub fn acknowledge(edit state: State, name: Name, id: DriverId, number: Number, 
   if state.crew.holder(name, number) != id { fail Rejection.unsent }
   state.runs.acknowledge(state.traces, name, number, seen)
   state.crew.finish(name, number)
+  if overlaps.waits_for(state, name, number) is some(missed) {
+    state.runs.record_lost_overlap(name, number, missed)
+  }
 }
 
 // The new speed applies from now on, and not to the time that has already passed.

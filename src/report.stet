@@ -6,10 +6,18 @@ import ./traces { Request }
 pub data Observation { outcome: Name, took: Micros }
 
 // The requests that departed from the trace in one way. `first` goes by the trace's order, and not
-// by when the acknowledgments came.
-pub data Departures { count: Count = 0, first: (Number, Observation)? = none }
+// by when the acknowledgments came. It has a T that says how that request departed.
+pub data Departures<T: Copy + Equal> { count: Count = 0, first: (Number, T)? = none }
 
-pub data Report { outcomes: Departures = Departures {}, timings: Departures = Departures {} }
+pub data Report {
+  outcomes: Departures<Observation> = Departures {},
+  timings: Departures<Observation> = Departures {},
+  // Each is with the lowest-numbered request that it missed. This is none in a run that was saved
+  // before lost overlaps were counted.
+  overlaps: Departures<Number>? = none,
+}
+
+pub fn Report.new() -> Report { Report { overlaps: Departures {} } }
 
 pub fn Report.record(
   edit self,
@@ -37,8 +45,12 @@ pub fn Report.record(
   if (seen.took - request.duration()).abs() > tolerance { @timings.add(number, seen) }
 }
 
+pub fn Report.record_lost_overlap(edit self, number: Number, missed: Number) {
+  if edit @overlaps is some(lost) { lost.add(number, missed) }
+}
+
 // **First departure.** It counts one more, and names whichever of the two is earlier in the trace.
-spec fn Departures.adds_to(self, before: Departures, number: Number, seen: Observation) -> Bool {
+spec fn Departures.adds_to(self, before: Departures<T>, number: Number, seen: T) -> Bool {
   @count == before.count + 1
     and @first is some((first, _))
     and first <= number
@@ -68,7 +80,7 @@ pub spec fn Report.follows(self, before: Report) -> Bool {
   @outcomes.follow(before.outcomes) and @timings.follow(before.timings)
 }
 
-spec fn Departures.follow(self, before: Departures) -> Bool {
+spec fn Departures.follow(self, before: Departures<T>) -> Bool {
   if before.first is some((previous, _)) {
     @first == before.first or (@first is some((first, _)) and first < previous)
   }
@@ -84,15 +96,11 @@ pub spec fn Report.comes_from(
     and @timings.come_from(before.timings, observations)
 }
 
-spec fn Departures.come_from(
-  self,
-  before: Departures,
-  observations: [(Number, Observation)?],
-) -> Bool {
+spec fn Departures.come_from(self, before: Departures<T>, observations: [(Number, T)?]) -> Bool {
   @first == before.first or any observed in observations { observed == @first }
 }
 
-fn Departures.add(edit self, number: Number, seen: Observation) {
+fn Departures.add(edit self, number: Number, take seen: T) {
   @count += 1
   if @first is some((earliest, _)) and earliest <= number { return }
   @first = (number, seen)

@@ -222,7 +222,7 @@ spec fn Runs.has_same_runs_as(self, before: Runs) -> Bool {
 // Whether each run has the report that it had in `before`, or an empty one if it's new.
 pub spec fn Runs.has_same_reports_as(self, before: Runs) -> Bool {
   every name: Name {
-    if @runs.row(name) is some(run) { run.report == (before.runs.row(name)?.report else Report {}) }
+    if @runs.row(name) is some(run) { run.report == (before.runs.row(name)?.report else Report()) }
   }
 }
 
@@ -252,7 +252,7 @@ pub fn Runs.create(edit self, traces: Traces, name: Name, trace_name: Name, sett
   trace = traces.trace(trace_name)
   if trace.stage is not :sealed { fail Rejection.unsealed }
   if @runs.size() >= max_runs { fail Rejection.full }
-  @runs.insert(name, Run { trace: trace_name, size: trace.size, settings })
+  @runs.insert(name, Run { trace: trace_name, size: trace.size, settings, report: Report() })
   if trace.size > 0 { @breakpoints.put((name, 1), Breakpoint {}) }
 }
 
@@ -371,6 +371,10 @@ pub fn Runs.acknowledge(edit self, traces: Traces, name: Name, number: Number, s
   run.report.record(number, traces.request(run.trace, number), seen, run.settings.tolerance)
   @runs.put(name, run)
   @open.remove((name, number))
+}
+
+pub fn Runs.record_lost_overlap(edit self, name: Name, number: Number, missed: Number) {
+  _ = @runs.update(name, run => run.report.record_lost_overlap(number, missed))
 }
 
 pub fn Runs.open_count(self, name: Name) -> Int { @open.count_under(name) }

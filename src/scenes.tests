@@ -2,8 +2,8 @@
 import server/scenarios { write_bytes }
 import ./main
 
-pub fn with_server(scene: fn()) {
-  scenarios.run(main.main, settings: ["--listen", "127.0.0.1:8090"], scene)
+pub fn with_server(files: [(Str, [u8])] = [], scene: fn()) {
+  scenarios.run(main.main, settings: ["--listen", "127.0.0.1:8090"], files: files, scene)
 }
 
 // Sends lines on the named connection, which stays open. Returns what comes back, which is empty if

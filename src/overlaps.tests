@@ -1,0 +1,73 @@
+// Overlaps that are held or lost, as the real server's drivers and engineer see them.
+import server/scenarios { power_loss, start }
+import ./scenes { create_run, receive, send, with_server }
+
+with scenarios
+
+// Bo's request overlaps both of Ann's, and Cy's starts just as it finishes.
+const shop: List<Text> = [
+  "ann 0 1000 ok A",
+  "bo 500 9000 ok B",
+  "ann 2000 3000 ok C",
+  "cy 9000 9500 ok D",
+]
+
+fn overlaps_line() -> Text { send("engineer", "REPORT r").cut_last('\n').1 else "" }
+
+test "a free run reports a request that ended before its partner went out" {
+  with_server(() => {
+    create_run(shop, "speed=max tolerance=500")
+    expect send("A", "DRIVE r") == "OK"
+    expect send("engineer", "CONTINUE r 1") == "OK"
+    expect receive("A") == "REQUEST 1 ann A\nREQUEST 2 bo B"
+    expect send("engineer", "PENDING r") == "OK 2\n1 ann sent\n2 bo sent"
+    expect send("A", "BEGUN 1\nBEGUN x") == "ERR unknown\nERR unknown"
+
+    expect send("A", "ACK 2 ok 8500") == "OK 2"
+    expect send("A", "ACK 1 ok 1000") == "OK 1\nREQUEST 3 ann C"
+    expect send("A", "ACK 3 ok 1000") == "OK 3\nREQUEST 4 cy D"
+    expect send("A", "ACK 4 ok 500") == "OK 4\nDONE"
+    expect overlaps_line() == "overlaps departed=1 first=2 session=bo start=500 missed=3"
+
+    power_loss()
+    start([])
+    expect send("later", "REPORT r").ends_with("departed=1 first=2 session=bo start=500 missed=3")
+  })
+}
+
+// The program wrote this before it counted lost overlaps. It has three runs of `shop`: "fresh" has
+// sent nothing, "halfway" has had `ACK 1 deadlock 7000`, and "finished" lost an overlap. Only the
+// zeros that padded it are left out.
+const old_data = embed "../test/before-overlaps/"
+
+test "runs that were saved before overlaps were counted go on as free runs, and can't tell" {
+  paths = old_data.map(((name, _)) => "data/{name}")
+  files = List.filled_by(paths.size, i => (paths[i][..], old_data[i].1[..]))
+  with_server(files: files, () => {
+    expect send("engineer", "REPORT finished") == """
+      OK 4
+      settled 4 of 4
+      outcomes departed=0
+      timings departed=1 first=3 session=ann start=2000 traced=1000 replayed=0
+      overlaps unknown
+      """
+
+    expect send("A", "DRIVE fresh") == "OK\nREQUEST 1 ann A\nREQUEST 2 bo B"
+    expect send("A", "BEGUN 2\nACK 2 ok 8500") == "ERR unknown\nOK 2"
+    expect send("B", "DRIVE halfway") == "OK\nREPEAT 2 bo B\nREPEAT 3 ann C"
+    expect send("B", "ACK 3 ok 1000") == "OK 3"
+
+    power_loss()
+    start([])
+    expect send("later", "REPORT fresh").ends_with("\noverlaps unknown")
+    expect send("later", "REPORT halfway") == """
+      OK 4
+      settled 1 of 4
+      outcomes departed=1 first=1 session=ann start=0 traced=ok replayed=deadlock
+      timings departed=1 first=1 session=ann start=0 traced=1000 replayed=7000
+      overlaps unknown
+      """
+
+    expect send("later", "REPLAY new shop\nREPORT new").ends_with("\noverlaps departed=0")
+  })
+}

@@ -1,0 +1,2 @@
+
+161784550 4254 20 2 2300
