@@ -8,6 +8,7 @@ import ./inbox { Arrival, Entry, Inbox }
 import ./protocol { Acknowledgment }
 import ./replay
 import ./report { Observation }
+import ./runs { Overlaps }
 import ./state { change_even_if_full, database, State }
 import ./terms { Micros, Name, Number }
 
@@ -40,16 +41,27 @@ fn leave(run: Name, id: DriverId) {
 }
 
 // What has been written to one driver, and when.
-type Sent { last_turn: Int = 0, unacknowledged: Map<Number, MonotonicTime> = Map() }
+type Sent {
+  overlaps: Overlaps,
+  last_turn: Int = 0,
+  unacknowledged: Map<Number, MonotonicTime> = Map(),
+}
 
 // Returns when the connection should be closed.
 pub fn serve(edit connection: listener.Connection, run: Name) {
   seat = Seat { run, id: DriverIds.next() }
   id = seat.id
-  change_even_if_full((state, now) => replay.join(edit state, run, id, now))
-  connection.send_while_reading("OK\n", max_unread_input)
+  overlaps = change_even_if_full((state, now) => {
+    replay.join(edit state, run, id, now)
+    state.runs.run(run).settings.overlaps
+  })
 
-  var sent = Sent {}, inbox = Inbox()
+  connection.send_while_reading(
+    if overlaps is :hold { "OK hold\n" } else { "OK\n" },
+    max_unread_input,
+  )
+
+  var sent = Sent { overlaps }, inbox = Inbox()
   while database.state().crew.driver(run, id) is not none {
     requests = sent.take_new_requests(database.state(), seat)
     connection.send_while_reading(requests, max_unread_input)
@@ -90,14 +102,16 @@ fn Sent.take_new_requests(edit self, state: State, seat: Seat) -> List<u8> {
 // What came of a request that was sent and is unacknowledged. It's none for any other ACK.
 pub type Observed = (Number, Observation)?
 
-// If the driver didn't time the request, it took from when it was sent until its ACK arrived.
+// If the driver didn't time the request, it took from when it was sent until its ACK arrived. In a
+// holding run that would include the time that it was held, so there it stays unknown.
 fn Sent.observe(edit self, arrival: Arrival) -> Observed {
   Acknowledgment { number, outcome, took } = arrival.acknowledgment
   elapsed = arrival.at - try @unacknowledged.get(number)
   if elapsed < 0s { return none }  // The ACK came before its request was sent.
 
   _ = @unacknowledged.swap_remove(number)
-  (number, Observation { outcome, took: took else Micros(elapsed.micros()) })
+  measured: Micros? = if @overlaps is :hold { none } else { Micros(elapsed.micros()) }
+  (number, Observation { outcome, took: took else measured })
 }
 
 fn Sent.observe_all(edit self, batch: [Arrival]) -> List<Observed> {

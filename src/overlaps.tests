@@ -1,5 +1,5 @@
 // Overlaps that are held or lost, as the real server's drivers and engineer see them.
-import server/scenarios { power_loss, start }
+import server/scenarios { power_loss, start, wait }
 import ./scenes { create_run, receive, send, with_server }
 
 with scenarios
@@ -16,7 +16,7 @@ fn overlaps_line() -> Text { send("engineer", "REPORT r").cut_last('\n').1 else 
 
 test "a free run reports a request that ended before its partner went out" {
   with_server(() => {
-    create_run(shop, "speed=max tolerance=500")
+    create_run(shop, "speed=max tolerance=500{each("", " overlaps=free")}")
     expect send("A", "DRIVE r") == "OK"
     expect send("engineer", "CONTINUE r 1") == "OK"
     expect receive("A") == "REQUEST 1 ann A\nREQUEST 2 bo B"
@@ -32,6 +32,21 @@ test "a free run reports a request that ended before its partner went out" {
     power_loss()
     start([])
     expect send("later", "REPORT r").ends_with("departed=1 first=2 session=bo start=500 missed=3")
+  })
+}
+
+test "a run holds after a restart too, and only a driver's own timing can depart in it" {
+  with_server(() => {
+    create_run(shop, "speed=max tolerance=500 overlaps=hold")
+    power_loss()
+    start([])
+    expect send("A", "CONTINUE r 1\nDRIVE r") == "OK\nOK hold\nREQUEST 1 ann A\nREQUEST 2 bo B"
+    wait(1s)
+    expect send("A", "ACK 1 deadlock\nACK 2 ok 9001") == "OK 1\nOK 2\nREQUEST 3 ann C"
+    expect send("later", "REPORT r").lines()[2..4] == [
+      "outcomes departed=1 first=1 session=ann start=0 traced=ok replayed=deadlock",
+      "timings departed=1 first=2 session=bo start=500 traced=8500 replayed=9001",
+    ]
   })
 }
 

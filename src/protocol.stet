@@ -1,7 +1,7 @@
 // Parses the lines that clients send.
 import ./dropping { Target }
 import ./pace { Percent, Speed }
-import ./runs { DriverCount, Settings }
+import ./runs { DriverCount, Overlaps, Settings }
 import ./terms { Count, Micros, Name, Number, Rejection }
 import ./traces { Payload, Request }
 
@@ -137,6 +137,8 @@ fn Words.settings(edit self) -> Settings {
       "speed" => settings.speed = speed(value)
       "tolerance" => settings.tolerance = Micros.of(digits(value)) else fail Rejection.bad
       "drivers" => settings.drivers = DriverCount.of(digits(value)) else fail Rejection.bad
+      "overlaps" =>
+        settings.overlaps = Overlaps.from_name(value.utf8_lossy()) else fail Rejection.bad
       else => fail Rejection.bad
     }
   }

@@ -21,6 +21,8 @@ test "a malformed line is told why" {
     ("REPLAY r t drivers", :bad),
     ("REPLAY r t color=red", :bad),
     ("REPLAY r t speed=2", :bad),
+    ("REPLAY r t overlaps=yes", :bad),
+    ("REPLAY r t overlaps=", :bad),
     ("SPEED r 0%", :bad),
     ("ADD shop 0 ann 3 7 ok", :bad),
     ("ADD shop 1 ann 3 7", :bad),

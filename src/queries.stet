@@ -61,7 +61,8 @@ fn report(state: State, name: Name) -> Text {
   })
 
   timings = describe(state, run, run.report.timings, (request, seen) => {
-    "traced={request.duration()} replayed={seen.took}"
+    took = seen.took else panic("only a request that was timed can depart in its timing")
+    "traced={request.duration()} replayed={took}"
   })
 
   lost = match run.report.overlaps {

@@ -2,8 +2,8 @@
 import ./terms { Count, Micros, Name, Number }
 import ./traces { Request }
 
-// What came of a request in a replay.
-pub data Observation { outcome: Name, took: Micros }
+// What came of a request in a replay. `took` is none if nobody timed it.
+pub data Observation { outcome: Name, took: Micros? }
 
 // The requests that departed from the trace in one way. `first` goes by the trace's order, and not
 // by when the acknowledgments came. It has a T that says how that request departed.
@@ -33,16 +33,18 @@ pub fn Report.record(
     @outcomes.adds_to(old @outcomes, number, seen)
   }
 
-  claim if traced - tolerance <= seen.took <= traced + tolerance {
-    @timings == old @timings
-  } else {
+  claim if seen.took is some(took) and not (traced - tolerance <= took <= traced + tolerance) {
     @timings.adds_to(old @timings, number, seen)
+  } else {
+    @timings == old @timings
   }
 
   claim @follows(old self)
 
   if seen.outcome != request.outcome { @outcomes.add(number, seen) }
-  if (seen.took - request.duration()).abs() > tolerance { @timings.add(number, seen) }
+  if seen.took is some(took) and (took - request.duration()).abs() > tolerance {
+    @timings.add(number, seen)
+  }
 }
 
 pub fn Report.record_lost_overlap(edit self, number: Number, missed: Number) {
@@ -67,8 +69,9 @@ pub spec fn Report.covers(
   tolerance: Micros,
 ) -> Bool {
   (seen.outcome == request.outcome or @outcomes.begin_by(number))
-    and ((seen.took - (request.finish - request.start)).abs() <= tolerance
-      or @timings.begin_by(number))
+    and if seen.took is some(took) {
+      (took - (request.finish - request.start)).abs() <= tolerance or @timings.begin_by(number)
+    }
 }
 
 spec fn Departures.begin_by(self, number: Number) -> Bool {

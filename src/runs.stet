@@ -14,11 +14,15 @@ const max_runs = 10_000
 
 pub type DriverCount = Int where 1 <= it
 
+// Whether drivers keep each request open until they're told to finish it.
+pub type Overlaps = free | hold
+
 // What the engineer chose for a run.
 pub data Settings {
   speed: Speed = :percent(100),
   tolerance: Micros = 10_000,  // how much faster or slower a request may be than in the trace
   drivers: DriverCount = 1,    // Nothing is handed out while fewer are connected.
+  overlaps: Overlaps = :free,
 }
 
 pub data Run {
@@ -102,7 +106,8 @@ spec fn Runs.reports_only_departures(self, traces: Traces) -> Bool {
         and if run.report.timings.first is some((number, seen)) {
           @is_acknowledged(name, number)
             and traces.requests.row((run.trace, number)) is some(request)
-            and (seen.took - (request.finish - request.start)).abs() > run.settings.tolerance
+            and seen.took is some(took)
+            and (took - (request.finish - request.start)).abs() > run.settings.tolerance
         }
     }
   }
