@@ -1,6 +1,6 @@
-// A breakpoint is lifted, a request is acknowledged, a speed is changed or something is dropped
-// only because a client said so. `act_on` makes those changes, and is proved to do no more than it
-// was told. Every other change is proved to do none of those things (see src/state.stet).
+// A breakpoint is lifted, a request is begun or acknowledged, a speed is changed or something is
+// dropped only because a client said so. `act_on` makes those changes, and is proved to do no more
+// than it was told. Every other change is proved to do none of those things (see src/state.stet).
 import server/rules
 import ./commands
 import ./crew { DriverId }
@@ -15,6 +15,7 @@ import ./terms { Name, Number }
 pub type Cause =
   | command(Change)
   | drop(Target)
+  | beginnings(run: Name, driver: DriverId, numbers: List<Number?>)
   | acknowledgments(run: Name, driver: DriverId, observations: List<Observed>)
 
 // Returns the client's reply. These changes add little or nothing, so may use the store's reserve.
@@ -34,6 +35,7 @@ fn apply(edit state: State, cause: Cause, now: MonotonicTime) -> Text {
       dropping.mark(edit state, target)
       "OK"
     }
+    :beginnings(run, id, numbers) => driving.take_beginnings(edit state, run, id, numbers)
     :acknowledgments(run, id, observations) =>
       driving.take_acknowledgments(edit state, run, id, observations, now)
   }

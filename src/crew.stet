@@ -11,7 +11,10 @@ pub type DriverId = Int
 pub data Driver { sessions: Int = 0, turns: Int = 0 }
 
 // An open request, which is its driver's `turn`th.
-pub data Delivery { driver: DriverId, turn: Int, is_repeat: Bool }
+pub data Delivery { driver: DriverId, turn: Int, is_repeat: Bool, stage: Stage = :sent }
+
+// Only a holding run's requests get past the first of these.
+pub type Stage = sent | held
 
 data DriverIndexes { sessions: store.Index<(Name, Int)> }
 data DeliveryIndexes { turn: store.Index<(DriverId, Int)> }
@@ -156,6 +159,19 @@ pub fn Crew.assign(edit self, run: Name, number: Number, session: Name, is_repea
 pub fn Crew.holder(self, run: Name, number: Number) -> DriverId? {
   delivery = try @deliveries.get((run, number))
   if @drivers.has((run, delivery.driver)) { delivery.driver } else { none }
+}
+
+// Returns none if no connected driver has the request.
+pub fn Crew.stage(self, run: Name, number: Number) -> Stage? {
+  delivery = try @deliveries.get((run, number))
+  if @drivers.has((run, delivery.driver)) { delivery.stage } else { none }
+}
+
+// It's safe to repeat.
+pub fn Crew.begin(edit self, run: Name, number: Number) {
+  _ = @deliveries.update((run, number), delivery => {
+    if delivery.stage is :sent { delivery.stage = :held }
+  })
 }
 
 pub fn Crew.finish(edit self, run: Name, number: Number) { @deliveries.remove((run, number)) }

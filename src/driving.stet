@@ -4,7 +4,7 @@ import tasks
 import server/listener
 import ./causes { Cause }
 import ./crew { DriverId }
-import ./inbox { Arrival, Entry, Inbox }
+import ./inbox { Arrival, Beginning, Entry, Inbox }
 import ./protocol { Acknowledgment }
 import ./replay
 import ./report { Observation }
@@ -61,7 +61,7 @@ pub fn serve(edit connection: listener.Connection, run: Name) {
     max_unread_input,
   )
 
-  var sent = Sent { overlaps }, inbox = Inbox()
+  var sent = Sent { overlaps }, inbox = Inbox(overlaps)
   while database.state().crew.driver(run, id) is not none {
     requests = sent.take_new_requests(database.state(), seat)
     connection.send_while_reading(requests, max_unread_input)
@@ -99,6 +99,18 @@ fn Sent.take_new_requests(edit self, state: State, seat: Seat) -> List<u8> {
   lines
 }
 
+// Returns how long a request had been out when a line about it arrived. It's none if the request
+// hadn't been sent by then, or has been acknowledged.
+fn Sent.time_since(self, number: Number, arrival: MonotonicTime) -> Duration? {
+  elapsed = arrival - try @unacknowledged.get(number)
+  if elapsed < 0s { none } else { elapsed }
+}
+
+// Returns the request that each BEGUN named, or none if that one wasn't out.
+fn Sent.observe_beginnings(self, batch: [Beginning]) -> List<Number?> {
+  batch.map(said => @time_since(said.number, said.at).map(_ => said.number))
+}
+
 // What came of a request that was sent and is unacknowledged. It's none for any other ACK.
 pub type Observed = (Number, Observation)?
 
@@ -106,9 +118,7 @@ pub type Observed = (Number, Observation)?
 // holding run that would include the time that it was held, so there it stays unknown.
 fn Sent.observe(edit self, arrival: Arrival) -> Observed {
   Acknowledgment { number, outcome, took } = arrival.acknowledgment
-  elapsed = arrival.at - try @unacknowledged.get(number)
-  if elapsed < 0s { return none }  // The ACK came before its request was sent.
-
+  elapsed = try @time_since(number, arrival.at)
   _ = @unacknowledged.swap_remove(number)
   measured: Micros? = if @overlaps is :hold { none } else { Micros(elapsed.micros()) }
   (number, Observation { outcome, took: took else measured })
@@ -147,6 +157,13 @@ fn respond(
   }
 
   match take entry {
+    :begin(first) => {
+      numbers = sent.observe_beginnings(inbox.take_beginnings(first))
+      inbox.read_during(
+        edit connection,
+        () => causes.act_on(:beginnings(seat.run, seat.id, numbers)),
+      )
+    }
     :acknowledge(first) => {
       cause: Cause = :acknowledgments(seat.run, seat.id, sent.observe_all(inbox.take_batch(first)))
       inbox.read_during(edit connection, () => causes.act_on(cause))
@@ -155,6 +172,21 @@ fn respond(
     :rejected(reason) => "ERR {reason.name}"
     :end(reason) => fail reason
   }
+}
+
+// Returns a line for each, since some may be rejected and others not. It saves nothing, and so
+// works on a full disk.
+pub fn take_beginnings(edit state: State, run: Name, id: DriverId, numbers: [Number?]) -> Text {
+  var replies = List<Text>()
+  for number in numbers { replies.push(begin(edit state, run, id, number)) }
+
+  replies.join("\n")
+}
+
+fn begin(edit state: State, run: Name, id: DriverId, named: Number?) -> Text {
+  number = named else return "ERR unsent"
+  replay.begin(edit state, run, id, number) catch e { return "ERR {e.name}" }
+  "OK {number}"
 }
 
 // Returns a line for each, since some may be rejected and others not.

@@ -4,22 +4,25 @@ import error
 import tasks
 import server/listener
 import ./protocol { Acknowledgment }
-import ./terms { Rejection }
+import ./runs { Overlaps }
+import ./terms { Number, Rejection }
 import ./wire
 
 const max_unanswered = 10_000  // Any more lines are left in the connection for now.
 
 pub data Arrival { acknowledgment: Acknowledgment, at: MonotonicTime }
+pub data Beginning { number: Number, at: MonotonicTime }
 
 pub type Entry =
+  | begin(Beginning)
   | acknowledge(Arrival)
   | ping
   | rejected(Rejection)
   | end(listener.EndReason)  // It's kept in line, so that what came before it still counts.
 
-pub type Inbox { entries: Deque<Entry> = Deque() }
+pub type Inbox { overlaps: Overlaps, entries: Deque<Entry> = Deque() }
 
-pub fn Inbox.new() -> Inbox { Inbox {} }
+pub fn Inbox.new(overlaps: Overlaps) -> Inbox { Inbox { overlaps } }
 
 pub fn Inbox.is_empty(self) -> Bool { @entries.is_empty() }
 
@@ -36,6 +39,17 @@ pub fn Inbox.take_batch(edit self, take first: Arrival) -> List<Arrival> {
   batch
 }
 
+// The same, for BEGUN lines.
+pub fn Inbox.take_beginnings(edit self, first: Beginning) -> List<Beginning> {
+  var batch: List<Beginning> = [first]
+  while batch.size < wire.max_batch_size and @entries.first() is some(:begin(next)) {
+    batch.push(next)
+    _ = @entries.pop_front()
+  }
+
+  batch
+}
+
 // Waits for a line, unless `test` is true first, and also reads those that came with it.
 pub fn Inbox.read_or(
   edit self,
@@ -45,13 +59,13 @@ pub fn Inbox.read_or(
 ) {
   first = connection.read_line_or(wire.max_line_size, key, test) else return
   now = Clock.monotonic()
-  for entry in take wire.take_batch(edit connection, parse(first, now), line => parse(line, now)) {
-    @entries.push_back(entry)
-  }
+  entries = wire.take_batch(edit connection, @parse(first, now), line => @parse(line, now))
+  for entry in take entries { @entries.push_back(entry) }
 }
 
-fn parse(line: [u8], now: MonotonicTime) -> Entry {
-  match protocol.parse_driver_message(line) catch reason { return :rejected(reason) } {
+fn Inbox.parse(self, line: [u8], now: MonotonicTime) -> Entry {
+  match protocol.parse_driver_message(line, @overlaps) catch reason { return :rejected(reason) } {
+    :begin(number) => :begin(Beginning { number, at: now })
     :acknowledge(acknowledgment) => :acknowledge(Arrival { acknowledgment, at: now })
     :ping => :ping
   }

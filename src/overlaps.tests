@@ -1,5 +1,5 @@
 // Overlaps that are held or lost, as the real server's drivers and engineer see them.
-import server/scenarios { power_loss, start, wait }
+import server/scenarios { kill, power_loss, start, wait }
 import ./scenes { create_run, receive, send, with_server }
 
 with scenarios
@@ -12,7 +12,17 @@ const shop: List<Text> = [
   "cy 9000 9500 ok D",
 ]
 
-fn overlaps_line() -> Text { send("engineer", "REPORT r").cut_last('\n').1 else "" }
+// Creates a holding run, and starts it once these drivers have joined.
+fn hold(trace: [Text], drivers: [Text] = ["A"]) {
+  create_run(trace, "speed=max tolerance=500 overlaps=hold drivers={drivers.size}")
+  for driver in drivers { expect send(driver, "DRIVE r") == "OK hold" }
+
+  expect send("engineer", "CONTINUE r 1") == "OK"
+}
+
+fn overlaps_line(engineer: Str = "engineer") -> Text {
+  send(engineer, "REPORT r").cut_last('\n').1 else ""
+}
 
 test "a free run reports a request that ended before its partner went out" {
   with_server(() => {
@@ -31,7 +41,7 @@ test "a free run reports a request that ended before its partner went out" {
 
     power_loss()
     start([])
-    expect send("later", "REPORT r").ends_with("departed=1 first=2 session=bo start=500 missed=3")
+    expect overlaps_line("later") == "overlaps departed=1 first=2 session=bo start=500 missed=3"
   })
 }
 
@@ -47,6 +57,49 @@ test "a run holds after a restart too, and only a driver's own timing can depart
       "outcomes departed=1 first=1 session=ann start=0 traced=ok replayed=deadlock",
       "timings departed=1 first=2 session=bo start=500 traced=8500 replayed=9001",
     ]
+  })
+}
+
+const three_at_once: List<Text> = ["a 0 100 ok A", "b 10 100 ok B", "c 20 100 ok C"]
+
+test "in a holding run, a request that was only sent hasn't begun" {
+  with_server(() => {
+    hold(three_at_once)
+    expect receive("A") == "REQUEST 1 a A\nREQUEST 2 b B\nREQUEST 3 c C"
+    expect send("A", "ACK 2 ok 90") == "OK 2"
+    expect overlaps_line() == "overlaps departed=1 first=2 session=b start=10 missed=1"
+    expect send("A", "ACK 1 ok 100") == "OK 1"
+    expect send("A", "ACK 3 ok 80") == "OK 3\nDONE"
+    expect overlaps_line() == "overlaps departed=2 first=1 session=a start=0 missed=3"
+
+    kill()
+    start([])
+    expect overlaps_line("later") == "overlaps departed=2 first=1 session=a start=0 missed=3"
+  })
+}
+
+test "a request misses only those that haven't begun" {
+  with_server(() => {
+    hold(three_at_once)
+    _ = receive("A")
+    expect send("A", "BEGUN 1\nACK 2 ok") == "OK 1\nOK 2"
+    expect overlaps_line() == "overlaps departed=1 first=2 session=b start=10 missed=3"
+    expect send("A", "ACK 3 ok\nACK 1 ok") == "OK 3\nOK 1\nDONE"
+    expect overlaps_line() == "overlaps departed=1 first=2 session=b start=10 missed=3"
+  })
+}
+
+test "a BEGUN is refused where an ACK would be" {
+  with_server(() => {
+    hold(shop, ["A", "B"])
+    expect receive("A") == "REQUEST 1 ann A"
+    expect send("A", "BEGUN 2\nBEGUN 9\nBEGUN 1\nBEGUN 0\nBEGUN\nBEGUN 1 ok").lines()
+      == ["ERR unsent", "ERR unsent", "OK 1", "ERR bad", "ERR bad", "ERR bad"]
+
+    // Request 3 hadn't been sent when its BEGUN arrived.
+    expect send("A", "ACK 1 ok\nBEGUN 1\nBEGUN 3")
+      == "OK 1\nREQUEST 3 ann C\nERR unsent\nERR unsent"
+    expect send("engineer", "BEGUN 3") == "ERR unknown"
   })
 }
 

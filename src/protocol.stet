@@ -23,7 +23,7 @@ pub type Steering =
 
 pub type Query = list_traces | list_runs | status(Name) | report(Name) | pending(Name)
 
-pub type DriverMessage = acknowledge(Acknowledgment) | ping
+pub type DriverMessage = begin(Number) | acknowledge(Acknowledgment) | ping
 pub data Acknowledgment { number: Number, outcome: Name, took: Micros? }
 
 pub fn parse_command(line: [u8]) -> Command {
@@ -57,9 +57,10 @@ pub fn parse_addition(line: [u8]) -> Addition? {
   addition
 }
 
-pub fn parse_driver_message(line: [u8]) -> DriverMessage {
+pub fn parse_driver_message(line: [u8], overlaps: Overlaps) -> DriverMessage {
   var words = Words { rest: line }
   message: DriverMessage = match words.next().utf8_lossy() {
+    "BEGUN" if overlaps is :hold => :begin(words.number())
     "ACK" => :acknowledge(words.acknowledgment())
     "PING" => :ping
     else => fail Rejection.unknown

@@ -31,7 +31,11 @@ pub fn leave(edit state: State, name: Name, id: DriverId, now: MonotonicTime) {
 
   if state.crew.driver(name, id) is none { return }
   state.crew.leave(name, id)
-  _ = state.playbacks.update(name, playback => { playback.resending_after = 0 })
+  _ = state.playbacks.update(name, playback => {
+    playback.resending_after = 0
+    playback.begun = 0
+  })
+
   state.alarms.put(name, now)
 }
 
@@ -81,6 +85,11 @@ spec fn is_safe_to_send(state: State, name: Name, id: DriverId, turn: Int, numbe
     }
 }
 
+pub fn begin(edit state: State, name: Name, id: DriverId, number: Number) {
+  if state.crew.holder(name, number) != id { fail Rejection.unsent }
+  state.crew.begin(name, number)
+}
+
 // The caller advances the run afterward, once for a whole batch.
 pub fn acknowledge(edit state: State, name: Name, id: DriverId, number: Number, seen: Observation) {
   claim if (old state).is_valid() { state.goes_on_from(old state) }
@@ -88,7 +97,8 @@ pub fn acknowledge(edit state: State, name: Name, id: DriverId, number: Number, 
   if state.crew.holder(name, number) != id { fail Rejection.unsent }
   state.runs.acknowledge(state.traces, name, number, seen)
   state.crew.finish(name, number)
-  if overlaps.waits_for(state, name, number) is some(missed) {
+  begun = overlaps.note_begun(edit state, name)
+  if overlaps.waits_for(state, name, number, begun) is some(missed) {
     state.runs.record_lost_overlap(name, number, missed)
   }
 }

@@ -19,6 +19,8 @@ pub data Playback {
   is_held: Bool = false,
   // The first release that isn't yet known to be on disk, and so may not have gone out.
   saving: Number? = none,
+  // This many of a holding run's first requests are known to have begun.
+  begun: Count = 0,
 }
 
 pub type State {
