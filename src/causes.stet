@@ -16,7 +16,7 @@ pub type Cause =
   | command(Change)
   | drop(Target)
   | beginnings(run: Name, driver: DriverId, numbers: List<Number?>)
-  | acknowledgments(run: Name, driver: DriverId, observations: List<Observed>)
+  | acknowledgments(run: Name, driver: DriverId, observations: List<Observed>, last_finish: Int)
 
 // Returns the client's reply. These changes add little or nothing, so may use the store's reserve.
 pub fn act_on(cause: Cause) -> Text {
@@ -35,9 +35,9 @@ fn apply(edit state: State, cause: Cause, now: MonotonicTime) -> Text {
       dropping.mark(edit state, target)
       "OK"
     }
-    :beginnings(run, id, numbers) => driving.take_beginnings(edit state, run, id, numbers)
-    :acknowledgments(run, id, observations) =>
-      driving.take_acknowledgments(edit state, run, id, observations, now)
+    :beginnings(run, id, numbers) => driving.take_beginnings(edit state, run, id, numbers, now)
+    :acknowledgments(run, id, observations, last_finish) =>
+      driving.take_acknowledgments(edit state, run, id, observations, last_finish, now)
   }
 }
 
@@ -75,7 +75,7 @@ spec fn explains_acknowledgments(cause: Cause?, before: State, after: State) -> 
     if after.runs.is_live(name)
         and after.runs.is_acknowledged(name, number)
         and not before.runs.is_acknowledged(name, number) {
-      cause is some(:acknowledgments(run, driver, observations))
+      cause is some(:acknowledgments(run, driver, observations, _))
         and run == name
         and before.crew.delivery(name, number)?.driver == driver
         and any observed in observations {
@@ -90,7 +90,7 @@ spec fn explains_acknowledgments(cause: Cause?, before: State, after: State) -> 
 // **Report.** It changes only by that run's ACKs, and a new first departure is what one said.
 spec fn explains_departures(cause: Cause?, before: State, after: State) -> Bool {
   match cause {
-    some(:acknowledgments(run, _, observations)) =>
+    some(:acknowledgments(run, _, observations, _)) =>
       after.runs.reports_nothing_but(before.runs, run, observations)
     else => after.runs.has_same_reports_as(before.runs)
   }

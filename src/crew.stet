@@ -1,23 +1,32 @@
 // The connected drivers, and the sessions and requests that each one has. None of this is saved,
 // because a restart ends every connection.
 import server/store
-import ./terms { Name, Number }
+import ./terms { Micros, Name, Number }
 
 // It stands for one connection, and is never used again. So a row that names a driver who has left
 // means nothing, and leaving doesn't have to remove any.
 pub type DriverId = Int
 
-// `turns` counts the requests that it has been given.
-pub data Driver { sessions: Int = 0, turns: Int = 0 }
+// `turns` counts the requests that it has been given, and `finishes` those that it has been told to
+// finish.
+pub data Driver { sessions: Int = 0, turns: Int = 0, finishes: Int = 0 }
 
 // An open request, which is its driver's `turn`th.
 pub data Delivery { driver: DriverId, turn: Int, is_repeat: Bool, stage: Stage = :sent }
 
 // Only a holding run's requests get past the first of these.
-pub type Stage = sent | held
+pub type Stage =
+  | sent
+  | held(finish: Micros)  // It has begun. That's its finish in the trace.
+  | finishing(turn: Int)  // Its FINISH is its driver's `turn`th.
 
 data DriverIndexes { sessions: store.Index<(Name, Int)> }
-data DeliveryIndexes { turn: store.Index<(DriverId, Int)> }
+
+data DeliveryIndexes {
+  turn: store.Index<(DriverId, Int)>,
+  held: store.Index<(Name, Micros)>,
+  finishing: store.Index<(Name, DriverId, Int)>,
+}
 
 DriverIndexes is store.Indexes<(Name, DriverId), Driver> {
   fn add_keys(edit self, key: (Name, DriverId), driver: Driver) {
@@ -26,8 +35,13 @@ DriverIndexes is store.Indexes<(Name, DriverId), Driver> {
 }
 
 DeliveryIndexes is store.Indexes<(Name, Number), Delivery> {
-  fn add_keys(edit self, _key: (Name, Number), delivery: Delivery) {
+  fn add_keys(edit self, key: (Name, Number), delivery: Delivery) {
     @turn.add((delivery.driver, delivery.turn))
+    match delivery.stage {
+      :sent => {}
+      :held(finish) => @held.add((key.0, finish))
+      :finishing(turn) => @finishing.add((key.0, delivery.driver, turn))
+    }
   }
 }
 
@@ -161,19 +175,6 @@ pub fn Crew.holder(self, run: Name, number: Number) -> DriverId? {
   if @drivers.has((run, delivery.driver)) { delivery.driver } else { none }
 }
 
-// Returns none if no connected driver has the request.
-pub fn Crew.stage(self, run: Name, number: Number) -> Stage? {
-  delivery = try @deliveries.get((run, number))
-  if @drivers.has((run, delivery.driver)) { delivery.stage } else { none }
-}
-
-// It's safe to repeat.
-pub fn Crew.begin(edit self, run: Name, number: Number) {
-  _ = @deliveries.update((run, number), delivery => {
-    if delivery.stage is :sent { delivery.stage = :held }
-  })
-}
-
 pub fn Crew.finish(edit self, run: Name, number: Number) { @deliveries.remove((run, number)) }
 
 // Returns the driver's first open request after that turn, if it's still connected.
@@ -200,4 +201,45 @@ pub fn Crew.delivery_after(self, run: Name, id: DriverId, turn: Int) -> (Number,
 pub fn Crew.sweep(edit self, run: Name, limit: Int) -> Bool {
   @owners.remove_range(:under(run), limit).size >= limit
     or @deliveries.remove_range(:under(run), limit).size >= limit
+}
+
+// ## Holding
+
+// Returns none if no connected driver has the request.
+pub fn Crew.stage(self, run: Name, number: Number) -> Stage? {
+  delivery = try @deliveries.get((run, number))
+  if @drivers.has((run, delivery.driver)) { delivery.stage } else { none }
+}
+
+// It's safe to repeat.
+pub fn Crew.begin(edit self, run: Name, number: Number, finish: Micros) {
+  _ = @deliveries.update((run, number), delivery => {
+    if delivery.stage is :sent { delivery.stage = :held(finish) }
+  })
+}
+
+// Of the held requests that finish by `time`, returns the one that finishes first, or the
+// lowest-numbered of those that tie.
+pub fn Crew.first_held(self, run: Name, time: Micros) -> Number? {
+  found = @deliveries.all_by(it => it.held).under(run).through((run, time)).limit(1).keys()
+  (_, number) = try found.first()
+  number
+}
+
+// Puts a held request's FINISH in line for its driver.
+pub fn Crew.tell_to_finish(edit self, run: Name, number: Number) {
+  delivery = @deliveries.get((run, number)) else panic("a held request was delivered")
+  driver = @driver(run, delivery.driver) else panic("a held request has its driver")
+  turn = driver.finishes + 1
+  @drivers.put((run, delivery.driver), Driver { ..driver, finishes: turn })
+  @deliveries.put((run, number), Delivery { ..delivery, stage: :finishing(turn) })
+}
+
+// Returns the request and the turn of the driver's first FINISH after that turn. One whose request
+// has been acknowledged is no longer in line.
+pub fn Crew.finish_after(self, run: Name, id: DriverId, turn: Int) -> (Number, Int)? {
+  later = @deliveries.all_by(it => it.finishing).under((run, id)).after((run, id, turn))
+  ((_, number), delivery) = try later.limit(1).to_list().first()
+  :finishing(its_turn) = delivery.stage else return none
+  (number, its_turn)
 }

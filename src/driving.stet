@@ -12,7 +12,7 @@ import ./runs { Overlaps }
 import ./state { change_even_if_full, database, State }
 import ./terms { Micros, Name, Number }
 
-const max_write_size = 64 << 10  // A write ends with the request that takes it past this.
+const max_write_size = 64 << 10  // A write ends with the line that takes it past this.
 
 // How much a driver may send while it isn't reading.
 const max_unread_input = 4 << 20
@@ -44,6 +44,7 @@ fn leave(run: Name, id: DriverId) {
 type Sent {
   overlaps: Overlaps,
   last_turn: Int = 0,
+  last_finish: Int = 0,
   unacknowledged: Map<Number, MonotonicTime> = Map(),
 }
 
@@ -63,12 +64,15 @@ pub fn serve(edit connection: listener.Connection, run: Name) {
 
   var sent = Sent { overlaps }, inbox = Inbox(overlaps)
   while database.state().crew.driver(run, id) is not none {
-    requests = sent.take_new_requests(database.state(), seat)
-    connection.send_while_reading(requests, max_unread_input)
+    lines = sent.take_new_lines(database.state(), seat)
+    connection.send_while_reading(lines, max_unread_input)
 
     if inbox.is_empty() {
-      turn = sent.last_turn
-      news = database.watch(state => state.crew.driver(run, id)?.turns != turn)
+      turns = (sent.last_turn, sent.last_finish)
+      news = database.watch(state => {
+        state.crew.driver(run, id).map(driver => (driver.turns, driver.finishes)) != turns
+      })
+
       connection.mark_idle()
       inbox.read_or(edit connection, news.key, () => news.is_due())
     }
@@ -81,9 +85,21 @@ pub fn serve(edit connection: listener.Connection, run: Name) {
   connection.send(if database.state().runs.is_done(run) { "DONE\n" } else { "DROPPED\n" })
 }
 
-// Returns the lines of the driver's next requests, and counts them as sent.
-fn Sent.take_new_requests(edit self, state: State, seat: Seat) -> List<u8> {
+// Returns the driver's next lines, and counts them as sent. Nothing is freed while a request is
+// still to be sent, so any FINISH is older than those and goes first.
+fn Sent.take_new_lines(edit self, state: State, seat: Seat) -> List<u8> {
   var lines = List<u8>()
+  driver = state.crew.driver(seat.run, seat.id) else return lines
+  while lines.size < max_write_size and @last_finish < driver.finishes {
+    match state.crew.finish_after(seat.run, seat.id, @last_finish) {
+      some((number, turn)) => {
+        lines.extend("FINISH {number}\n")
+        @last_finish = turn
+      }
+      none => @last_finish = driver.finishes  // The rest were acknowledged first.
+    }
+  }
+
   while lines.size < max_write_size {
     (number, delivery) = replay.next_to_send(state, seat.run, seat.id, @last_turn) else break
     trace = state.runs.run(seat.run).trace
@@ -150,7 +166,7 @@ fn respond(
 ) -> Text {
   // It acknowledges only the requests that this driver's lines named.
   claim before causes.act_on(cause) {
-    cause is :acknowledgments(run, id, observations)
+    cause is :acknowledgments(run, id, observations, _)
       and run == seat.run
       and id == seat.id
       and any Inbox.take_batch(_, _) returned batch { are_from(observations, batch) }
@@ -165,7 +181,8 @@ fn respond(
       )
     }
     :acknowledge(first) => {
-      cause: Cause = :acknowledgments(seat.run, seat.id, sent.observe_all(inbox.take_batch(first)))
+      observations = sent.observe_all(inbox.take_batch(first))
+      cause: Cause = :acknowledgments(seat.run, seat.id, observations, sent.last_finish)
       inbox.read_during(edit connection, () => causes.act_on(cause))
     }
     :ping => "PONG"
@@ -176,10 +193,18 @@ fn respond(
 
 // Returns a line for each, since some may be rejected and others not. It saves nothing, and so
 // works on a full disk.
-pub fn take_beginnings(edit state: State, run: Name, id: DriverId, numbers: [Number?]) -> Text {
+pub fn take_beginnings(
+  edit state: State,
+  run: Name,
+  id: DriverId,
+  numbers: [Number?],
+  now: MonotonicTime,
+) -> Text {
   var replies = List<Text>()
   for number in numbers { replies.push(begin(edit state, run, id, number)) }
 
+  // The run may have been dropped since the driver was last looked for.
+  if state.crew.driver(run, id) is not none { replay.free_held(edit state, run, now) }
   replies.join("\n")
 }
 
@@ -195,13 +220,14 @@ pub fn take_acknowledgments(
   run: Name,
   id: DriverId,
   observations: List<Observed>,
+  last_finish: Int,
   now: MonotonicTime,
 ) -> Text {
   claim if succeeds {
-    causes.justifies(:acknowledgments(run, id, observations), old state, state)
+    causes.justifies(:acknowledgments(run, id, observations, last_finish), old state, state)
   }
 
-  replies = acknowledge_all(edit state, run, id, observations)
+  replies = acknowledge_all(edit state, run, id, observations, last_finish)
 
   // The run may have been dropped since the driver was last looked for.
   if state.crew.driver(run, id) is not none { replay.advance(edit state, run, now) }
@@ -213,6 +239,7 @@ fn acknowledge_all(
   run: Name,
   id: DriverId,
   observations: [Observed],
+  last_finish: Int,
 ) -> List<Text> {
   claim if (old state).is_valid() { only_acknowledged(old state, state, run, id, observations) }
 
@@ -222,7 +249,7 @@ fn acknowledge_all(
       only_acknowledged(old state, state, run, id, observations)
     }
 
-    replies.push(acknowledge(edit state, run, id, observed))
+    replies.push(acknowledge(edit state, run, id, observed, last_finish))
   }
 
   replies
@@ -258,8 +285,17 @@ spec fn only_acknowledged(
     }
 }
 
-fn acknowledge(edit state: State, run: Name, id: DriverId, observed: Observed) -> Text {
+fn acknowledge(
+  edit state: State,
+  run: Name,
+  id: DriverId,
+  observed: Observed,
+  last_finish: Int,
+) -> Text {
   (number, seen) = observed else return "ERR unsent"
-  replay.acknowledge(edit state, run, id, number, seen) catch e { return "ERR {e.name}" }
+  replay.acknowledge(edit state, run, id, number, seen, last_finish) catch e {
+    return "ERR {e.name}"
+  }
+
   "OK {number}"
 }

@@ -1,5 +1,5 @@
 // Overlaps that are held or lost, as the real server's drivers and engineer see them.
-import server/scenarios { kill, power_loss, start, wait }
+import server/scenarios { close, kill, power_loss, start, wait }
 import ./scenes { create_run, receive, send, with_server }
 
 with scenarios
@@ -84,7 +84,8 @@ test "a request misses only those that haven't begun" {
     _ = receive("A")
     expect send("A", "BEGUN 1\nACK 2 ok") == "OK 1\nOK 2"
     expect overlaps_line() == "overlaps departed=1 first=2 session=b start=10 missed=3"
-    expect send("A", "ACK 3 ok\nACK 1 ok") == "OK 3\nOK 1\nDONE"
+    expect send("A", "ACK 3 ok") == "OK 3\nFINISH 1"
+    expect send("A", "ACK 1 ok") == "OK 1\nDONE"
     expect overlaps_line() == "overlaps departed=1 first=2 session=b start=10 missed=3"
   })
 }
@@ -100,6 +101,94 @@ test "a BEGUN is refused where an ACK would be" {
     expect send("A", "ACK 1 ok\nBEGUN 1\nBEGUN 3")
       == "OK 1\nREQUEST 3 ann C\nERR unsent\nERR unsent"
     expect send("engineer", "BEGUN 3") == "ERR unknown"
+  })
+}
+
+test "each request is held until all that overlap it have begun" {
+  with_server(() => {
+    hold(shop)
+    expect receive("A") == "REQUEST 1 ann A\nREQUEST 2 bo B"
+    expect send("A", "BEGUN 1") == "OK 1"
+    expect send("engineer", "PENDING r") == "OK 2\n1 ann held waits=2\n2 bo sent"
+    expect send("A", "BEGUN 2") == "OK 2\nFINISH 1"
+    expect send("engineer", "PENDING r") == "OK 2\n1 ann finishing\n2 bo held waits=3"
+    expect send("A", "ACK 1 ok 1000") == "OK 1\nREQUEST 3 ann C"
+    expect send("A", "BEGUN 3") == "OK 3\nFINISH 3\nFINISH 2"
+    expect send("A", "ACK 3 ok 1000") == "OK 3"
+    expect send("A", "ACK 2 ok 8500") == "OK 2\nREQUEST 4 cy D"
+    expect send("A", "BEGUN 4") == "OK 4\nFINISH 4"
+    expect send("A", "ACK 4 ok 500") == "OK 4\nDONE"
+    expect send("engineer", "REPORT r")
+      == "OK 4\nsettled 4 of 4\noutcomes departed=0\ntimings departed=0\noverlaps departed=0"
+  })
+}
+
+test "a request that overlaps one at a breakpoint stays held" {
+  with_server(() => {
+    create_run(shop, "speed=max tolerance=500 overlaps=hold")
+    expect send("A", "DRIVE r") == "OK hold"
+    expect send("engineer", "BREAK r 3\nCONTINUE r 1") == "OK\nOK"
+    expect receive("A") == "REQUEST 1 ann A\nREQUEST 2 bo B"
+    expect send("A", "BEGUN 1\nBEGUN 2") == "OK 1\nOK 2\nFINISH 1"
+    expect send("A", "ACK 1 ok 1000") == "OK 1"
+    expect send("engineer", "STATUS r")
+      == "OK paused size=4 released=2 acknowledged=1 oldest=2 break=3 drivers=1"
+
+    expect receive("A", 1s) == ""
+    expect send("engineer", "PENDING r") == "OK 1\n2 bo held waits=3"
+    expect send("engineer", "CONTINUE r 3") == "OK"
+    expect receive("A") == "REQUEST 3 ann C"
+    expect send("A", "BEGUN 3") == "OK 3\nFINISH 3\nFINISH 2"
+  })
+}
+
+test "a request whose driver has gone has to begin again" {
+  with_server(() => {
+    hold(shop, ["A", "B"])
+    expect receive("A") == "REQUEST 1 ann A" and receive("B") == "REQUEST 2 bo B"
+    expect send("A", "BEGUN 1") == "OK 1"
+    close("A")
+    wait(1s)
+    expect send("engineer", "STATUS r").starts_with("OK waiting")
+    expect send("B", "BEGUN 2") == "OK 2"
+    expect send("engineer", "PENDING r") == "OK 2\n1 ann unassigned\n2 bo held waits=1"
+    expect send("C", "DRIVE r") == "OK hold\nREPEAT 1 ann A"
+    expect send("C", "BEGUN 1") == "OK 1\nFINISH 1"
+  })
+}
+
+test "a FINISH stands when another driver goes" {
+  with_server(() => {
+    hold(shop, ["A", "B"])
+    expect receive("A") == "REQUEST 1 ann A" and receive("B") == "REQUEST 2 bo B"
+    expect send("A", "BEGUN 1") == "OK 1" and send("B", "BEGUN 2") == "OK 2"
+    expect receive("A") == "FINISH 1"
+    close("B")
+    wait(1s)
+    expect send("engineer", "PENDING r") == "OK 2\n1 ann finishing\n2 bo unassigned"
+    expect send("A", "ACK 1 ok 1000") == "OK 1"
+    expect overlaps_line() == "overlaps departed=0"
+  })
+}
+
+test "a second BEGUN changes nothing, but after a restart each repeat needs its own" {
+  with_server(() => {
+    hold(shop)
+    expect receive("A") == "REQUEST 1 ann A\nREQUEST 2 bo B"
+    expect send("A", "BEGUN 3\nBEGUN x") == "ERR unsent\nERR bad"
+    expect send("A", "BEGUN 1\nBEGUN 2") == "OK 1\nOK 2\nFINISH 1"
+    expect send("A", "BEGUN 1") == "OK 1"
+
+    kill()
+    start([])
+    expect send("B", "DRIVE r") == "OK hold\nREPEAT 1 ann A\nREPEAT 2 bo B"
+    expect send("B", "BEGUN 1") == "OK 1"
+    expect send("B", "BEGUN 2") == "OK 2\nFINISH 1"
+    wait(1s)
+    expect send("B", "ACK 1 ok") == "OK 1\nREQUEST 3 ann C"
+    expect send("later", "REPORT r").lines()[3] == "timings departed=0"
+    expect send("B", "BEGUN 1") == "ERR unsent"
+    expect send("later", "REPLAY x t overlaps=yes\nPENDING x") == "ERR bad\nERR missing"
   })
 }
 

@@ -1,9 +1,10 @@
 // Answers an engineer's questions.
+import ./overlaps
 import ./protocol { Query }
 import ./report { Departures }
 import ./runs { Run }
 import ./state { State }
-import ./terms { Name, Number }
+import ./terms { Count, Name, Number }
 import ./traces { Request }
 
 const max_pending_lines = 10_000
@@ -92,8 +93,20 @@ fn describe<T: Copy + Equal>(
 
 fn pending(state: State, name: Name) -> Text {
   run = state.runs.run(name)
+  begun = overlaps.count_begun(state, name)
   listing(state.runs.lowest_open(name, max_pending_lines).map(number => {
-    standing = if state.crew.holder(name, number) is none { "unassigned" } else { "sent" }
-    "{number} {state.traces.request(run.trace, number).session} {standing}"
+    session = state.traces.request(run.trace, number).session
+    "{number} {session} {standing(state, name, number, begun)}"
   }))
+}
+
+fn standing(state: State, name: Name, number: Number, begun: Count) -> Text {
+  match state.crew.stage(name, number) {
+    none => "unassigned"
+    some(:sent) => "sent"
+    some(:held(_)) if overlaps.waits_for(state, name, number, begun) is some(other) =>
+      "held waits={other}"
+    // One that's held for nothing is in a large burst, and is about to be told.
+    some(:held(_) | :finishing(_)) => "finishing"
+  }
 }

@@ -6,7 +6,7 @@ import ./report { Observation }
 import ./runs { Release }
 import ./sessions
 import ./state { Playback, State }
-import ./terms { Count, Micros, Name, Number, Rejection }
+import ./terms { max_micros, Count, Micros, Name, Number, Rejection }
 
 // Other writers wait for a change, so a larger burst is left for the timer to finish.
 const max_steps_per_change = 1_000
@@ -85,18 +85,46 @@ spec fn is_safe_to_send(state: State, name: Name, id: DriverId, turn: Int, numbe
     }
 }
 
+// The caller frees what it can afterward, once for a whole batch.
 pub fn begin(edit state: State, name: Name, id: DriverId, number: Number) {
   if state.crew.holder(name, number) != id { fail Rejection.unsent }
-  state.crew.begin(name, number)
+  state.crew.begin(name, number, state.traces.request(state.runs.run(name).trace, number).finish)
 }
 
-// The caller advances the run afterward, once for a whole batch.
-pub fn acknowledge(edit state: State, name: Name, id: DriverId, number: Number, seen: Observation) {
+// Tells each held request to finish, if all that overlap it have begun.
+pub fn free_held(edit state: State, name: Name, now: MonotonicTime) {
+  run = state.runs.run(name)
+  if run.settings.overlaps is :free or overlaps.note_begun(edit state, name) < run.released {
+    return
+  }
+
+  start = state.runs.next_start(state.traces, name) else max_micros
+  for _ in 0..max_steps_per_change {
+    number = state.crew.first_held(name, start) else return
+    state.crew.tell_to_finish(name, number)
+  }
+
+  state.alarms.put(name, now)
+}
+
+// The caller advances the run afterward, once for a whole batch. The driver has been sent its
+// FINISH lines up to the turn `last_finish`.
+pub fn acknowledge(
+  edit state: State,
+  name: Name,
+  id: DriverId,
+  number: Number,
+  seen: Observation,
+  last_finish: Int = 0,
+) {
   claim if (old state).is_valid() { state.goes_on_from(old state) }
 
   if state.crew.holder(name, number) != id { fail Rejection.unsent }
+  was_told = state.crew.stage(name, number) is some(:finishing(turn)) and turn <= last_finish
   state.runs.acknowledge(state.traces, name, number, seen)
   state.crew.finish(name, number)
+  if was_told { return }
+
   begun = overlaps.note_begun(edit state, name)
   if overlaps.waits_for(state, name, number, begun) is some(missed) {
     state.runs.record_lost_overlap(name, number, missed)
@@ -187,6 +215,7 @@ pub fn advance(edit state: State, name: Name, now: MonotonicTime) {
   }
 
   state.playbacks.put(name, playback)
+  free_held(edit state, name, now)
 }
 
 // **Speed.** Nothing was released that the run's clock couldn't have reached by now.

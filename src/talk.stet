@@ -45,7 +45,7 @@ fn respond(edit connection: listener.Connection, take command: Command) -> Text?
     match cause {
       :command(asked) => command == :change(asked)
       :drop(target) => command == :drop(target)
-      :beginnings(run, _, _) | :acknowledgments(run, _, _) => command == :drive(run)
+      :beginnings(run, _, _) | :acknowledgments(run, _, _, _) => command == :drive(run)
     }
   }
 
