@@ -34,8 +34,11 @@ type Shapes = List<Shape> where it.size <= 7
 
 type Event =
   | toggle_driver(Small)
+  | begin(Pick)
+  | begin_wrongly(Small, Pick)
   | acknowledge(Pick)
   | acknowledge_wrongly(Small, Pick)
+  | obey
   | set_breakpoint(Pick)
   | clear_breakpoint(Pick)
   | pause
@@ -57,6 +60,8 @@ data Entry {
   allowed_at_release: Int = 0,
   was_sent: Bool = false,
   holder: Int? = none,
+  is_running: Bool = false,  // Its holder has said BEGUN.
+  is_told: Bool = false,     // Its holder should have had its FINISH.
   is_acknowledged: Bool = false,
   missed: Int? = none,  // the first overlap that it lost
 }
@@ -65,6 +70,7 @@ data Model {
   entries: List<Entry>,
   needed_drivers: Int,
   speed: Speed,
+  holds: Bool,
   now: Int = 0,  // in milliseconds
   // How much of the trace's time has to pass before the next request. It's none until the run has
   // had its drivers since the server started.
@@ -73,9 +79,10 @@ data Model {
   released: Int = 0,
   drivers: Set<Int> = Set(),
   owners: Map<Int, Int> = Map(),
+  freed: List<Int> = [],  // The requests whose FINISH is still to be read, in order.
 }
 
-fn Model.new(shapes: [Shape], needed_drivers: Int, speed: Speed) -> Model {
+fn Model.new(shapes: [Shape], needed_drivers: Int, speed: Speed, holds: Bool) -> Model {
   var entries = List<Entry>(), start = 0
   for index, Shape { gap, length, session, departs, drift } in shapes {
     start += gap * unit
@@ -90,7 +97,7 @@ fn Model.new(shapes: [Shape], needed_drivers: Int, speed: Speed) -> Model {
   }
 
   entries[0].has_breakpoint = true
-  Model { entries, needed_drivers, speed }
+  Model { entries, needed_drivers, speed, holds }
 }
 
 // ## What should happen
@@ -110,7 +117,9 @@ fn overlap(a: Entry, b: Entry) -> Bool {
   (a.number < b.number and b.start < a.finish) or (b.number < a.number and a.start < b.finish)
 }
 
-fn Model.has_begun(self, entry: Entry) -> Bool { entry.number <= @released }
+fn Model.has_begun(self, entry: Entry) -> Bool {
+  if @holds { entry.is_running or entry.is_acknowledged } else { entry.number <= @released }
+}
 
 fn Model.waits_for(self, entry: Entry) -> Int? {
   @entries.first_where(other => overlap(entry, other) and not @has_begun(other))?.number
@@ -144,6 +153,17 @@ fn Model.release(edit self) {
     @released += 1
     @gap_left = @next_gap()
     @pass(0)
+  }
+}
+
+fn Model.free(edit self) {
+  ready = @entries.filter(it => {
+    it.is_running and not it.is_told and not it.is_acknowledged and @waits_for(it) is none
+  })
+
+  for entry in ready.sorted_by(it => (it.finish, it.number)) {
+    @entries[entry.number - 1].is_told = true
+    @freed.push(entry.number)
   }
 }
 
@@ -198,7 +218,10 @@ fn Model.pending(self) -> Text {
 }
 
 fn Model.standing(self, entry: Entry) -> Text {
-  if entry.holder is none { "unassigned" } else { "sent" }
+  if entry.holder is none { return "unassigned" }
+  if entry.is_told { return "finishing" }
+  if not entry.is_running { return "sent" }
+  "held waits={@waits_for(entry) else panic("it would have been told")}"
 }
 
 // ## What does happen
@@ -209,6 +232,11 @@ fn Model.deliver(edit self, driver: Int, lines: [Str]) {
     if line == "DONE" {
       expect @is_done()
       @disconnect(driver)
+      continue
+    }
+
+    if @freed.find_where(number => @entries[number - 1].holder == driver) is some(at) {
+      expect line == "FINISH {@freed.remove(at)}"
       continue
     }
 
@@ -232,13 +260,16 @@ fn Model.disconnect(edit self, driver: Int) {
   @drivers.swap_remove(driver)
   @owners.retain((_, owner) => owner != driver)
   for edit entry in @entries {
-    if entry.holder == driver { entry.holder = none }
+    if entry.holder == driver {
+      entry = Entry { ..entry, holder: none, is_running: false, is_told: false }
+    }
   }
 }
 
 // Sends a driver's line, and checks its reply and whatever follows that.
 fn Model.ask(edit self, driver: Int, line: Str, expected: Str) {
   @release()
+  @free()
   reply = send("driver {driver}", line)
   lines = reply.lines()
   expect lines.first() == expected
@@ -248,6 +279,7 @@ fn Model.ask(edit self, driver: Int, line: Str, expected: Str) {
 // Checks what the engineer is shown, and what has come to each driver unasked.
 fn Model.look(edit self) {
   @release()
+  @free()
   shown = send("engineer", "STATUS r\nREPORT r\nPENDING r")
   expected = "{@status()}\n{@report()}"
   for driver in @drivers.keys() {
@@ -263,6 +295,7 @@ fn Model.look(edit self) {
 
   // The model has only now learned which driver was given each new request.
   expect shown == "{expected}\n{@pending()}"
+  expect @freed == []
   if @is_done() { expect @drivers.is_empty() }
   if @has_its_drivers() {
     expect @entries[..@released].all(entry => entry.is_acknowledged or entry.holder is not none)
@@ -297,6 +330,35 @@ fn command(line: Str, is_allowed: Bool, refusal: Str) {
   expect send("engineer", line) == if is_allowed { "OK" } else { "ERR {refusal}" }
 }
 
+fn Model.begin(edit self, number: Int) {
+  driver = @entries[number - 1].holder else panic("it's held")
+  @entries[number - 1].is_running = @holds
+  @ask(driver, "BEGUN {number}", if @holds { "OK {number}" } else { "ERR unknown" })
+}
+
+fn Model.acknowledge(edit self, number: Int) {
+  entry = copy @entries[number - 1]
+  missed = if entry.is_told { none } else { @waits_for(entry) }
+  @entries[number - 1] = Entry { ..entry, holder: none, is_acknowledged: true, missed }
+  driver = entry.holder else panic("it's held")
+  @ask(driver, "ACK {number} {entry.outcome} {entry.took}", "OK {number}")
+}
+
+// Plays drivers that begin all that they're sent, and acknowledge only when they're told to.
+fn Model.obey(edit self) {
+  while @entries.first_where(it => it.holder is not none and not it.is_running)?.number
+      is some(number) {
+    @wait(0)
+    @begin(number)
+    @look()
+  }
+
+  number = @entries.last_where(it => it.holder is not none and it.is_told)?.number else return
+  @wait(0)
+  @acknowledge(number)
+  @look()
+}
+
 fn Model.play(edit self, event: Event) {
   @wait(0)
   match event {
@@ -306,16 +368,25 @@ fn Model.play(edit self, event: Event) {
     }
     :toggle_driver(driver) => {
       @drivers.add(driver)
-      @ask(driver, "DRIVE r", "OK")
+      @ask(driver, "DRIVE r", if @holds { "OK hold" } else { "OK" })
+    }
+    :begin(pick) => {
+      held = @entries.filter(entry => entry.holder is not none)
+      if held.is_empty() { return }
+      @begin(held[pick % held.size].number)
+    }
+    :obey => {
+      if @holds { @obey() }
+      return
+    }
+    :begin_wrongly(driver, pick) => {
+      if not @drivers.has(driver) or @entries.get(pick)?.holder == driver { return }
+      @ask(driver, "BEGUN {pick + 1}", if @holds { "ERR unsent" } else { "ERR unknown" })
     }
     :acknowledge(pick) => {
       held = @entries.filter(entry => entry.holder is not none)
       if held.is_empty() { return }
-      Entry { number, outcome, took, .. } = held[pick % held.size]
-      driver = @entries[number - 1].holder.take() else panic("it's held")
-      @entries[number - 1].missed = @waits_for(@entries[number - 1])
-      @entries[number - 1].is_acknowledged = true
-      @ask(driver, "ACK {number} {outcome} {took}", "OK {number}")
+      @acknowledge(held[pick % held.size].number)
     }
     :acknowledge_wrongly(driver, pick) => {
       if not @drivers.has(driver) or @entries.get(pick)?.holder == driver { return }
@@ -363,12 +434,12 @@ fn Model.play(edit self, event: Event) {
   @look()
 }
 
-fn check(shapes: [Shape], needed_drivers: Int, speed: Speed, events: [Event]) {
+fn check(shapes: [Shape], needed_drivers: Int, speed: Speed, events: [Event], holds: Bool = false) {
   with_server(() => {
-    var model = Model(shapes, needed_drivers, speed)
+    var model = Model(shapes, needed_drivers, speed, holds)
     create_run(
       model.entries.map(it => "s{it.session} {it.start} {it.finish} ok p"),
-      "speed={speed.word} tolerance={tolerance} drivers={needed_drivers}",
+      "speed={speed.word} tolerance={tolerance} drivers={needed_drivers}{if holds { " overlaps=hold" } else { "" }}",
     )
     for driver in 0..max(needed_drivers, 2) { model.play(:toggle_driver(driver)) }
 
@@ -379,11 +450,13 @@ fn check(shapes: [Shape], needed_drivers: Int, speed: Speed, events: [Event]) {
       if not model.drivers.has(driver) { model.play(:toggle_driver(driver)) }
     }
 
-    for _ in 0..model.entries.size {
+    // A holding run may take one round to release a request, and another to acknowledge one.
+    for _ in 0..model.entries.size * if holds { 2 } else { 1 } {
+      if model.is_done() { break }
       while (model.gap_left else 0) > 0 { model.play(:wait(7)) }
 
       model.play(:resume)
-      model.play(:acknowledge(7))
+      model.play(if holds { :obey } else { :acknowledge(7) })
     }
 
     expect model.is_done() and send("engineer", "RUNS") == "OK 1\nr done t"
@@ -400,19 +473,46 @@ test "the server agrees with the model" (
   check([first] + rest, 1 + extra_drivers, speed, events)
 }
 
+test "the server agrees with the model in a holding run" (
+  first: Shape,
+  rest: Shapes,
+  extra_drivers: Small,
+  speed: Speed,
+  events: Events,
+) with scenarios {
+  set_time_limit(120s)
+  check([first] + rest, 1 + extra_drivers, speed, events, holds: true)
+}
+
 // Generated lists are mostly short, and rule 6 takes several gaps and several events to break.
 test "the server keeps to the model's pace through a long run" (seed: u64) with scenarios {
   set_time_limit(120s)
   var rng = random.new(seed)
-  shapes = List.filled_by(12, _ => Shape {
+  shapes = draw_shapes(edit rng)
+  check(shapes, 1 + rng.below(2), :normal, List.filled_by(60, _ => draw_event(edit rng)))
+}
+
+test "the server holds as the model does through a long run" (seed: u64) with scenarios {
+  set_time_limit(120s)
+  var rng = random.new(seed)
+  shapes = draw_shapes(edit rng)
+  events = List.filled_by(60, _ => match rng.below(6) {
+    0..=1 => Event.begin(rng.below(8))
+    2 => :obey
+    else => draw_event(edit rng)
+  })
+
+  check(shapes, 1 + rng.below(2), :max, events, holds: true)
+}
+
+fn draw_shapes(edit rng: random.Rng) -> List<Shape> {
+  List.filled_by(12, _ => Shape {
     gap: rng.below(3),
     length: rng.below(8),
     session: rng.below(3),
     departs: rng.below(4) == 0,
     drift: Drift.all[rng.below(Drift.all.size)],
   })
-
-  check(shapes, 1 + rng.below(2), :normal, List.filled_by(60, _ => draw_event(edit rng)))
 }
 
 fn draw_event(edit rng: random.Rng) -> Event {
