@@ -1,5 +1,6 @@
 // Overlaps that are held or lost, as the real server's drivers and engineer see them.
-import server/scenarios { close, kill, power_loss, start, wait }
+import tasks
+import server/scenarios { close, kill, power_loss, set_disk_fault, start, wait, write_bytes }
 import ./scenes { create_run, receive, send, with_server }
 
 with scenarios
@@ -189,6 +190,83 @@ test "a second BEGUN changes nothing, but after a restart each repeat needs its 
     expect send("later", "REPORT r").lines()[3] == "timings departed=0"
     expect send("B", "BEGUN 1") == "ERR unsent"
     expect send("later", "REPLAY x t overlaps=yes\nPENDING x") == "ERR bad\nERR missing"
+  })
+}
+
+const two_at_once: List<Text> = ["a 0 100 ok A", "b 10 100 ok B"]
+
+// Gives A the first of those and B the second.
+fn hold_one_each() {
+  hold(two_at_once, ["A", "B"])
+  expect receive("A") == "REQUEST 1 a A" and receive("B") == "REQUEST 2 b B"
+}
+
+// Returns a reply, with all that follows it within a second.
+fn send_and_listen(driver: Str, line: Str) -> Text {
+  "{send(driver, line)}\n{receive(driver)}".trim_end()
+}
+
+test "when two drivers begin at once, each is told to finish just once" {
+  with_server(() => {
+    hold_one_each()
+    replies = simulate(only: [], () => {
+      tasks.all(() => send_and_listen("A", "BEGUN 1"), () => send_and_listen("B", "BEGUN 2"))
+    })
+
+    expect replies == ("OK 1\nFINISH 1", "OK 2\nFINISH 2")
+  })
+}
+
+test "a FINISH that races its request's ACK comes before the reply, or not at all" {
+  with_server(() => {
+    hold_one_each()
+    expect send("A", "BEGUN 1") == "OK 1"
+    (a, b) = simulate(only: [], () => {
+      tasks.all(() => send_and_listen("A", "ACK 1 ok"), () => send_and_listen("B", "BEGUN 2"))
+    })
+
+    expect a is "OK 1" | "FINISH 1\nOK 1" and b == "OK 2\nFINISH 2"
+    line = overlaps_line()
+    expect line == "overlaps departed=0"
+      or (a == "OK 1" and line == "overlaps departed=1 first=1 session=a start=0 missed=2")
+  })
+}
+
+test "a BEGUN that races a drop still dismisses the driver" {
+  with_server(() => {
+    hold_one_each()
+    (dropped, begun) = simulate(only: [], () => {
+      tasks.all(() => send("engineer", "DROP RUN r"), () => send_and_listen("A", "BEGUN 1"))
+    })
+
+    expect dropped == "OK" and begun is "DROPPED" | "OK 1\nDROPPED" | "ERR unsent\nDROPPED"
+  })
+}
+
+test "a FINISH whose request is acknowledged before it can be written is dropped" {
+  with_server(() => {
+    hold_one_each()
+    expect send("A", "BEGUN 1") == "OK 1"
+
+    // While the engineer's write is being saved, the other changes line up behind it.
+    set_disk_fault(:slow(3s))
+    _ = write_bytes("engineer", "TRACE slow\n", 0s)
+    _ = write_bytes("B", "BEGUN 2\n", 100ms)
+    _ = write_bytes("A", "ACK 1 ok\n", 100ms)
+    set_disk_fault(:ok)
+    expect receive("A", 10s) == "OK 1"
+    expect receive("A") == ""
+    expect overlaps_line("later") == "overlaps departed=0"
+  })
+}
+
+test "requests can begin and be told to finish while the disk is full" {
+  with_server(() => {
+    hold_one_each()
+    set_disk_fault(:full)
+    expect send("engineer", "TRACE more") == "ERR no_room"
+    expect send("A", "BEGUN 1") == "OK 1" and send("B", "BEGUN 2") == "OK 2\nFINISH 2"
+    expect receive("A") == "FINISH 1"
   })
 }
 

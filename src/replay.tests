@@ -98,3 +98,72 @@ test "a slow save after a change of speed doesn't replay a gap that has already 
   advance(edit state, "r", began + 5s)
   expect line_of(state, 1) == "1 2 3"
 }
+
+// Starts a holding run of requests that all overlap, and have these finishes. Drivers 1 and 2 take
+// turns at them, and have begun them all. A third driver is idle.
+fn all_begun(finishes: [Micros]) -> State {
+  var state = State {}
+  state.traces.create("t")
+  for index, finish in finishes {
+    request = Request { session: "s{index % 2}", start: 0, finish, outcome: "ok" }
+    state.traces.add("t", index + 1, request, [])
+  }
+
+  state.traces.seal("t", finishes.size)
+  state.runs.create(state.traces, "r", "t", Settings { speed: :max, drivers: 3, overlaps: :hold })
+  state.runs.continue_from("r", 1)
+  for id in 1..=3 { join(edit state, "r", id, now()) }
+
+  ring_alarms(edit state)
+  for index in 0..finishes.size { begin(edit state, "r", 1 + index % 2, index + 1) }
+
+  state
+}
+
+// Does the timer's job.
+fn ring_alarms(edit state: State) {
+  while state.alarms.has("r") {
+    note_saved(edit state, "r", state.runs.run("r").released, now())
+    advance(edit state, "r", now())
+  }
+}
+
+fn finishes_of(state: State, id: DriverId) -> List<Int> {
+  var numbers = List<Int>(), last = 0
+  while state.crew.finish_after("r", id, last) is some((number, turn)) {
+    numbers.push(number)
+    last = turn
+  }
+
+  numbers
+}
+
+test "a burst too large for one change is all freed in order, even while the run waits" {
+  finishes: List<Micros> = List.filled_by(2 * max_steps_per_change + 1, i => 9 - i % 7)
+  var state = all_begun(finishes)
+  leave(edit state, "r", 3, now())
+  ring_alarms(edit state)
+  expect state.crew.size("r") == 2
+
+  for id in [1, 2] {
+    numbers = List.filled_by(finishes.size, i => i + 1).filter(number => number % 2 == id % 2)
+    expect finishes_of(state, id) == numbers.sorted_by(number => (finishes[number - 1], number))
+  }
+}
+
+test "the rest of a burst is held again if a driver goes partway through it" {
+  var state = all_begun(List.filled(max_steps_per_change + 2, 9))
+  free_held(edit state, "r", now())
+  leave(edit state, "r", 2, now())
+  ring_alarms(edit state)
+  expect finishes_of(state, 1).size == max_steps_per_change / 2
+}
+
+test "a FINISH excuses a lost overlap only if it was sent" {
+  var state = all_begun([9, 9])
+  free_held(edit state, "r", now())
+  leave(edit state, "r", 2, now())
+  (last_finish, first) = each((0, some((1, 2))), (1, none))
+  acknowledge(edit state, "r", 1, 1, as_traced, last_finish)
+  expect state.runs.run("r").report.overlaps?.first == first
+}

@@ -155,9 +155,64 @@ def never_early(_server):
     print(f"median delay {delays[50] * 1000:.1f} ms, and longest {delays[-1] * 1000:.1f} ms")
 
 
+def hold(name, on_request=lambda number: [number], on_finish=lambda number: None):
+    """Begins the requests that `on_request` returns, and acknowledges each when it's told to."""
+    driver = Client()
+    assert driver.ask(f"DRIVE {name}") == "OK hold"
+    for line in driver.lines:
+        match line.split():
+            case [b"DONE"]:
+                return driver.close()
+            case [b"OK", _]:
+                pass
+            case [b"REQUEST", number, _]:
+                for begun in on_request(int(number)):
+                    driver.socket.sendall(b"BEGUN %d\n" % begun)
+            case [b"FINISH", number]:
+                on_finish(int(number))
+                driver.socket.sendall(b"ACK %s ok\n" % number)
+            case _:
+                raise AssertionError(line)
+    raise AssertionError("the connection closed before the run was done")
+
+
+def four_drivers_hold(_server):
+    size = 5_000
+    trace = [(n % 100, 100 * n, 100 * n + 2_000, b"") for n in range(1, size + 1)]
+    create_run("held", trace, "speed=max tolerance=500 overlaps=hold drivers=4")
+    begun, finished = set(), []
+
+    def on_request(number):
+        begun.add(number)
+        return [number]
+
+    def on_finish(number):
+        assert all(n in begun for n in range(max(number - 19, 1), min(number + 19, size) + 1))
+        finished.append(number)
+
+    with ThreadPoolExecutor(4) as pool:
+        list(pool.map(lambda _: hold("held", on_request, on_finish), range(4)))
+    assert sorted(finished) == list(range(1, size + 1))
+    assert Client().listing("REPORT held")[2:] == ["timings departed=0", "overlaps departed=0"]
+
+
+def everything_is_held_at_once(_server):
+    trace = [(f"s{i}", 0, 1_000 - i % 1_000, b"") for i in range(REQUESTS)]
+    create_run("all", trace, "speed=max overlaps=hold")
+
+    # The first request begins last, which leaves the most for the server to do at once.
+    def on_request(number):
+        return [] if number == 1 else [number, 1] if number == REQUESTS else [number]
+
+    finished = []
+    hold("all", on_request, finished.append)
+    assert finished == sorted(range(1, REQUESTS + 1), key=lambda n: (trace[n - 1][2], n))
+    assert Client().listing("REPORT all")[3] == "overlaps departed=0"
+
+
 def drop_everything(_server):
     engineer = Client()
-    for name in ["busy", "wide", "large", "paced"]:
+    for name in ["busy", "wide", "large", "paced", "held", "all"]:
         assert engineer.ask(f"DROP RUN {name}") == "OK"
         assert engineer.ask(f"DROP TRACE {name}") == "OK"
     assert engineer.ask("TRACES") == "OK 0"
@@ -200,6 +255,8 @@ try:
         everything_overlaps,
         largest_payloads,
         never_early,
+        four_drivers_hold,
+        everything_is_held_at_once,
         drop_everything,
         replay_with_memory_full,
         finished_runs_leave_room,
