@@ -11,8 +11,13 @@ import ./report { Observation }
 import ./runs { Overlaps }
 import ./state { change_even_if_full, database, State }
 import ./terms { Micros, Name, Number }
+import ./wire
 
 const max_write_size = 64 << 10  // A write ends with the line that takes it past this.
+
+// The server takes a batch of a driver's lines after each write. If a write called for more answers
+// than that, they would pile up until neither side could send.
+const max_write_lines = wire.max_batch_size
 
 // How much a driver may send while it isn't reading.
 const max_unread_input = 4 << 20
@@ -89,18 +94,13 @@ pub fn serve(edit connection: listener.Connection, run: Name) {
 // still to be sent, so any FINISH is older than those and goes first.
 fn Sent.take_new_lines(edit self, state: State, seat: Seat) -> List<u8> {
   var lines = List<u8>()
-  driver = state.crew.driver(seat.run, seat.id) else return lines
-  while lines.size < max_write_size and @last_finish < driver.finishes {
-    match state.crew.finish_after(seat.run, seat.id, @last_finish) {
-      some((number, turn)) => {
-        lines.extend("FINISH {number}\n")
-        @last_finish = turn
-      }
-      none => @last_finish = driver.finishes  // The rest were acknowledged first.
+  for _ in 0..max_write_lines {
+    if lines.size >= max_write_size { break }
+    if @take_finish(state, seat) is some(number) {
+      lines.extend("FINISH {number}\n")
+      continue
     }
-  }
 
-  while lines.size < max_write_size {
     (number, delivery) = replay.next_to_send(state, seat.run, seat.id, @last_turn) else break
     trace = state.runs.run(seat.run).trace
     session = state.traces.request(trace, number).session
@@ -113,6 +113,19 @@ fn Sent.take_new_lines(edit self, state: State, seat: Seat) -> List<u8> {
   }
 
   lines
+}
+
+fn Sent.take_finish(edit self, state: State, seat: Seat) -> Number? {
+  driver = try state.crew.driver(seat.run, seat.id)
+  if @last_finish == driver.finishes { return none }
+
+  (number, turn) = state.crew.finish_after(seat.run, seat.id, @last_finish) else {
+    @last_finish = driver.finishes  // The rest were acknowledged first.
+    return none
+  }
+
+  @last_finish = turn
+  number
 }
 
 // Returns how long a request had been out when a line about it arrived. It's none if the request

@@ -155,7 +155,7 @@ def never_early(_server):
     print(f"median delay {delays[50] * 1000:.1f} ms, and longest {delays[-1] * 1000:.1f} ms")
 
 
-def hold(name, on_request=lambda number: [number], on_finish=lambda number: None):
+def hold(name, on_request, on_finish, result=b"ok"):
     """Begins the requests that `on_request` returns, and acknowledges each when it's told to."""
     driver = Client()
     assert driver.ask(f"DRIVE {name}") == "OK hold"
@@ -170,7 +170,7 @@ def hold(name, on_request=lambda number: [number], on_finish=lambda number: None
                     driver.socket.sendall(b"BEGUN %d\n" % begun)
             case [b"FINISH", number]:
                 on_finish(int(number))
-                driver.socket.sendall(b"ACK %s ok\n" % number)
+                driver.socket.sendall(b"ACK %s %s\n" % (number, result))
             case _:
                 raise AssertionError(line)
     raise AssertionError("the connection closed before the run was done")
@@ -204,8 +204,14 @@ def everything_is_held_at_once(_server):
     def on_request(number):
         return [] if number == 1 else [number, 1] if number == REQUESTS else [number]
 
+    # Then the driver lets its FINISH lines pile up, and reads nothing while an ACK can't be sent.
+    def on_finish(number):
+        if not finished:
+            time.sleep(REQUESTS / 100_000)
+        finished.append(number)
+
     finished = []
-    hold("all", on_request, finished.append)
+    hold("all", on_request, on_finish, b"ok 1000")
     assert finished == sorted(range(1, REQUESTS + 1), key=lambda n: (trace[n - 1][2], n))
     assert Client().listing("REPORT all")[3] == "overlaps departed=0"
 

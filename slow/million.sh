@@ -1,0 +1,9 @@
+#!/bin/sh
+# Runs test/load.py with a million requests, which takes a few minutes. Only at that size does a
+# burst of lines fill a connection's buffers. Run `stet build` first.
+set -e
+project=$(cd "$(dirname "$0")/.." && pwd)
+folder=$(mktemp -d)
+trap 'rm -rf "$folder"' EXIT
+cd "$folder"
+REQUESTS=1000000 PORT=${PORT:-7099} PROGRAM=$project/tmp/main python3 "$project/test/load.py"
