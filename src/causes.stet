@@ -6,6 +6,7 @@ import ./commands
 import ./crew { DriverId }
 import ./driving { Observed }
 import ./dropping { Target }
+import ./holding
 import ./protocol { Change }
 import ./runs { Settings }
 import ./sessions
@@ -47,7 +48,9 @@ pub spec fn justifies(cause: Cause?, before: State, after: State) -> Bool {
     after.is_valid()
       and after.keeps_progress(before)
       and sessions.stay(before, after)
+      and holding.frees_none_early(before, after)
       and explains_breakpoints(cause, before, after)
+      and explains_beginnings(cause, before, after)
       and explains_acknowledgments(cause, before, after)
       and explains_departures(cause, before, after)
       and explains_settings(cause, before, after)
@@ -64,6 +67,19 @@ spec fn explains_breakpoints(cause: Cause?, before: State, after: State) -> Bool
       cause is some(:command(:steer(run, :continue_from(named) | :clear_breakpoint(named))))
         and run == name
         and named == number
+    }
+  }
+}
+
+// **Beginnings.** A request counts as running only by a BEGUN that names it, from the driver that
+// has it.
+spec fn explains_beginnings(cause: Cause?, before: State, after: State) -> Bool {
+  every name: Name, number: Number {
+    if after.crew.is_running(name, number) and not before.crew.is_running(name, number) {
+      cause is some(:beginnings(run, driver, numbers))
+        and run == name
+        and after.crew.delivery(name, number)?.driver == driver
+        and any named in numbers { named == number }
     }
   }
 }
@@ -125,6 +141,10 @@ spec fn explains_drops(cause: Cause?, before: State, after: State) -> Bool {
 
 pub proof fn advancing_needs_no_cause(change: Change, before: State, changed: State, after: State) {
   require justifies(:command(change), before, changed), identical(changed.crew, before.crew)
-  require after.only_released_since(changed), if changed.is_valid() { after.goes_on_from(changed) }
+  require after.only_released_since(changed)
+  require if changed.is_valid() {
+    after.goes_on_from(changed) and holding.only_frees(changed, after)
+  }
+
   claim justifies(:command(change), before, after)
 }

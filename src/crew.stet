@@ -25,7 +25,7 @@ data DriverIndexes { sessions: store.Index<(Name, Int)> }
 data DeliveryIndexes {
   turn: store.Index<(DriverId, Int)>,
   held: store.Index<(Name, Micros)>,
-  finishing: store.Index<(Name, DriverId, Int)>,
+  finishing: store.Index<(DriverId, Int)>,
 }
 
 DriverIndexes is store.Indexes<(Name, DriverId), Driver> {
@@ -37,11 +37,8 @@ DriverIndexes is store.Indexes<(Name, DriverId), Driver> {
 DeliveryIndexes is store.Indexes<(Name, Number), Delivery> {
   fn add_keys(edit self, key: (Name, Number), delivery: Delivery) {
     @turn.add((delivery.driver, delivery.turn))
-    match delivery.stage {
-      :sent => {}
-      :held(finish) => @held.add((key.0, finish))
-      :finishing(turn) => @finishing.add((key.0, delivery.driver, turn))
-    }
+    if delivery.stage is :held(finish) { @held.add((key.0, finish)) }
+    if delivery.stage is :finishing(turn) { @finishing.add((delivery.driver, turn)) }
   }
 }
 
@@ -88,6 +85,33 @@ pub spec fn Crew.has_session(self, run: Name, id: DriverId, session: Name) -> Bo
 pub spec fn Crew.delivery(self, run: Name, number: Number) -> Delivery? {
   delivery = try @deliveries.row((run, number))
   if @is_connected(run, delivery.driver) { delivery } else { none }
+}
+
+// A request that no connected driver has is as far from beginning as one that was only sent.
+pub spec fn Crew.stage_of(self, run: Name, number: Number) -> Stage {
+  @delivery(run, number)?.stage else :sent
+}
+
+pub spec fn Crew.is_running(self, run: Name, number: Number) -> Bool {
+  @stage_of(run, number) is not :sent
+}
+
+pub spec fn Crew.is_told(self, run: Name, number: Number) -> Bool {
+  @stage_of(run, number) is :finishing(_)
+}
+
+pub spec fn Crew.has_same_stages_as(self, before: Crew) -> Bool {
+  every run: Name, number: Number { @stage_of(run, number) == before.stage_of(run, number) }
+}
+
+// Whether it has the same place in the same driver's line, and has gone back no stage.
+pub spec fn Delivery.follows(self, before: Delivery) -> Bool {
+  @driver == before.driver
+    and @turn == before.turn
+    and @is_repeat == before.is_repeat
+    and (@stage == before.stage
+      or before.stage is :sent
+      or (before.stage is :held(_) and @stage is :finishing(_)))
 }
 
 // Whether nothing at all is kept for the run.
@@ -146,6 +170,7 @@ pub fn Crew.assign(edit self, run: Name, number: Number, session: Name, is_repea
   claim @delivery(run, number) is some(added)
     and @has_session(run, added.driver, session)
     and added.is_repeat == is_repeat
+    and added.stage is :sent
     and added.turn == (old self).turns(run, added.driver) + 1
     and added.turn == @turns(run, added.driver)
 
@@ -221,7 +246,21 @@ pub fn Crew.begin(edit self, run: Name, number: Number, finish: Micros) {
 // Of the held requests that finish by `time`, returns the one that finishes first, or the
 // lowest-numbered of those that tie.
 pub fn Crew.first_held(self, run: Name, time: Micros) -> Number? {
+  claim if result is some(number) {
+    @deliveries.row((run, number))?.stage is some(:held(finish)) and finish <= time
+  }
+
+  claim every number: Number {
+    if @stage_of(run, number) is :held(finish) and finish <= time { result is not none }
+  }
+
   found = @deliveries.all_by(it => it.held).under(run).through((run, time)).limit(1).keys()
+  prove if found.size > 0 {
+    found[0].0 == run
+      and @deliveries.row((run, found[0].1))?.stage is some(:held(finish))
+      and finish <= time
+  }
+
   (_, number) = try found.first()
   number
 }
@@ -238,8 +277,24 @@ pub fn Crew.tell_to_finish(edit self, run: Name, number: Number) {
 // Returns the request and the turn of the driver's first FINISH after that turn. One whose request
 // has been acknowledged is no longer in line.
 pub fn Crew.finish_after(self, run: Name, id: DriverId, turn: Int) -> (Number, Int)? {
-  later = @deliveries.all_by(it => it.finishing).under((run, id)).after((run, id, turn))
-  ((_, number), delivery) = try later.limit(1).to_list().first()
-  :finishing(its_turn) = delivery.stage else return none
+  claim if @is_connected(run, id) and result is some((number, its_turn)) {
+    @delivery(run, number)?.driver == id
+      and @stage_of(run, number) == :finishing(its_turn)
+      and its_turn > turn
+  }
+
+  claim every other: Number {
+    if @delivery(run, other)?.driver == id
+        and @stage_of(run, other) is :finishing(waiting)
+        and waiting > turn {
+      result is some((_, its_turn)) and its_turn <= waiting
+    }
+  }
+
+  later = @deliveries.all_by(it => it.finishing).after((id, turn)).limit(1).to_list()
+  ((its_run, number), delivery) = try later.first()
+  if delivery.driver != id { return none }
+  if its_run != run { panic("a driver has just one run") }
+  :finishing(its_turn) = delivery.stage else panic("that index has no others")
   (number, its_turn)
 }

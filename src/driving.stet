@@ -137,7 +137,13 @@ fn Sent.time_since(self, number: Number, arrival: MonotonicTime) -> Duration? {
 
 // Returns the request that each BEGUN named, or none if that one wasn't out.
 fn Sent.observe_beginnings(self, batch: [Beginning]) -> List<Number?> {
+  claim result.size == batch.size and are_named_by(result, batch)
+
   batch.map(said => @time_since(said.number, said.at).map(_ => said.number))
+}
+
+spec fn are_named_by(numbers: [Number?], batch: [Beginning]) -> Bool {
+  every index, named in numbers { named is none or batch.get(index)?.number == named }
 }
 
 // What came of a request that was sent and is unacknowledged. It's none for any other ACK.
@@ -177,12 +183,17 @@ fn respond(
   edit inbox: Inbox,
   take entry: Entry,
 ) -> Text {
-  // It acknowledges only the requests that this driver's lines named.
+  // It begins and acknowledges only the requests that this driver's lines named.
   claim before causes.act_on(cause) {
-    cause is :acknowledgments(run, id, observations, _)
-      and run == seat.run
-      and id == seat.id
-      and any Inbox.take_batch(_, _) returned batch { are_from(observations, batch) }
+    match cause {
+      :beginnings(run, id, numbers) => run == seat.run
+        and id == seat.id
+        and any Inbox.take_beginnings(_, _) returned batch { are_named_by(numbers, batch) }
+      :acknowledgments(run, id, observations, _) => run == seat.run
+        and id == seat.id
+        and any Inbox.take_batch(_, _) returned batch { are_from(observations, batch) }
+      :command(_) | :drop(_) => false
+    }
   }
 
   match take entry {
@@ -210,15 +221,51 @@ pub fn take_beginnings(
   edit state: State,
   run: Name,
   id: DriverId,
-  numbers: [Number?],
+  numbers: List<Number?>,
   now: MonotonicTime,
 ) -> Text {
-  var replies = List<Text>()
-  for number in numbers { replies.push(begin(edit state, run, id, number)) }
+  claim if succeeds {
+    causes.justifies(:beginnings(run, id, numbers), old state, state)
+  }
+
+  replies = begin_all(edit state, run, id, numbers)
 
   // The run may have been dropped since the driver was last looked for.
   if state.crew.driver(run, id) is not none { replay.free_held(edit state, run, now) }
   replies.join("\n")
+}
+
+fn begin_all(edit state: State, run: Name, id: DriverId, numbers: [Number?]) -> List<Text> {
+  claim if (old state).is_valid() { only_begun(old state, state, run, id, numbers) }
+
+  var replies = List<Text>()
+  for named in numbers {
+    invariant if (old state).is_valid() { only_begun(old state, state, run, id, numbers) }
+
+    replies.push(begin(edit state, run, id, named))
+  }
+
+  replies
+}
+
+spec fn only_begun(
+  before: State,
+  after: State,
+  run: Name,
+  id: DriverId,
+  numbers: [Number?],
+) -> Bool {
+  after.goes_on_from(before)
+    and identical(after, State { ..before, crew: after.crew })
+    and every name: Name, number: Number {
+      if after.crew.stage_of(name, number) != before.crew.stage_of(name, number) {
+        name == run
+          and after.crew.delivery(name, number) is some(delivery)
+          and delivery.driver == id
+          and delivery.stage is :held(_)
+          and any named in numbers { named == number }
+      }
+    }
 }
 
 fn begin(edit state: State, run: Name, id: DriverId, named: Number?) -> Text {

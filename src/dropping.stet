@@ -26,6 +26,7 @@ pub fn mark(edit state: State, target: Target) {
     :run(name) => {
       state.runs.mark_dropping(name)
       replay.stop(edit state, name)
+      prove if (old state).is_valid() { state.is_valid() }
     }
   }
 }
@@ -38,8 +39,10 @@ fn sweep(edit state: State, target: Target, limit: Int) -> Bool {
   match target {
     :trace(name) => state.traces.sweep(name, limit)
     :run(name) => {
-      state.runs.is_dropping(name)
+      has_more = state.runs.is_dropping(name)
         and (state.crew.sweep(name, limit) or state.runs.sweep(name, limit))
+      prove if (old state).is_valid() { state.is_valid() }
+      has_more
     }
   }
 }

@@ -1,5 +1,6 @@
 // Moves a run forward, by handing its requests to its drivers. Nothing here waits.
 import ./crew { Delivery, DriverId }
+import ./holding
 import ./overlaps
 import ./pace { Speed, TraceClock }
 import ./report { Observation }
@@ -13,7 +14,7 @@ const max_steps_per_change = 1_000
 
 pub fn join(edit state: State, name: Name, id: DriverId, now: MonotonicTime) {
   claim if succeeds and (old state).is_valid() {
-    state.is_valid() and sessions.stay(old state, state)
+    state.is_valid() and sessions.stay(old state, state) and holding.only_frees(old state, state)
   }
 
   claim state.only_released_since(old state)
@@ -87,12 +88,27 @@ spec fn is_safe_to_send(state: State, name: Name, id: DriverId, turn: Int, numbe
 
 // The caller frees what it can afterward, once for a whole batch.
 pub fn begin(edit state: State, name: Name, id: DriverId, number: Number) {
+  claim if (old state).is_valid() { state.goes_on_from(old state) }
+  claim identical(state, State { ..old state, crew: state.crew })
+
   if state.crew.holder(name, number) != id { fail Rejection.unsent }
   state.crew.begin(name, number, state.traces.request(state.runs.run(name).trace, number).finish)
 }
 
 // Tells each held request to finish, if all that overlap it have begun.
 pub fn free_held(edit state: State, name: Name, now: MonotonicTime) {
+  claim if succeeds and (old state).is_valid() {
+    state.goes_on_from(old state) and holding.only_frees(old state, state)
+  }
+
+  claim if succeeds and (old state).is_valid() { holding.is_freed(state, name, now) }
+
+  // It changes no clock, and can only bring the alarm forward.
+  claim identical(state.traces, old state.traces) and identical(state.runs, old state.runs)
+  claim state.playbacks.row(name)?.clock == (old state).playbacks.row(name)?.clock
+  claim state.alarms.row(name) == now or identical(state.alarms, old state.alarms)
+  claim if sessions.all_have_drivers(old state, name) { sessions.all_have_drivers(state, name) }
+
   run = state.runs.run(name)
   if run.settings.overlaps is :free or overlaps.note_begun(edit state, name) < run.released {
     return
@@ -100,6 +116,14 @@ pub fn free_held(edit state: State, name: Name, now: MonotonicTime) {
 
   start = state.runs.next_start(state.traces, name) else max_micros
   for _ in 0..max_steps_per_change {
+    invariant if (old state).is_valid() {
+      state.goes_on_from(old state) and holding.only_frees(old state, state)
+    }
+
+    invariant if sessions.all_have_drivers(old state, name) {
+      sessions.all_have_drivers(state, name)
+    }
+
     number = state.crew.first_held(name, start) else return
     state.crew.tell_to_finish(name, number)
   }
@@ -118,12 +142,34 @@ pub fn acknowledge(
   last_finish: Int = 0,
 ) {
   claim if (old state).is_valid() { state.goes_on_from(old state) }
+  claim if succeeds and (old state).is_valid() {
+    holding.counts_loss(old state, state, name, number, last_finish)
+  }
 
   if state.crew.holder(name, number) != id { fail Rejection.unsent }
+  prove if state.is_valid() { holding.overlaps_all_open(state, name, number) }
   was_told = state.crew.stage(name, number) is some(:finishing(turn)) and turn <= last_finish
   state.runs.acknowledge(state.traces, name, number, seen)
   state.crew.finish(name, number)
-  if was_told { return }
+  prove if (old state).is_valid() { state.goes_on_from(old state) }
+  prove if (old state).is_valid() {
+    holding.overlaps_all_open(state, name, number) and every other: Number {
+      holding.misses(state, name, number, other) == holding.misses(old state, name, number, other)
+    }
+  }
+
+  if not was_told { report_if_lost(edit state, name, number) }
+}
+
+// Counts a request that has only just been acknowledged, if one that overlaps it hasn't begun.
+fn report_if_lost(edit state: State, name: Name, number: Number) {
+  claim if (old state).is_valid() { state.goes_on_from(old state) }
+  claim if succeeds
+      and (old state).is_valid()
+      and (old state).runs.is_acknowledged(name, number)
+      and holding.overlaps_all_open(old state, name, number) {
+    holding.counts_loss(old state, state, name, number, 0)
+  }
 
   begun = overlaps.note_begun(edit state, name)
   if overlaps.waits_for(state, name, number, begun) is some(missed) {
@@ -183,7 +229,11 @@ fn release_after(state: State, name: Name, count: Count) -> Number? {
 // Call it after anything that could free a request or hold one back.
 pub fn advance(edit state: State, name: Name, now: MonotonicTime) {
   claim if succeeds and (old state).is_valid() { state.goes_on_from(old state) }
+  claim if succeeds and (old state).is_valid() { holding.only_frees(old state, state) }
   claim state.only_released_since(old state)
+
+  // With its drivers or without, it tells all that it can to finish, or goes on with that at once.
+  claim if succeeds and (old state).is_valid() { holding.is_freed(state, name, now) }
 
   // Given its drivers, a run is never left stuck. Handing over is finished, or goes on at once.
   claim if succeeds and (old state).is_valid() and has_its_drivers(old state, name) {
@@ -215,6 +265,10 @@ pub fn advance(edit state: State, name: Name, now: MonotonicTime) {
   }
 
   state.playbacks.put(name, playback)
+  prove if (old state).is_valid() {
+    state.goes_on_from(old state) and state.crew.has_same_stages_as(old state.crew)
+  }
+
   free_held(edit state, name, now)
 }
 
@@ -271,6 +325,9 @@ fn tidy_up(edit state: State, name: Name, now: MonotonicTime) {
   claim if (old state).is_valid() { state.goes_on_from(old state) }
   claim identical(state.traces, old state.traces) and identical(state.runs, old state.runs)
   claim is_tidied(state, name, now)
+  claim if (old state).is_valid() and (old state).runs.is_done(name) {
+    state.crew.has_same_stages_as(old state.crew)
+  }
 
   stop(edit state, name)
   if state.crew.sweep(name, max_steps_per_change) { state.alarms.put(name, now) }
@@ -287,11 +344,13 @@ fn hand_out(
       and (old state).is_valid()
       and sessions.has_resent(old state, name, old playback.resending_after) {
     state.goes_on_from(old state)
+      and state.crew.has_same_stages_as(old state.crew)
       and sessions.has_resent(state, name, playback.resending_after)
       and if has_its_drivers(old state, name) { is_left_until(state, name, result, now) }
   }
 
   claim state.only_released_since(old state)
+  claim identical(state.playbacks, old state.playbacks) and playback.begun == old playback.begun
 
   claim if succeeds and (old playback).clock is some(was) {
     keeps_pace(old state, state, name, was, now)
@@ -311,6 +370,10 @@ fn hand_out(
     }
 
     invariant state.only_released_since(old state)
+    invariant if (old state).is_valid()
+        and sessions.has_resent(old state, name, old playback.resending_after) {
+      state.crew.has_same_stages_as(old state.crew)
+    }
 
     // The clock may be stopped at each step, but never gets ahead of the one that it began with.
     invariant if (old playback).clock is some(was) {
@@ -346,7 +409,9 @@ fn hand_out(
 // Releases the next request, if it may go out by that time in the trace, and gives it to a driver.
 fn release_next(edit state: State, name: Name, time: Micros) -> Release {
   claim if (old state).is_valid() and sessions.all_have_drivers(old state, name) {
-    state.goes_on_from(old state) and sessions.all_have_drivers(state, name)
+    state.goes_on_from(old state)
+      and sessions.all_have_drivers(state, name)
+      and state.crew.has_same_stages_as(old state.crew)
   }
 
   claim state.only_released_since(old state)
@@ -382,6 +447,7 @@ fn resend_if_orphaned(edit state: State, name: Name, number: Number) {
   }
 
   claim identical(state, State { ..old state, crew: state.crew })
+  claim state.crew.has_same_stages_as(old state.crew)
 
   if state.crew.holder(name, number) is not none { return }
   request = state.traces.request(state.runs.run(name).trace, number)

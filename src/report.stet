@@ -39,7 +39,7 @@ pub fn Report.record(
     @timings == old @timings
   }
 
-  claim @follows(old self)
+  claim @follows(old self) and @overlaps == old @overlaps
 
   if seen.outcome != request.outcome { @outcomes.add(number, seen) }
   if seen.took is some(took) and (took - request.duration()).abs() > tolerance {
@@ -48,7 +48,22 @@ pub fn Report.record(
 }
 
 pub fn Report.record_lost_overlap(edit self, number: Number, missed: Number) {
+  claim @adds_lost_overlap_to(old self, number, missed) and @follows(old self)
+  claim @outcomes == old @outcomes and @timings == old @timings
+
   if edit @overlaps is some(lost) { lost.add(number, missed) }
+}
+
+pub spec fn Report.adds_lost_overlap_to(
+  self,
+  before: Report,
+  number: Number,
+  missed: Number,
+) -> Bool {
+  match before.overlaps {
+    some(was) => @overlaps is some(lost) and lost.adds_to(was, number, missed)
+    none => @overlaps is none
+  }
 }
 
 // **First departure.** It counts one more, and names whichever of the two is earlier in the trace.
@@ -80,7 +95,10 @@ spec fn Departures.begin_by(self, number: Number) -> Bool {
 
 // Whether each first departure is as it was, or has given way to an earlier one.
 pub spec fn Report.follows(self, before: Report) -> Bool {
-  @outcomes.follow(before.outcomes) and @timings.follow(before.timings)
+  @outcomes.follow(before.outcomes) and @timings.follow(before.timings) and match before.overlaps {
+    some(was) => @overlaps is some(lost) and lost.follow(was)
+    none => @overlaps is none
+  }
 }
 
 spec fn Departures.follow(self, before: Departures<T>) -> Bool {
@@ -89,7 +107,7 @@ spec fn Departures.follow(self, before: Departures<T>) -> Bool {
   }
 }
 
-// Whether each first departure is as it was, or is one of those that were observed.
+// Whether the first outcome and timing that departed are as they were, or are among those observed.
 pub spec fn Report.comes_from(
   self,
   before: Report,

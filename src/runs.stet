@@ -357,6 +357,7 @@ pub fn Runs.acknowledge(edit self, traces: Traces, name: Name, number: Number, s
   claim @only_acknowledged_since(old self)
   claim if succeeds { @reports(traces, name, number, seen) }
   claim @reports_nothing_but(old self, name, [(number, seen)])
+  claim @runs.row(name)?.report.overlaps == (old self).runs.row(name)?.report.overlaps
 
   // It acknowledges that request, and no other.
   claim every any_run: Name, other: Number {
@@ -379,6 +380,16 @@ pub fn Runs.acknowledge(edit self, traces: Traces, name: Name, number: Number, s
 }
 
 pub fn Runs.record_lost_overlap(edit self, name: Name, number: Number, missed: Number) {
+  claim identical(@open, old @open) and identical(@breakpoints, old @breakpoints)
+  claim @runs.differs_only_at(old @runs, name)
+  claim match (old self).runs.row(name) {
+    some(was) => @runs.row(name) is some(run)
+      and run == Run { ..was, report: Report { ..was.report, overlaps: run.report.overlaps } }
+      and run.report.adds_lost_overlap_to(was.report, number, missed)
+      and run.report.follows(was.report)
+    none => @runs.row(name) is none
+  }
+
   _ = @runs.update(name, run => run.report.record_lost_overlap(number, missed))
 }
 

@@ -81,7 +81,8 @@ pub spec fn stay(before: State, after: State) -> Bool {
     and (every name: Name, number: Number {
       if before.crew.delivery(name, number) is some(delivery)
           and after.crew.is_connected(name, delivery.driver) {
-        after.crew.delivery(name, number) == delivery or after.runs.is_acknowledged(name, number)
+        (after.crew.delivery(name, number) is some(kept) and kept.follows(delivery))
+          or after.runs.is_acknowledged(name, number)
       }
     })
     and lines_grow_at_the_back(before, after)
@@ -97,7 +98,7 @@ spec fn lines_grow_at_the_back(before: State, after: State) -> Bool {
   })
     and every name: Name, number: Number {
       if after.crew.delivery(name, number) is some(added)
-          and before.crew.delivery(name, number) != added {
+          and not (before.crew.delivery(name, number) is some(was) and added.follows(was)) {
         added.turn > before.crew.turns(name, added.driver)
           and (added.is_repeat or not before.runs.is_open(name, number))
       }

@@ -4,6 +4,7 @@ import server/saved_state
 import server/store
 import ./causes
 import ./crew { Crew }
+import ./holding
 import ./pace { TraceClock }
 import ./runs { Runs }
 import ./sessions
@@ -47,10 +48,15 @@ pub State is saved_state.Stored {
 
     // Nor does one take a session or a request from a driver that's still connected.
     proved require if before.is_valid() { sessions.stay(before, after) }
+
+    // Nor does one tell a request to finish before all that overlap it have begun.
+    proved require if before.is_valid() { holding.frees_none_early(before, after) }
   }
 }
 
-pub spec fn State.is_valid(self) -> Bool { @runs.is_valid(@traces) and sessions.are_valid(self) }
+pub spec fn State.is_valid(self) -> Bool {
+  @runs.is_valid(@traces) and sessions.are_valid(self) and holding.is_valid(self)
+}
 
 pub spec fn State.keeps_progress(self, before: State) -> Bool {
   @traces.keeps_uploads(before.traces) and @runs.keeps_progress(before.runs)

@@ -1,5 +1,6 @@
 // The background task that advances each run when its alarm goes off.
 import tasks
+import ./holding
 import ./replay
 import ./state { change_even_if_full, database, State }
 import ./terms { Count, Name }
@@ -43,11 +44,17 @@ fn due_runs(state: State, now: MonotonicTime) -> List<Due> {
 }
 
 fn advance_all(edit state: State, due: [Due], now: MonotonicTime) {
-  claim if succeeds and (old state).is_valid() { state.goes_on_from(old state) }
+  claim if succeeds and (old state).is_valid() {
+    state.goes_on_from(old state) and holding.only_frees(old state, state)
+  }
+
   claim state.only_released_since(old state)
 
   for Due { run, saved } in due {
-    invariant if (old state).is_valid() { state.goes_on_from(old state) }
+    invariant if (old state).is_valid() {
+      state.goes_on_from(old state) and holding.only_frees(old state, state)
+    }
+
     invariant state.only_released_since(old state)
 
     // It may have been dropped while this change waited.
