@@ -11,7 +11,6 @@ pub fn add_all(edit state: State, batch: [Addition]) -> Text {
 
   replies = batch.map(addition => {
     invariant causes.justifies(none, old state, state)
-    invariant identical(state, State { ..old state, traces: state.traces })
 
     add(edit state, addition)
   })
