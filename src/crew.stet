@@ -194,11 +194,13 @@ pub fn Crew.assign(edit self, run: Name, number: Number, session: Name, is_repea
   @deliveries.put((run, number), Delivery { driver: id, turn, is_repeat })
 }
 
-// Returns the connected driver that has the request.
-pub fn Crew.holder(self, run: Name, number: Number) -> DriverId? {
+// Returns none if no connected driver has the request.
+pub fn Crew.find(self, run: Name, number: Number) -> Delivery? {
   delivery = try @deliveries.get((run, number))
-  if @drivers.has((run, delivery.driver)) { delivery.driver } else { none }
+  if @drivers.has((run, delivery.driver)) { delivery } else { none }
 }
+
+pub fn Crew.holder(self, run: Name, number: Number) -> DriverId? { @find(run, number)?.driver }
 
 pub fn Crew.finish(edit self, run: Name, number: Number) { @deliveries.remove((run, number)) }
 
@@ -229,12 +231,6 @@ pub fn Crew.sweep(edit self, run: Name, limit: Int) -> Bool {
 }
 
 // ## Holding
-
-// Returns none if no connected driver has the request.
-pub fn Crew.stage(self, run: Name, number: Number) -> Stage? {
-  delivery = try @deliveries.get((run, number))
-  if @drivers.has((run, delivery.driver)) { delivery.stage } else { none }
-}
 
 // It's safe to repeat.
 pub fn Crew.begin(edit self, run: Name, number: Number, finish: Micros) {

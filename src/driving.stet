@@ -116,6 +116,8 @@ fn Sent.take_new_lines(edit self, state: State, seat: Seat) -> List<u8> {
 }
 
 fn Sent.take_finish(edit self, state: State, seat: Seat) -> Number? {
+  if @overlaps is :free { return none }
+
   driver = try state.crew.driver(seat.run, seat.id)
   if @last_finish == driver.finishes { return none }
 

@@ -18,7 +18,7 @@ pub fn count_begun(state: State, name: Name) -> Count {
   while state.runs.first_open(name, count) is some(number) {
     invariant if state.is_valid() { holding.have_begun(state, name, count) }
 
-    if state.crew.stage(name, number) is none | some(:sent) { return number - 1 }
+    if state.crew.find(name, number)?.stage is none | some(:sent) { return number - 1 }
     count = number
   }
 
@@ -33,11 +33,11 @@ pub fn note_begun(edit state: State, name: Name) -> Count {
 
   claim identical(state, State { ..old state, playbacks: state.playbacks })
 
-  count = count_begun(state, name)
-  if state.runs.run(name).settings.overlaps is :hold {
-    _ = state.playbacks.update(name, playback => { playback.begun = count })
-  }
+  run = state.runs.run(name)
+  if run.settings.overlaps is :free { return run.released }
 
+  count = count_begun(state, name)
+  _ = state.playbacks.update(name, playback => { playback.begun = count })
   count
 }
 

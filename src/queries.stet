@@ -101,7 +101,7 @@ fn pending(state: State, name: Name) -> Text {
 }
 
 fn standing(state: State, name: Name, number: Number, begun: Count) -> Text {
-  match state.crew.stage(name, number) {
+  match state.crew.find(name, number)?.stage {
     none => "unassigned"
     some(:sent) => "sent"
     some(:held(_)) if overlaps.waits_for(state, name, number, begun) is some(other) =>

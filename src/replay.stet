@@ -146,9 +146,10 @@ pub fn acknowledge(
     holding.counts_loss(old state, state, name, number, last_finish)
   }
 
-  if state.crew.holder(name, number) != id { fail Rejection.unsent }
+  delivery = state.crew.find(name, number) else fail Rejection.unsent
+  if delivery.driver != id { fail Rejection.unsent }
   prove if state.is_valid() { holding.overlaps_all_open(state, name, number) }
-  was_told = state.crew.stage(name, number) is some(:finishing(turn)) and turn <= last_finish
+  was_told = delivery.stage is :finishing(turn) and turn <= last_finish
   state.runs.acknowledge(state.traces, name, number, seen)
   state.crew.finish(name, number)
   prove if (old state).is_valid() { state.goes_on_from(old state) }
