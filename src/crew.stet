@@ -7,12 +7,25 @@ import ./terms { Micros, Name, Number }
 // means nothing, and leaving doesn't have to remove any.
 pub type DriverId = Int
 
-// `turns` counts the requests that it has been given, and `finishes` those that it has been told to
-// finish.
-pub data Driver { sessions: Int = 0, turns: Int = 0, finishes: Int = 0 }
+pub data Driver {
+  sessions: Int = 0,  // how many it has been dealt since the last SPREAD
+  turns: Int = 0,     // how many requests it has been given
+  finishes: Int = 0,  // how many of those it has been told to finish
+  spreads: Size = 0,  // how many SPREADs there have been since it joined
+}
+
+// A session's driver, and that driver's `spreads` when it was dealt the session. So a SPREAD makes
+// every session due to be dealt again, without visiting any.
+data Owner { driver: DriverId, spreads: Size }
 
 // An open request, which is its driver's `turn`th.
-pub data Delivery { driver: DriverId, turn: Int, is_repeat: Bool, stage: Stage = :sent }
+pub data Delivery {
+  session: Name,
+  driver: DriverId,
+  turn: Int,
+  is_repeat: Bool,
+  stage: Stage = :sent,
+}
 
 // Only a holding run's requests get past the first of these.
 pub type Stage =
@@ -24,6 +37,7 @@ data DriverIndexes { sessions: store.Index<(Name, Int)> }
 
 data DeliveryIndexes {
   turn: store.Index<(DriverId, Int)>,
+  session: store.Index<(DriverId, Name)>,
   held: store.Index<(Name, Micros)>,
   finishing: store.Index<(DriverId, Int)>,
 }
@@ -37,6 +51,7 @@ DriverIndexes is store.Indexes<(Name, DriverId), Driver> {
 DeliveryIndexes is store.Indexes<(Name, Number), Delivery> {
   fn add_keys(edit self, key: (Name, Number), delivery: Delivery) {
     @turn.add((delivery.driver, delivery.turn))
+    @session.add((delivery.driver, delivery.session))
     if delivery.stage is :held(finish) { @held.add((key.0, finish)) }
     if delivery.stage is :finishing(turn) { @finishing.add((delivery.driver, turn)) }
   }
@@ -45,7 +60,7 @@ DeliveryIndexes is store.Indexes<(Name, Number), Delivery> {
 // Each key begins with the name of a run.
 pub type Crew {
   drivers: store.Table<(Name, DriverId), Driver, store.Unsaved, DriverIndexes> = store.Table(),
-  owners: store.Table<(Name, Name), DriverId, store.Unsaved> = store.Table(),
+  owners: store.Table<(Name, Name), Owner, store.Unsaved> = store.Table(),
   deliveries: store.Table<(Name, Number), Delivery, store.Unsaved, DeliveryIndexes> = store.Table(),
 }
 
@@ -78,7 +93,7 @@ pub spec fn Crew.turns(self, run: Name, id: DriverId) -> Int {
 }
 
 pub spec fn Crew.has_session(self, run: Name, id: DriverId, session: Name) -> Bool {
-  @is_connected(run, id) and @owners.row((run, session)) == id
+  @is_connected(run, id) and @owners.row((run, session))?.driver == id
 }
 
 // The request's place in a connected driver's line.
@@ -147,18 +162,35 @@ pub fn Crew.size(self, run: Name) -> Int { @drivers.count_under(run) }
 
 // ## Sessions
 
-// Returns the connected driver that has the session.
-pub fn Crew.owner(self, run: Name, session: Name) -> DriverId? {
-  id = try @owners.get((run, session))
-  if @drivers.has((run, id)) { id } else { none }
+// Has each of the run's sessions dealt once more, as its requests go out.
+pub fn Crew.spread(edit self, run: Name) {
+  for key in @drivers.keys_in(:under(run)) {
+    _ = @drivers.update(key, driver => {
+      driver.sessions = 0
+      driver.spreads += 1
+    })
+  }
+}
+
+// Returns the driver for the session's next request. One that's due to be dealt stays while it has
+// a request open, or it would be with two drivers.
+fn Crew.driver_for(edit self, run: Name, session: Name) -> DriverId {
+  owner = @owners.get((run, session)) else return @deal(run, session)
+  driver = @driver(run, owner.driver) else return @deal(run, session)
+  if owner.spreads >= driver.spreads or @has_open(owner.driver, session) { return owner.driver }
+  @deal(run, session)
+}
+
+fn Crew.has_open(self, id: DriverId, session: Name) -> Bool {
+  not @deliveries.all_with_key(it => it.session, (id, session)).limit(1).keys().is_empty()
 }
 
 // Gives the session to the driver with the fewest, or the one of those that joined first.
-fn Crew.choose_owner(edit self, run: Name, session: Name) -> DriverId {
-  (_, id) = @drivers.all_by(it => it.sessions).under(run).limit(1).keys().first()
+fn Crew.deal(edit self, run: Name, session: Name) -> DriverId {
+  ((_, id), driver) = @drivers.all_by(it => it.sessions).under(run).limit(1).to_list().first()
     else panic("a run without drivers hands nothing out")
-  _ = @drivers.update((run, id), driver => { driver.sessions += 1 })
-  @owners.put((run, session), id)
+  _ = @drivers.update((run, id), chosen => { chosen.sessions += 1 })
+  @owners.put((run, session), Owner { driver: id, spreads: driver.spreads })
   id
 }
 
@@ -187,11 +219,11 @@ pub fn Crew.assign(edit self, run: Name, number: Number, session: Name, is_repea
 
   claim if (old self).is_valid() { @is_valid() }
 
-  id = @owner(run, session) else @choose_owner(run, session)
+  id = @driver_for(run, session)
   driver = @driver(run, id) else panic("an owner is connected")
   turn = driver.turns + 1
   @drivers.put((run, id), Driver { ..driver, turns: turn })
-  @deliveries.put((run, number), Delivery { driver: id, turn, is_repeat })
+  @deliveries.put((run, number), Delivery { session, driver: id, turn, is_repeat })
 }
 
 // Returns none if no connected driver has the request.

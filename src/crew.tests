@@ -8,6 +8,12 @@ fn crew_of(size: Int) -> Crew {
   crew
 }
 
+// Returns the connected driver that has the session.
+fn Crew.owner(self, run: Name, session: Name) -> DriverId? {
+  id = try @owners.get((run, session))?.driver
+  if @drivers.has((run, id)) { id } else { none }
+}
+
 // Returns the numbers of a driver's requests, in the order that it gets them.
 fn Crew.line_of(self, id: DriverId, run: Name = "r") -> List<Int> {
   var numbers = List<Int>(), turn = 0
@@ -72,4 +78,47 @@ test "a driver gets only its own run's requests" {
 
   crew.dismiss_all("r")
   expect crew.size("r") == 0 and crew.size("r2") == 1
+}
+
+// Returns the driver that gets the request, which acknowledges it at once.
+fn Crew.play(edit self, number: Number, session: Name, run: Name = "r") -> DriverId? {
+  @assign(run, number, session, false)
+  id = @holder(run, number)
+  @finish(run, number)
+  id
+}
+
+test "a spread session is dealt at its first request that finds no other open, and only then" {
+  var crew = crew_of(1)
+  for number in [1, 2] { crew.assign("r", number, "ann", false) }
+
+  crew.join("r", 2)
+  crew.spread("r")
+  crew.finish("r", each(1, 2))
+  expect crew.play(3, "ann") == 1
+
+  // That added to no count, so driver 1 is still the first choice.
+  crew.assign("r", 4, "bo", false)
+  expect crew.holder("r", 4) == 1
+
+  for number in [1, 2] { crew.finish("r", number) }
+
+  expect crew.play(5, "ann") == 2
+  crew.join("r", 3)
+  expect crew.play(6, "ann") == 2
+}
+
+test "a session that's first dealt after a SPREAD isn't dealt again" {
+  var crew = crew_of(2)
+  crew.spread("r")
+  expect crew.play(1, "ann") == 1 and crew.play(2, "ann") == 1
+}
+
+test "a SPREAD leaves other runs alone" {
+  var crew = crew_of(1)
+  for id in [2, 3] { crew.join("r2", id) }
+
+  expect crew.play(1, "ann", "r2") == 2
+  crew.spread("r")
+  expect crew.play(2, "ann", "r2") == 2 and crew.play(3, "bo", "r2") == 3
 }

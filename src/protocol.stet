@@ -13,6 +13,7 @@ pub type Change =
   | seal(Name, Count)
   | create_run(run: Name, trace: Name, settings: Settings)
   | steer(Name, Steering)
+  | spread(Name)
 
 pub type Steering =
   | set_breakpoint(Number)
@@ -38,6 +39,7 @@ pub fn parse_command(line: [u8]) -> Command {
     "PAUSE" => :change(:steer(words.name(), :pause))
     "CONTINUE" => :change(:steer(words.name(), :continue_from(words.number())))
     "SPEED" => :change(:steer(words.name(), :set_speed(speed(words.next()))))
+    "SPREAD" => :change(:spread(words.name()))
     "DROP" => :drop(words.target())
     "DRIVE" => :drive(words.name())
     "TRACES" => :query(:list_traces)
