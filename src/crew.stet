@@ -4,13 +4,13 @@ import server/store
 import ./terms { Micros, Name, Number }
 
 // It stands for one connection, and is never used again. So a row that names a driver who has left
-// means nothing, and leaving doesn't have to remove any.
+// means nothing, and leaving doesn't have to remove any at once.
 pub type DriverId = Int
 
 pub data Driver {
   sessions: Int = 0,  // how many it has been dealt since the last SPREAD
-  turns: Int = 0,     // how many requests it has been given
-  finishes: Int = 0,  // how many of those it has been told to finish
+  turns: Int = 0,     // how many requests and MOVED lines it has been given
+  finishes: Int = 0,  // how many requests it has been told to finish
   spreads: Size = 0,  // how many SPREADs there have been since it joined
 }
 
@@ -18,7 +18,7 @@ pub data Driver {
 // every session due to be dealt again, without visiting any.
 data Owner { driver: DriverId, spreads: Size }
 
-// An open request, which is its driver's `turn`th.
+// An open request, which has that turn in its driver's line.
 pub data Delivery {
   session: Name,
   driver: DriverId,
@@ -57,11 +57,14 @@ DeliveryIndexes is store.Indexes<(Name, Number), Delivery> {
   }
 }
 
-// Each key begins with the name of a run.
 pub type Crew {
+  // Each of these keys begins with the name of a run.
   drivers: store.Table<(Name, DriverId), Driver, store.Unsaved, DriverIndexes> = store.Table(),
   owners: store.Table<(Name, Name), Owner, store.Unsaved> = store.Table(),
   deliveries: store.Table<(Name, Number), Delivery, store.Unsaved, DeliveryIndexes> = store.Table(),
+  // The session of the MOVED line that has each turn. A run can end before its driver has been sent
+  // those, so they're kept until the connection ends.
+  moves: store.Table<(DriverId, Int), Name, store.Unsaved> = store.Table(),
 }
 
 pub Crew is store.Tables
@@ -160,6 +163,14 @@ pub fn Crew.driver(self, run: Name, id: DriverId) -> Driver? { @drivers.get((run
 
 pub fn Crew.size(self, run: Name) -> Int { @drivers.count_under(run) }
 
+// Returns a new place at the back of the driver's line.
+fn Crew.take_turn(edit self, run: Name, id: DriverId) -> Int {
+  driver = @driver(run, id) else panic("an owner is connected")
+  turn = driver.turns + 1
+  @drivers.put((run, id), Driver { ..driver, turns: turn })
+  turn
+}
+
 // ## Sessions
 
 // Has each of the run's sessions dealt once more, as its requests go out.
@@ -178,7 +189,13 @@ fn Crew.driver_for(edit self, run: Name, session: Name) -> DriverId {
   owner = @owners.get((run, session)) else return @deal(run, session)
   driver = @driver(run, owner.driver) else return @deal(run, session)
   if owner.spreads >= driver.spreads or @has_open(owner.driver, session) { return owner.driver }
-  @deal(run, session)
+
+  id = @deal(run, session)
+  if id != owner.driver {
+    @moves.put((owner.driver, @take_turn(run, owner.driver)), session)
+  }
+
+  id
 }
 
 fn Crew.has_open(self, id: DriverId, session: Name) -> Bool {
@@ -192,6 +209,14 @@ fn Crew.deal(edit self, run: Name, session: Name) -> DriverId {
   _ = @drivers.update((run, id), chosen => { chosen.sessions += 1 })
   @owners.put((run, session), Owner { driver: id, spreads: driver.spreads })
   id
+}
+
+// Returns the session that has left the driver, if that turn is a MOVED line's.
+pub fn Crew.move_at(self, id: DriverId, turn: Int) -> Name? { @moves.get((id, turn)) }
+
+// Removes some of a departed driver's MOVED lines, and returns whether there may be more.
+pub fn Crew.forget_moves(edit self, id: DriverId, limit: Int) -> Bool {
+  @moves.remove_range(:under(id), limit).size >= limit
 }
 
 // ## Requests
@@ -220,9 +245,7 @@ pub fn Crew.assign(edit self, run: Name, number: Number, session: Name, is_repea
   claim if (old self).is_valid() { @is_valid() }
 
   id = @driver_for(run, session)
-  driver = @driver(run, id) else panic("an owner is connected")
-  turn = driver.turns + 1
-  @drivers.put((run, id), Driver { ..driver, turns: turn })
+  turn = @take_turn(run, id)
   @deliveries.put((run, number), Delivery { session, driver: id, turn, is_repeat })
 }
 

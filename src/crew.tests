@@ -122,3 +122,20 @@ test "a SPREAD leaves other runs alone" {
   crew.spread("r")
   expect crew.play(2, "ann", "r2") == 2 and crew.play(3, "bo", "r2") == 3
 }
+
+test "a MOVED line outlasts its run, until its driver's are forgotten" {
+  var crew = crew_of(1)
+  for index, session in ["ann", "bo", "cy", "di"] { _ = crew.play(index + 1, session) }
+
+  crew.join("r", 2)
+  crew.spread("r")
+  for index, session in ["ann", "bo", "cy", "di"] { _ = crew.play(index + 5, session) }
+
+  crew.dismiss_all("r")
+  expect not crew.sweep("r", 9) and not crew.forget_moves(2, 9)
+  expect crew.move_at(1, 6) == "bo" and crew.move_at(1, 8) == "di" and crew.moves.size() == 2
+
+  while crew.forget_moves(1, 1) {}
+
+  expect crew.moves.size() == 0
+}

@@ -22,6 +22,8 @@ const max_write_lines = wire.max_batch_size
 // How much a driver may send while it isn't reading.
 const max_unread_input = 4 << 20
 
+const moves_per_sweep = 5_000
+
 pub shared port DriverIds = IdCounter { next }
 pub data IdCounter { last: DriverId = 0 }
 
@@ -36,12 +38,15 @@ unique type Seat { run: Name, id: DriverId } cleanup leave(run, id)
 // Nobody else can have the driver's sessions until this works, so only a shutdown ends its tries.
 fn leave(run: Name, id: DriverId) {
   loop {
-    change_even_if_full((state, now) => replay.leave(edit state, run, id, now)) catch e {
+    has_more = change_even_if_full((state, now) => {
+      replay.leave(edit state, run, id, now)
+      state.crew.forget_moves(id, moves_per_sweep)
+    }) catch e {
       Log.line("can't remove a driver yet: {e}")
-      if tasks.sleep(1s) is :woke { continue }
+      tasks.sleep(1s) is :woke
     }
 
-    return
+    if not has_more { return }
   }
 }
 
@@ -87,7 +92,15 @@ pub fn serve(edit connection: listener.Connection, run: Name) {
     connection.send_while_reading("{reply}\n", max_unread_input)
   }
 
-  connection.send(if database.state().runs.is_done(run) { "DONE\n" } else { "DROPPED\n" })
+  if not database.state().runs.is_done(run) { return connection.send("DROPPED\n") }
+
+  // The other drivers can finish the run while this one is still owed MOVED lines.
+  while sent.next_move(database.state(), seat) is not none {
+    lines = sent.take_new_lines(database.state(), seat)
+    connection.send_while_reading(lines, max_unread_input)
+  }
+
+  connection.send("DONE\n")
 }
 
 // Returns the driver's next lines, and counts them as sent. Nothing is freed while a request is
@@ -98,6 +111,12 @@ fn Sent.take_new_lines(edit self, state: State, seat: Seat) -> List<u8> {
     if lines.size >= max_write_size { break }
     if @take_finish(state, seat) is some(number) {
       lines.extend("FINISH {number}\n")
+      continue
+    }
+
+    if @next_move(state, seat) is some(session) {
+      lines.extend("MOVED {session}\n")
+      @last_turn += 1
       continue
     }
 
@@ -113,6 +132,11 @@ fn Sent.take_new_lines(edit self, state: State, seat: Seat) -> List<u8> {
   }
 
   lines
+}
+
+// No turn is ever skipped, since a request can't be acknowledged before it's sent.
+fn Sent.next_move(self, state: State, seat: Seat) -> Name? {
+  state.crew.move_at(seat.id, @last_turn + 1)
 }
 
 fn Sent.take_finish(edit self, state: State, seat: Seat) -> Number? {

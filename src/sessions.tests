@@ -67,7 +67,7 @@ test "after a SPREAD, sessions that are free to move are shared with a late driv
 
 fn share_5_to_8() {
   command("CONTINUE r 5")
-  expect receive("A") == requests([5, 7])
+  expect receive("A") == "{requests([5])}\nMOVED b\n{requests([7])}\nMOVED d"
   expect receive("B") == requests([6, 8])
 }
 
@@ -82,8 +82,8 @@ test "a second SPREAD starts afresh" {
     join("C")
     for line in ["SPREAD r", "SPREAD r", "CONTINUE r 9"] { command(line) }
 
-    expect receive("A") == requests([9, 12])
-    expect receive("B") == requests([10])
+    expect receive("A") == "{requests([9])}\nMOVED c\n{requests([12])}"
+    expect receive("B") == "{requests([10])}\nMOVED d"
     expect receive("C") == requests([11])
   })
 }
@@ -177,5 +177,85 @@ test "a run can be spread while the disk is full" {
     set_disk_fault(:ok)
     wait(10s)
     share_5_to_8()
+  })
+}
+
+test "a session with a request still open stays, and moves as soon as it has none" {
+  with_server(() => {
+    // Each of Ann's requests overlaps all the others.
+    create_run(["bo 0 0 ok p"] + List.filled_by(4, i => "ann {i} 100 ok p") + ["bo 5 100 ok p"])
+    for number in [3, 5] { command("BREAK r {number}") }
+
+    expect send("A", "CONTINUE r 1\nDRIVE r") == "OK\nOK\nREQUEST 1 bo p"
+    expect send("A", "ACK 1 ok") == "OK 1\nREQUEST 2 ann p"
+    join("B")
+    for line in ["SPREAD r", "CONTINUE r 3"] { command(line) }
+
+    expect receive("A") == "REQUEST 3 ann p\nREQUEST 4 ann p" and receive("B") == ""
+    expect send("A", "ACK 2 ok\nACK 3 ok\nACK 4 ok") == oks([2, 3, 4])
+
+    // Ann is dealt only now, and so is the first to be counted.
+    command("CONTINUE r 5")
+    expect receive("A") == "REQUEST 5 ann p\nMOVED bo" and receive("B") == "REQUEST 6 bo p"
+  })
+}
+
+test "a session that comes back does so after its MOVED" {
+  with_pool(() => {
+    join("B")
+    for line in ["SPREAD r", "CONTINUE r 5"] { command(line) }
+
+    expect receive("B") == requests([6, 8])
+    close("B")
+    expect "{receive("A")}\n{receive("A")}".trim_end()
+      == "REQUEST 5 a p\nMOVED b\nREQUEST 7 c p\nMOVED d\nREPEAT 6 b p\nREPEAT 8 d p"
+  })
+}
+
+test "a move that can't be saved isn't announced, and is made later" {
+  with_pool(() => {
+    join("B")
+    command("SPREAD r")
+    set_disk_fault(:full)
+    expect send("other", "CONTINUE r 5") == "ERR no_room"
+    expect receive("A") == "" and receive("B") == ""
+    set_disk_fault(:ok)
+    wait(10s)
+    share_5_to_8()
+  })
+}
+
+// Acknowledges that many requests, from `first` on, and returns the last line of the reply.
+fn acknowledge_many(driver: Str, first: Int, count: Int) -> Text {
+  reply = send(driver, List.filled_by(count, i => "ACK {first + i} ok").join("\n"))
+  reply.cut_last('\n').1 else reply
+}
+
+test "a driver that's behind when the run ends still gets its MOVED lines" {
+  // Those lines are several times what a connection holds.
+  size = 1_000
+  pooled = List.filled_by(size, i => "{i}".pad_end(255, 'x'))
+  with_server(() => {
+    create_run(
+      pooled.map(name => "{name} 0 1 ok p")
+        + List.filled_by(size, i => "new{i} 2 3 ok p")
+        + pooled.map(name => "{name} 4 5 ok p"),
+      "speed=max",
+    )
+    for number in [size + 1, 2 * size + 1] { command("BREAK r {number}") }
+
+    _ = send("A", "CONTINUE r 1\nDRIVE r")
+    expect acknowledge_many("A", 1, size) == "OK {size}"
+
+    // A is dealt so many new sessions that all the pooled ones then go to B.
+    for line in ["SPREAD r", "CONTINUE r {size + 1}"] { command(line) }
+
+    _ = receive("A")
+    expect acknowledge_many("A", size + 1, size) == "OK {2 * size}"
+    join("B")
+    command("CONTINUE r {2 * size + 1}")
+    _ = receive("B")
+    expect acknowledge_many("B", 2 * size + 1, size) == "DONE"
+    expect receive("A") == pooled.map(name => "MOVED {name}\n").join("") + "DONE"
   })
 }
