@@ -44,6 +44,7 @@ type Event =
   | pause
   | resume
   | set_speed(Speed)
+  | spread
   | wait(Pick)
   | crash
 
@@ -59,6 +60,7 @@ data Entry {
   has_breakpoint: Bool = false,
   allowed_at_release: Int = 0,
   was_sent: Bool = false,
+  bound_for: Int? = none,  // the driver that should get it, until that has read it
   holder: Int? = none,
   is_running: Bool = false,  // Its holder has said BEGUN.
   is_told: Bool = false,     // Its holder should have had its FINISH.
@@ -78,8 +80,11 @@ data Model {
   allowed: Int = 0,  // How much of the trace's time the chosen speeds have allowed in all.
   released: Int = 0,
   drivers: Set<Int> = Set(),
+  counts: Map<Int, Int> = Map(),  // of the sessions dealt to each driver, in the order they joined
   owners: Map<Int, Int> = Map(),
-  freed: List<Int> = [],  // The requests whose FINISH is still to be read, in order.
+  to_deal: Set<Int> = Set(),     // the sessions that a SPREAD has yet to deal
+  moved: List<(Int, Int)> = [],  // the driver and session of each MOVED that's still to be read
+  freed: List<Int> = [],         // The requests whose FINISH is still to be read, in order.
 }
 
 fn Model.new(shapes: [Shape], needed_drivers: Int, speed: Speed, holds: Bool) -> Model {
@@ -138,9 +143,30 @@ fn Model.pass(edit self, ms: Int) {
   @gap_left = @gap_left.map(left => max(left - passed, 0))
 }
 
+// Works out which driver gets a request that's going out.
+fn Model.send_out(edit self, index: Int) {
+  session = @entries[index].session
+  was = @owners.get(session)
+  is_out = @entries.any(it => it.session == session and (it.holder else it.bound_for) is not none)
+  if was is none or (@to_deal.has(session) and not is_out) {
+    driver = @counts.entry_list().min_by(it => it.value)?.key else panic("it has its drivers")
+    @counts.increment(driver)
+    @owners[session] = driver
+    @to_deal.swap_remove(session)
+    if was is some(other) and other != driver { @moved.push((other, session)) }
+  }
+
+  @entries[index].bound_for = @owners.get(session)
+}
+
 // Nothing that may go out by now is kept back.
 fn Model.release(edit self) {
   if not @has_its_drivers() { return }
+  for index in 0..@released {
+    Entry { holder, bound_for, is_acknowledged, .. } = @entries[index]
+    if not is_acknowledged and holder is none and bound_for is none { @send_out(index) }
+  }
+
   @gap_left = @gap_left else @next_gap()
   @pass(0)
   while @gap_left == 0 and @released < @entries.size and @may_go_out(@released) {
@@ -150,6 +176,7 @@ fn Model.release(edit self) {
     })
 
     @entries[@released].allowed_at_release = @allowed
+    @send_out(@released)
     @released += 1
     @gap_left = @next_gap()
     @pass(0)
@@ -240,24 +267,31 @@ fn Model.deliver(edit self, driver: Int, lines: [Str]) {
       continue
     }
 
+    if line.strip_prefix("MOVED s")?.to_int() is some(session) {
+      _ = @moved.remove(@moved.find((driver, session)) else panic("{line} isn't due"))
+      continue
+    }
+
     index = (line.words().get(1)?.to_int() else panic("no number in {line}")) - 1
     entry = copy @entries[index]
     expect line
       == "{if entry.was_sent { "REPEAT" } else { "REQUEST" }} {index + 1} s{entry.session} p"
     expect @has_its_drivers() and index < @released
     expect @may_go_out(index) and not entry.is_acknowledged and entry.holder is none
-    expect @owners.get_or_insert(entry.session, driver) == driver
+    expect entry.bound_for == driver and @owners.get(entry.session) == driver
+    expect not @moved.has((driver, entry.session))
     expect @entries[..index].all(earlier => {
       earlier.session != entry.session or earlier.is_acknowledged or earlier.holder == driver
     })
 
-    @entries[index] = Entry { ..entry, was_sent: true, holder: driver }
+    @entries[index] = Entry { ..entry, was_sent: true, bound_for: none, holder: driver }
   }
 }
 
 fn Model.disconnect(edit self, driver: Int) {
   close("driver {driver}")
   @drivers.swap_remove(driver)
+  @counts.retain((other, _) => other != driver)
   @owners.retain((_, owner) => owner != driver)
   for edit entry in @entries {
     if entry.holder == driver {
@@ -293,9 +327,9 @@ fn Model.look(edit self) {
     @deliver(driver, unasked.lines())
   }
 
-  // The model has only now learned which driver was given each new request.
+  // The drivers have only now read their new requests.
   expect shown == "{expected}\n{@pending()}"
-  expect @freed == []
+  expect @freed == [] and @moved == []
   if @is_done() { expect @drivers.is_empty() }
   if @has_its_drivers() {
     expect @entries[..@released].all(entry => entry.is_acknowledged or entry.holder is not none)
@@ -368,6 +402,7 @@ fn Model.play(edit self, event: Event) {
     }
     :toggle_driver(driver) => {
       @drivers.add(driver)
+      @counts[driver] = 0
       @ask(driver, "DRIVE r", if @holds { "OK hold" } else { "OK" })
     }
     :begin(pick) => {
@@ -419,6 +454,12 @@ fn Model.play(edit self, event: Event) {
     :set_speed(speed) => {
       expect send("engineer", "SPEED r {speed.word}") == "OK"
       @speed = speed
+    }
+    :spread => {
+      expect send("engineer", "SPREAD r") == "OK"
+      for driver in @drivers.keys() { @counts[driver] = 0 }
+
+      @to_deal = Set.of(@owners.keys())
     }
     :wait(pick) => @wait((pick + 1) * 2_000)
     :crash => {
@@ -503,6 +544,22 @@ test "the server holds as the model does through a long run" (seed: u64) with sc
   })
 
   check(shapes, 1 + rng.below(2), :max, events, holds: true)
+}
+
+test "the server spreads as the model does through a long run" (seed: u64, holds: Bool)
+    with scenarios {
+  set_time_limit(120s)
+  var rng = random.new(seed)
+  shapes = draw_shapes(edit rng) + draw_shapes(edit rng)
+  events = List.filled_by(60, _ => match rng.below(10) {
+    0..=1 => Event.spread
+    2..=6 => :acknowledge(rng.below(8))
+    7 => :toggle_driver(rng.below(3))
+    8 => :obey
+    else => draw_event(edit rng)
+  })
+
+  check(shapes, 1 + rng.below(2), :max, events, holds)
 }
 
 fn draw_shapes(edit rng: random.Rng) -> List<Shape> {
