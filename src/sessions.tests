@@ -1,4 +1,5 @@
 // Spreading sessions, as the real server's drivers and engineer see it.
+import tasks
 import server/scenarios { close, kill, set_disk_fault, start, wait }
 import ./scenes { create_run, receive, send, with_server }
 
@@ -257,5 +258,51 @@ test "a driver that's behind when the run ends still gets its MOVED lines" {
     _ = receive("B")
     expect acknowledge_many("B", 2 * size + 1, size) == "DONE"
     expect receive("A") == pooled.map(name => "MOVED {name}\n").join("") + "DONE"
+  })
+}
+
+test "a SPREAD that races a CONTINUE deals each session once, before or after it" {
+  with_pool(() => {
+    join("B")
+    replies = simulate(only: [], () => {
+      tasks.all(() => send("engineer", "SPREAD r"), () => send("other", "CONTINUE r 5"))
+    })
+
+    expect replies == ("OK", "OK")
+    (a, b) = (receive("A"), receive("B"))
+    if b == "" {
+      expect a == requests([5, 6, 7, 8])
+      acknowledge("A", [5, 6, 7, 8])
+    } else {
+      expect a == "REQUEST 5 a p\nMOVED b\nREQUEST 7 c p\nMOVED d" and b == requests([6, 8])
+      acknowledge("A", [5, 7])
+      acknowledge("B", [6, 8])
+    }
+
+    command("CONTINUE r 9")
+    expect receive("B") == requests([10, 12])
+    expect receive("A")
+      == if b == "" { "REQUEST 9 a p\nMOVED b\nREQUEST 11 c p\nMOVED d" } else { requests([9, 11]) }
+  })
+}
+
+test "a session whose last ACK races its next request moves only if the ACK came first" {
+  with_server(() => {
+    create_run(["bo 0 9 ok p", "ann 0 9 ok p", "cy 1 9 ok p", "bo 2 9 ok p"], "speed=max")
+    for number in [3, 4] { command("BREAK r {number}") }
+
+    expect send("A", "CONTINUE r 1\nDRIVE r") == "OK\nOK\nREQUEST 1 bo p\nREQUEST 2 ann p"
+    join("B")
+    for line in ["SPREAD r", "CONTINUE r 3"] { command(line) }
+
+    expect receive("A") == "REQUEST 3 cy p"
+    (continued, reply) = simulate(only: [], () => {
+      tasks.all(() => send("engineer", "CONTINUE r 4"), () => send("A", "ACK 1 ok"))
+    })
+
+    (a, b) = ("{reply}\n{receive("A")}".trim_end(), receive("B"))
+    expect continued == "OK"
+    expect (a == "OK 1\nMOVED bo" and b == "REQUEST 4 bo p")
+      or (a is "OK 1\nREQUEST 4 bo p" | "REQUEST 4 bo p\nOK 1" and b == "")
   })
 }

@@ -178,8 +178,7 @@ def hold(name, on_request, on_finish, result=b"ok"):
 
 def four_drivers_hold(_server):
     size = 5_000
-    trace = [(n % 100, 100 * n, 100 * n + 2_000, b"") for n in range(1, size + 1)]
-    create_run("held", trace, "speed=max tolerance=500 overlaps=hold drivers=4")
+    create_run("held", pooled_trace(size), "speed=max tolerance=500 overlaps=hold drivers=4")
     begun, finished = set(), []
 
     def on_request(number):
@@ -216,9 +215,103 @@ def everything_is_held_at_once(_server):
     assert Client().listing("REPORT all")[3] == "overlaps departed=0"
 
 
+def follow(driver, answers=None):
+    """Acknowledges each request at once, until the run is done or that many have been confirmed.
+
+    Returns the driver's REQUEST and MOVED lines as (session, number), with no number for MOVED.
+    """
+    lines, confirmed = [], 0
+    while confirmed != answers:
+        match driver.lines.readline().split():
+            case [b"DONE"]:
+                driver.close()
+                break
+            case [b"OK", _]:
+                confirmed += 1
+            case [b"MOVED", session]:
+                lines.append((int(session), None))
+            case [b"REQUEST", number, session]:
+                lines.append((int(session), int(number)))
+                driver.socket.sendall(b"ACK %s ok 2000\n" % number)
+            case line:
+                raise AssertionError(line)
+    return lines
+
+
+def join(name, count):
+    drivers = [Client() for _ in range(count)]
+    for driver in drivers:
+        assert driver.ask(f"DRIVE {name}") == "OK"
+    return drivers
+
+
+def pooled_trace(size):
+    return [(n % 100, 100 * n, 100 * n + 2_000, b"") for n in range(1, size + 1)]
+
+
+def spread_after(name, trace, first_part, newcomers):
+    """One driver replays the first part. Returns every driver's lines from after the SPREAD."""
+    create_run(name, trace, "speed=max")
+    assert Client().ask(f"BREAK {name} {first_part + 1}") == "OK"
+    drivers = join(name, 1)
+    assert [number for _, number in follow(drivers[0], first_part)] == [*range(1, first_part + 1)]
+
+    drivers += join(name, newcomers)
+    engineer = Client()
+    assert engineer.ask(f"SPREAD {name}") == "OK"
+    assert engineer.ask(f"CONTINUE {name} {first_part + 1}") == "OK"
+    with ThreadPoolExecutor(len(drivers)) as pool:
+        return list(pool.map(follow, drivers))
+
+
+def check_shares(received, requests_each, sessions_each):
+    shares = [[session for session, number in lines if number] for lines in received]
+    assert all(len(it) == requests_each and len(set(it)) == sessions_each for it in shares)
+    moved = [sorted(session for session, number in lines if not number) for lines in received]
+    assert moved[0] == sorted(set().union(*shares[1:])) and not any(moved[1:])
+
+
+def late_drivers_get_their_share(_server):
+    check_shares(spread_after("pool", pooled_trace(5_000), 1_000, 3), 1_000, 25)
+
+
+def every_session_is_dealt_at_once(_server):
+    size = REQUESTS // 2
+    trace = [(session, start, start + 1, b"") for start in [0, 1] for session in range(size)]
+    check_shares(spread_after("crowd", trace, size, 3), size // 4, size // 4)
+
+
+def spreading_all_the_time(_server):
+    size = REQUESTS // 5
+    create_run("restless", pooled_trace(size), "speed=max drivers=4")
+    engineer, spreads = Client(), 0
+    with ThreadPoolExecutor(4) as pool:
+        drivers = [pool.submit(follow, driver) for driver in join("restless", 4)]
+        while not all(driver.done() for driver in drivers):
+            assert engineer.ask("SPREAD restless") == "OK"
+            spreads += 1
+    received = [driver.result() for driver in drivers]
+
+    owners = {number: at for at, lines in enumerate(received) for _, number in lines if number}
+    assert sorted(n for lines in received for _, n in lines if n) == [*range(1, size + 1)]
+
+    # A request is followed by MOVED exactly if its session's next one went to another driver.
+    expected, moves = {}, [0] * 100
+    for number, at in sorted(owners.items()):
+        expected.setdefault((at, number % 100), []).append(number)
+        if owners.get(number + 100, at) != at:
+            expected[at, number % 100].append(None)
+            moves[number % 100] += 1
+    actual = {}
+    for at, lines in enumerate(received):
+        for session, number in lines:
+            actual.setdefault((at, session), []).append(number)
+    assert actual == expected and 0 < max(moves) <= spreads
+
+
 def drop_everything(_server):
     engineer = Client()
-    for name in ["busy", "wide", "large", "paced", "held", "all"]:
+    for name in ["busy", "wide", "large", "paced", "held", "all", "pool", "crowd", "restless"]:
         assert engineer.ask(f"DROP RUN {name}") == "OK"
         assert engineer.ask(f"DROP TRACE {name}") == "OK"
     assert engineer.ask("TRACES") == "OK 0"
@@ -263,6 +356,9 @@ try:
         never_early,
         four_drivers_hold,
         everything_is_held_at_once,
+        late_drivers_get_their_share,
+        every_session_is_dealt_at_once,
+        spreading_all_the_time,
         drop_everything,
         replay_with_memory_full,
         finished_runs_leave_room,
