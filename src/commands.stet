@@ -2,6 +2,7 @@
 import ./causes
 import ./protocol { Addition, Change, Steering }
 import ./replay
+import ./spreading
 import ./state { State }
 import ./terms { Name }
 
@@ -37,7 +38,7 @@ pub fn apply(edit state: State, change: Change, now: MonotonicTime) -> Text {
     :seal(name, size) => state.traces.seal(name, size)
     :create_run(run, trace, settings) => state.runs.create(state.traces, run, trace, settings)
     :steer(run, steering) => return steer(edit state, run, steering, now)
-    :spread(run) => replay.spread(edit state, run)
+    :spread(run) => spreading.spread(edit state, run)
   }
 
   "OK"

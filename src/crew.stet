@@ -1,7 +1,7 @@
 // The connected drivers, and the sessions and requests that each one has. None of this is saved,
 // because a restart ends every connection.
 import server/store
-import ./terms { Micros, Name, Number }
+import ./terms { Count, Micros, Name, Number }
 
 // It stands for one connection, and is never used again. So a row that names a driver who has left
 // means nothing, and leaving doesn't have to remove any at once.
@@ -20,11 +20,11 @@ data Owner { driver: DriverId, spreads: Size }
 
 // An open request, which has that turn in its driver's line.
 pub data Delivery {
-  session: Name,
   driver: DriverId,
   turn: Int,
   is_repeat: Bool,
   stage: Stage = :sent,
+  session: Name? = none,  // It's none until the request is indexed (see src/spreading.stet).
 }
 
 // Only a holding run's requests get past the first of these.
@@ -51,17 +51,19 @@ DriverIndexes is store.Indexes<(Name, DriverId), Driver> {
 DeliveryIndexes is store.Indexes<(Name, Number), Delivery> {
   fn add_keys(edit self, key: (Name, Number), delivery: Delivery) {
     @turn.add((delivery.driver, delivery.turn))
-    @session.add((delivery.driver, delivery.session))
+    if delivery.session is some(session) { @session.add((delivery.driver, session)) }
     if delivery.stage is :held(finish) { @held.add((key.0, finish)) }
     if delivery.stage is :finishing(turn) { @finishing.add((delivery.driver, turn)) }
   }
 }
 
+// Each key begins with the name of a run, except in `moves`.
 pub type Crew {
-  // Each of these keys begins with the name of a run.
   drivers: store.Table<(Name, DriverId), Driver, store.Unsaved, DriverIndexes> = store.Table(),
   owners: store.Table<(Name, Name), Owner, store.Unsaved> = store.Table(),
   deliveries: store.Table<(Name, Number), Delivery, store.Unsaved, DeliveryIndexes> = store.Table(),
+  // This many of each run's first requests are indexed by session whenever a driver has them.
+  indexed: store.Table<Name, Count, store.Unsaved> = store.Table(),
   // The session of the MOVED line that has each turn. A run can end before its driver has been sent
   // those, so they're kept until the connection ends.
   moves: store.Table<(DriverId, Int), Name, store.Unsaved> = store.Table(),
@@ -157,7 +159,10 @@ pub fn Crew.join(edit self, run: Name, id: DriverId) {
 
 pub fn Crew.leave(edit self, run: Name, id: DriverId) { @drivers.remove((run, id)) }
 
-pub fn Crew.dismiss_all(edit self, run: Name) { _ = @drivers.remove_range(:under(run)) }
+pub fn Crew.dismiss_all(edit self, run: Name) {
+  _ = @drivers.remove_range(:under(run))
+  @indexed.remove(run)
+}
 
 pub fn Crew.driver(self, run: Name, id: DriverId) -> Driver? { @drivers.get((run, id)) }
 
@@ -173,7 +178,16 @@ fn Crew.take_turn(edit self, run: Name, id: DriverId) -> Int {
 
 // ## Sessions
 
-// Has each of the run's sessions dealt once more, as its requests go out.
+pub fn Crew.indexed_count(self, run: Name) -> Count { @indexed.get(run) else 0 }
+
+pub fn Crew.note_indexed(edit self, run: Name, count: Count) { @indexed.put(run, count) }
+
+pub fn Crew.index(edit self, run: Name, number: Number, session: Name) {
+  _ = @deliveries.update((run, number), delivery => { delivery.session = session })
+}
+
+// Has each of the run's sessions dealt once more, as its requests go out. The whole run has to be
+// indexed by now.
 pub fn Crew.spread(edit self, run: Name) {
   for key in @drivers.keys_in(:under(run)) {
     _ = @drivers.update(key, driver => {
@@ -192,7 +206,8 @@ fn Crew.driver_for(edit self, run: Name, session: Name) -> DriverId {
 
   id = @deal(run, session)
   if id != owner.driver {
-    @moves.put((owner.driver, @take_turn(run, owner.driver)), session)
+    turn = @take_turn(run, owner.driver)
+    @moves.put((owner.driver, turn), session)
   }
 
   id
@@ -206,7 +221,7 @@ fn Crew.has_open(self, id: DriverId, session: Name) -> Bool {
 fn Crew.deal(edit self, run: Name, session: Name) -> DriverId {
   ((_, id), driver) = @drivers.all_by(it => it.sessions).under(run).limit(1).to_list().first()
     else panic("a run without drivers hands nothing out")
-  _ = @drivers.update((run, id), chosen => { chosen.sessions += 1 })
+  @drivers.put((run, id), Driver { ..driver, sessions: driver.sessions + 1 })
   @owners.put((run, session), Owner { driver: id, spreads: driver.spreads })
   id
 }
@@ -246,7 +261,8 @@ pub fn Crew.assign(edit self, run: Name, number: Number, session: Name, is_repea
 
   id = @driver_for(run, session)
   turn = @take_turn(run, id)
-  @deliveries.put((run, number), Delivery { session, driver: id, turn, is_repeat })
+  indexed: Name? = if number <= @indexed_count(run) { session } else { none }
+  @deliveries.put((run, number), Delivery { driver: id, turn, is_repeat, session: indexed })
 }
 
 // Returns none if no connected driver has the request.

@@ -90,6 +90,7 @@ fn Crew.play(edit self, number: Number, session: Name, run: Name = "r") -> Drive
 
 test "a spread session is dealt at its first request that finds no other open, and only then" {
   var crew = crew_of(1)
+  crew.note_indexed("r", 6)
   for number in [1, 2] { crew.assign("r", number, "ann", false) }
 
   crew.join("r", 2)

@@ -40,12 +40,6 @@ pub fn leave(edit state: State, name: Name, id: DriverId, now: MonotonicTime) {
   state.alarms.put(name, now)
 }
 
-// It frees no request, so there's no need to advance the run.
-pub fn spread(edit state: State, name: Name) {
-  _ = state.runs.run(name)
-  state.crew.spread(name)
-}
-
 // Returns what to send a driver next, if it has been sent all its requests up to that turn.
 pub fn next_to_send(state: State, name: Name, id: DriverId, turn: Int) -> (Number, Delivery)? {
   claim if state.is_valid() and result is some((number, _)) {

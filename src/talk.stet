@@ -10,6 +10,7 @@ import ./driving
 import ./dropping
 import ./protocol { Command }
 import ./queries
+import ./spreading
 import ./state { change, database }
 import ./terms { Rejection }
 import ./wire
@@ -60,7 +61,10 @@ fn respond(edit connection: listener.Connection, take command: Command) -> Text?
       batch = wire.take_batch(edit connection, first, protocol.parse_addition)
       change(state => commands.add_all(edit state, batch))
     }
-    :change(asked) => causes.act_on(:command(asked))
+    :change(asked) => {
+      if asked is :spread(run) { spreading.prepare(run) }
+      causes.act_on(:command(asked))
+    }
     :query(query) => queries.answer(database.state(), query)
     :drop(target) => {
       dropping.drop(target)

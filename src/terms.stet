@@ -6,7 +6,7 @@ pub type Name = Text where 1 <= it.size <= 255
 // A request's place in its trace, counting from 1.
 pub type Number = Int where 1 <= it <= max_count
 pub type Count = Int where 0 <= it <= max_count
-const max_count = 1 << 40  // far more requests than fit in memory
+pub const max_count = 1 << 40  // far more requests than fit in memory
 
 // A time in a trace, or a length of time, in microseconds. It has room for Unix times.
 pub type Micros = Int where 0 <= it <= max_micros
