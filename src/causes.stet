@@ -1,6 +1,7 @@
-// A breakpoint is lifted, a request is begun or acknowledged, a speed is changed or something is
-// dropped only because a client said so. `act_on` makes those changes, and is proved to do no more
-// than it was told. Every other change is proved to do none of those things (see src/state.stet).
+// A breakpoint is lifted, a request is begun or acknowledged, a speed is changed, sessions are
+// spread or something is dropped only because a client said so. `act_on` makes those changes, and
+// is proved to do no more than it was told. Every other change is proved to do none of those things
+// (see src/state.stet).
 import server/rules
 import ./commands
 import ./crew { DriverId }
@@ -54,6 +55,7 @@ pub spec fn justifies(cause: Cause?, before: State, after: State) -> Bool {
       and explains_acknowledgments(cause, before, after)
       and explains_departures(cause, before, after)
       and explains_settings(cause, before, after)
+      and explains_spreading(cause, before, after)
       and explains_drops(cause, before, after)
   }
 }
@@ -121,6 +123,15 @@ spec fn explains_settings(cause: Cause?, before: State, after: State) -> Bool {
       cause is some(:command(:steer(named, :set_speed(speed))))
         and named == name
         and run.settings == Settings { ..was.settings, speed }
+    }
+  }
+}
+
+// **Spreading.** A session falls due to be dealt again only by a SPREAD that names its run.
+spec fn explains_spreading(cause: Cause?, before: State, after: State) -> Bool {
+  every name: Name, id: DriverId, session: Name {
+    if after.crew.is_due(name, id, session) and not before.crew.is_due(name, id, session) {
+      cause is some(:command(:spread(named))) and named == name
     }
   }
 }

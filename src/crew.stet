@@ -1,7 +1,7 @@
 // The connected drivers, and the sessions and requests that each one has. None of this is saved,
 // because a restart ends every connection.
 import server/store
-import ./terms { Count, Micros, Name, Number }
+import ./terms { max_count, Count, Micros, Name, Number }
 
 // It stands for one connection, and is never used again. So a row that names a driver who has left
 // means nothing, and leaving doesn't have to remove any at once.
@@ -87,6 +87,22 @@ pub spec fn Crew.is_valid(self) -> Bool {
     }
 }
 
+// The index has the requests that it should, which is all of them once a run has been spread.
+pub spec fn Crew.is_indexed(self) -> Bool {
+  (every run: Name { @has_indexed(run, @indexed.row(run) else 0) })
+    and every run: Name, id: DriverId {
+      if @drivers.row((run, id)) is some(driver) and driver.spreads > 0 {
+        @indexed.row(run) == max_count
+      }
+    }
+}
+
+pub spec fn Crew.has_indexed(self, run: Name, count: Count) -> Bool {
+  every number: Number {
+    if @delivery(run, number) is some(delivery) and number <= count { delivery.session is not none }
+  }
+}
+
 pub spec fn Crew.is_connected(self, run: Name, id: DriverId) -> Bool {
   @drivers.row((run, id)) is not none
 }
@@ -99,6 +115,20 @@ pub spec fn Crew.turns(self, run: Name, id: DriverId) -> Int {
 
 pub spec fn Crew.has_session(self, run: Name, id: DriverId, session: Name) -> Bool {
   @is_connected(run, id) and @owners.row((run, session))?.driver == id
+}
+
+// Whether the driver has the session, and a SPREAD has yet to deal it again.
+pub spec fn Crew.is_due(self, run: Name, id: DriverId, session: Name) -> Bool {
+  @drivers.row((run, id)) is some(driver)
+    and @owners.row((run, session)) is some(owner)
+    and owner.driver == id
+    and owner.spreads < driver.spreads
+}
+
+pub spec fn Crew.has_no_more_due_than(self, before: Crew) -> Bool {
+  every run: Name, id: DriverId, session: Name {
+    if @is_due(run, id, session) { before.is_due(run, id, session) }
+  }
 }
 
 // The request's place in a connected driver's line.
@@ -124,6 +154,22 @@ pub spec fn Crew.has_same_stages_as(self, before: Crew) -> Bool {
   every run: Name, number: Number { @stage_of(run, number) == before.stage_of(run, number) }
 }
 
+// Whether each driver has the same lines waiting for it, however those are indexed.
+pub spec fn Crew.has_same_lines_as(self, before: Crew) -> Bool {
+  identical(@moves, before.moves)
+    and (every run: Name, id: DriverId {
+      @is_connected(run, id) == before.is_connected(run, id)
+        and @turns(run, id) == before.turns(run, id)
+    })
+    and every run: Name, number: Number {
+      match before.delivery(run, number) {
+        some(was) =>
+          @delivery(run, number) is some(kept) and kept.follows(was) and kept.stage == was.stage
+        none => @delivery(run, number) is none
+      }
+    }
+}
+
 // Whether it has the same place in the same driver's line, and has gone back no stage.
 pub spec fn Delivery.follows(self, before: Delivery) -> Bool {
   @driver == before.driver
@@ -134,11 +180,12 @@ pub spec fn Delivery.follows(self, before: Delivery) -> Bool {
       or (before.stage is :held(_) and @stage is :finishing(_)))
 }
 
-// Whether nothing at all is kept for the run.
+// Whether nothing at all is kept under the run's name.
 pub spec fn Crew.has_forgotten(self, run: Name) -> Bool {
   (every id: DriverId { @drivers.row((run, id)) is none })
     and (every session: Name { @owners.row((run, session)) is none })
-    and every number: Number { @deliveries.row((run, number)) is none }
+    and (every number: Number { @deliveries.row((run, number)) is none })
+    and @indexed.row(run) is none
 }
 
 // ## Drivers
@@ -150,7 +197,8 @@ pub fn Crew.join(edit self, run: Name, id: DriverId) {
   }
 
   claim @drivers.differs_only_at(old @drivers, (run, id)) and not (old self).is_connected(run, id)
-  claim identical(@owners, old @owners) and @turns(run, id) == 0
+  claim identical(@owners, old @owners) and identical(@indexed, old @indexed)
+  claim @drivers.row((run, id)) == Driver {}
 
   left_behind = @deliveries.all_by(it => it.turn).under(id).limit(1).keys()
   if not left_behind.is_empty() { panic("a driver's id is never used again") }
@@ -189,11 +237,33 @@ pub fn Crew.index(edit self, run: Name, number: Number, session: Name) {
 // Has each of the run's sessions dealt once more, as its requests go out. The whole run has to be
 // indexed by now.
 pub fn Crew.spread(edit self, run: Name) {
-  for key in @drivers.keys_in(:under(run)) {
+  // It starts the count of each of that run's drivers afresh, and changes nothing else.
+  claim identical(self, Crew { ..old self, drivers: @drivers })
+  claim every key: (Name, DriverId) { @is_spread_if(key.0 == run, old self, key) }
+
+  keys = @drivers.keys_in(:under(run))
+  for at, key in keys {
+    invariant identical(self, Crew { ..old self, drivers: @drivers })
+    invariant every other: (Name, DriverId) {
+      @is_spread_if(keys[..at].has(other), old self, other)
+    }
+
     _ = @drivers.update(key, driver => {
       driver.sessions = 0
       driver.spreads += 1
     })
+  }
+}
+
+spec fn Crew.is_spread_if(self, is_spread: Bool, before: Crew, key: (Name, DriverId)) -> Bool {
+  if is_spread and before.drivers.row(key) is some(was) {
+    @drivers.row(key) is some(driver)
+      and driver.sessions == 0
+      and driver.spreads == was.spreads + 1
+      and driver.turns == was.turns
+      and driver.finishes == was.finishes
+  } else {
+    @drivers.row(key) == before.drivers.row(key)
   }
 }
 
@@ -214,13 +284,22 @@ fn Crew.driver_for(edit self, run: Name, session: Name) -> DriverId {
 }
 
 fn Crew.has_open(self, id: DriverId, session: Name) -> Bool {
+  claim every run: Name, number: Number {
+    if @deliveries.row((run, number)) is some(open)
+        and open.driver == id
+        and open.session == session {
+      result
+    }
+  }
+
   not @deliveries.all_with_key(it => it.session, (id, session)).limit(1).keys().is_empty()
 }
 
 // Gives the session to the driver with the fewest, or the one of those that joined first.
 fn Crew.deal(edit self, run: Name, session: Name) -> DriverId {
-  ((_, id), driver) = @drivers.all_by(it => it.sessions).under(run).limit(1).to_list().first()
+  (_, id) = @drivers.all_by(it => it.sessions).under(run).limit(1).keys().first()
     else panic("a run without drivers hands nothing out")
+  driver = @driver(run, id) else panic("an owner is connected")
   @drivers.put((run, id), Driver { ..driver, sessions: driver.sessions + 1 })
   @owners.put((run, session), Owner { driver: id, spreads: driver.spreads })
   id
@@ -243,14 +322,40 @@ pub fn Crew.assign(edit self, run: Name, number: Number, session: Name, is_repea
     and @has_session(run, added.driver, session)
     and added.is_repeat == is_repeat
     and added.stage is :sent
+    and (added.session is none or added.session == session)
     and added.turn == (old self).turns(run, added.driver) + 1
     and added.turn == @turns(run, added.driver)
 
-  // No connected driver loses a session, and every other request stays where it was.
+  // A connected driver can lose only this session, and only if that's due and has nothing open.
   claim every any_run: Name, id: DriverId, any_session: Name {
-    if (old self).has_session(any_run, id, any_session) { @has_session(any_run, id, any_session) }
+    if (old self).has_session(any_run, id, any_session)
+        and not @has_session(any_run, id, any_session) {
+      any_run == run
+        and any_session == session
+        and (old self).is_due(run, id, session)
+        and every other: Number {
+          if (old self).delivery(run, other) is some(open) and open.driver == id {
+            open.session != session
+          }
+        }
+    }
   }
 
+  claim @has_no_more_due_than(old self)
+
+  // **Moving.** That driver is given a MOVED at the back of its line, and no other is given one.
+  claim if (old self).owners.row((run, session))?.driver is some(id)
+      and (old self).is_connected(run, id)
+      and not @has_session(run, id, session) {
+    turn = @turns(run, id)
+    turn == (old self).turns(run, id) + 1
+      and @moves.row((id, turn)) == session
+      and @moves.differs_only_at(old @moves, (id, turn))
+  } else {
+    identical(@moves, old @moves)
+  }
+
+  // Every other request stays where it was.
   claim @deliveries.differs_only_at(old @deliveries, (run, number))
   claim every any_run: Name, id: DriverId {
     @is_connected(any_run, id) == (old self).is_connected(any_run, id)
@@ -258,6 +363,7 @@ pub fn Crew.assign(edit self, run: Name, number: Number, session: Name, is_repea
   }
 
   claim if (old self).is_valid() { @is_valid() }
+  claim if (old self).is_indexed() { @is_indexed() }
 
   id = @driver_for(run, session)
   turn = @take_turn(run, id)

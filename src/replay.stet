@@ -17,10 +17,15 @@ pub fn join(edit state: State, name: Name, id: DriverId, now: MonotonicTime) {
     state.is_valid() and sessions.stay(old state, state) and holding.only_frees(old state, state)
   }
 
+  claim if succeeds and (old state).is_valid() { state.crew.has_no_more_due_than(old state.crew) }
   claim state.only_released_since(old state)
 
   _ = state.runs.run(name)
   state.crew.join(name, id)
+  prove if (old state).is_valid() {
+    state.is_valid() and state.crew.has_no_more_due_than(old state.crew)
+  }
+
   advance(edit state, name, now)
 }
 

@@ -6,6 +6,7 @@ import ./terms { Count, Name, Number }
 
 pub spec fn are_valid(state: State) -> Bool {
   state.crew.is_valid()
+    and state.crew.is_indexed()
     and drivers_have_live_runs(state)
     and requests_are_with_their_sessions(state)
     and requests_are_in_order(state)
@@ -23,6 +24,7 @@ spec fn requests_are_with_their_sessions(state: State) -> Bool {
       state.runs.is_open(name, number)
         and session_of(state, name, number) is some(session)
         and state.crew.has_session(name, delivery.driver, session)
+        and (delivery.session is none or delivery.session == session)
     }
   }
 }
@@ -70,14 +72,18 @@ pub spec fn session_of(state: State, name: Name, number: Number) -> Name? {
 
 // ## What no change does
 
-// **Staying.** While a driver is connected it keeps its sessions, and each of its requests keeps
-// its place in line until it's acknowledged.
+// **Staying.** While a driver is connected it keeps each session that isn't due to be dealt again,
+// and each of its requests keeps its place in line until it's acknowledged. A session that has just
+// changed drivers isn't due.
 pub spec fn stay(before: State, after: State) -> Bool {
   (every name: Name, id: Int, session: Name {
     if before.crew.has_session(name, id, session) and after.crew.is_connected(name, id) {
-      after.crew.has_session(name, id, session)
+      after.crew.has_session(name, id, session) or before.crew.is_due(name, id, session)
     }
   })
+    and (every name: Name, id: Int, session: Name {
+      if after.crew.is_due(name, id, session) { before.crew.has_session(name, id, session) }
+    })
     and (every name: Name, number: Number {
       if before.crew.delivery(name, number) is some(delivery)
           and after.crew.is_connected(name, delivery.driver) {
@@ -107,7 +113,9 @@ spec fn lines_grow_at_the_back(before: State, after: State) -> Bool {
 
 // Unlike `stay` alone, this holds of several steps if it holds of each.
 pub spec fn stay_and_none_join(before: State, after: State) -> Bool {
-  stay(before, after) and every name: Name, id: Int {
-    if after.crew.is_connected(name, id) { before.crew.is_connected(name, id) }
-  }
+  stay(before, after)
+    and after.crew.has_no_more_due_than(before.crew)
+    and every name: Name, id: Int {
+      if after.crew.is_connected(name, id) { before.crew.is_connected(name, id) }
+    }
 }

@@ -46,7 +46,8 @@ pub State is saved_state.Stored {
     // Nor does one undo an upload, a release or an acknowledgment, until that's being dropped.
     proved require if before.is_valid() { after.keeps_progress(before) }
 
-    // Nor does one take a session or a request from a driver that's still connected.
+    // Nor does one take a session or a request from a driver that's still connected, except for a
+    // session that a SPREAD has yet to deal.
     proved require if before.is_valid() { sessions.stay(before, after) }
 
     // Nor does one tell a request to finish before all that overlap it have begun.
@@ -62,7 +63,8 @@ pub spec fn State.keeps_progress(self, before: State) -> Bool {
   @traces.keeps_uploads(before.traces) and @runs.keeps_progress(before.runs)
 }
 
-// What a step within a change has to keep, if it starts from a valid state and no driver joins.
+// What a step within a change has to keep, if it starts from a valid state, no driver joins and
+// no run is spread.
 pub spec fn State.goes_on_from(self, before: State) -> Bool {
   @is_valid() and sessions.stay_and_none_join(before, self)
 }
