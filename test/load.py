@@ -281,6 +281,26 @@ def every_session_is_dealt_at_once(_server):
     check_shares(spread_after("crowd", trace, size, 3), size // 4, size // 4)
 
 
+def every_session_is_open_at_a_spread(_server):
+    size = REQUESTS // 2
+    trace = [(session, start, 9, b"") for start in [0, 1] for session in range(size)]
+    create_run("open", trace, "speed=max")
+    engineer = Client()
+    assert engineer.ask(f"BREAK open {size + 1}") == "OK"
+    [first] = join("open", 1)
+
+    def read_a_request_of_each(skipped):
+        for session in range(size):
+            assert first.lines.readline() == b"REQUEST %d %d \n" % (skipped + session + 1, session)
+
+    read_a_request_of_each(0)
+    [late] = join("open", 1)
+    assert engineer.ask("SPREAD open") == "OK" and engineer.ask(f"CONTINUE open {size + 1}") == "OK"
+    read_a_request_of_each(size)
+    assert late.ask("PING") == "PONG" and engineer.ask("DROP RUN open") == "OK"
+    assert engineer.ask("DROP TRACE open") == "OK"
+
+
 def spreading_all_the_time(_server):
     size = REQUESTS // 5
     create_run("restless", pooled_trace(size), "speed=max drivers=4")
@@ -358,6 +378,7 @@ try:
         everything_is_held_at_once,
         late_drivers_get_their_share,
         every_session_is_dealt_at_once,
+        every_session_is_open_at_a_spread,
         spreading_all_the_time,
         drop_everything,
         replay_with_memory_full,
