@@ -41,3 +41,47 @@ README.md or NOTES.md names each of these but the last. Each was tried, and coul
 - slow/million.sh.
 
 A `SPEED` during a slow write, which NOTES.md names as a gap, wasn't tried.
+
+## 2027-01-07, at 49f916b
+A second review, which looked where the first didn't. Three more bugs, all seen in the built server over loopback. The two above weren't tried again, and the code hasn't changed since.
+
+### 3. A driver that sends `BEGUN` and `ACK` together can deadlock with the server
+**Input.** A million requests of 100 sessions all run from 0 to 100, with 100-byte payloads. The run has `speed=max overlaps=hold`. Its one driver has one thread, as those in test/load.py do. It reads a line, and answers each `REQUEST n` with `BEGUN n` and `ACK n ok 100`, as it would for a statement that fails at once.
+
+**Right answer.** The run reaches `DONE`. README.md says that a driver "may `ACK` at any time", and NOTES.md says only that alternating the two "is slower".
+
+**What it did.** In 3 tries of 5, neither side read any more, and after 65 s the server reset the connection with no `ERR`. The driver had read between 247,032 and 344,507 requests, and only 224 to 313 were acknowledged, so all the others have to be repeated. The other two tries didn't stall, but took about 170 s. Nor did one try each with 200,000, 300,000 and 500,000 requests. A driver that waits for `FINISH` does the million in 27 s.
+
+A driver that never stops reading is hurt too, and by a far smaller trace. With 10,000 such requests, and 10 ms added to each sync of the disk, the run took 109 s, against 0.4 s if the driver waits for `FINISH`. No `PING` was answered. At 60 s, with about 5,540 acknowledged, no line that it had sent in the last minute had been answered, which is when README.md tells a driver to abandon its sessions (2 tries of 2).
+
+### 4. A trace with a session for each request is accepted, and then its run can't finish
+**Input.** The server has `STET_MEMORY=256M`. The trace has 940,000 requests with 100-byte payloads, each of a session of its own that's named by a UUID, as from a customer who doesn't pool. Request n runs from 10 × n to 10 × n + 1000, so only 100 are ever open. The whole upload is `OK`. The run is at `speed=max`, and its one driver acknowledges each request at once.
+
+**Right answer.** The run reaches `DONE`. NOTES.md says that the limit on uploads "leaves runs some room to go on". The exception that it names is a great many overlaps, and lasts only until the requests are acknowledged.
+
+**What it did.** The driver was closed with `ERR no_room` at `released=626839 acknowledged=626739`. That driver's leaving freed no room. Each of three more got about 200 requests, and then `ERR no_room`. After a restart with the same limit, one driver did all of the remaining 313,000. With 64M and 200,000 requests, it stops at about 185,000 (2 tries of 2), and finishes if they share 1,000 sessions with names of the same length. With 256M and 850,000, it finishes.
+
+### 5. A driver of a dropped run can be told `DONE`
+**Input.** Run `r` has 200 overlapping requests with payloads of 1 MiB. Driver A reads one, and then falls behind. The engineer sends `DROP RUN r`, and makes a new run `r` of a trace with one request, which driver B finishes. Then A reads on.
+
+**Right answer.** `DROPPED`, since A's run was dropped with nothing acknowledged. That's what A gets if the name isn't used again.
+
+**What it did.** A got its second request of 200, and then `DONE` (3 tries of 3).
+
+### For the owner to decide
+README.md or NOTES.md names the first four. Each was tried, and could hurt a user.
+- **A `SPEED` during a slow write shortens the next gap.** Two requests were 4 s apart, and the first one's write took 3 s. A `SPEED r 100%` in that time, which changes no setting, made them go out 1.0 s apart (2 of 2). Without it they were 3.75 s apart.
+- **How `ACK`s are packed changes the report.** Requests run from 0 to 10, 0 to 100 and 10 to 50. `ACK 1` and `ACK 2` in one write gave `overlaps departed=1 first=2`, with `missed=3`. With a wait between them it was `departed=0`.
+- **A payload can lose its last byte.** One that ended in CR, in an `ADD` that ended in LF alone, got `OK` and reached the driver without the CR.
+- **A journal that's cut short after a crash is taken as whole.** The first review's exit code 4 doesn't always follow. After a kill, with half of state.1 cut off, the server started with 13 of 100 confirmed `ACK`s, and sent `REPEAT 14`. Its log said only that 78 bytes were torn.
+- **`PAUSE` can't stop what's queued.** A slow driver had read 1 of 200 large requests, but all were released, so `PAUSE` and `BREAK r 150` were `ERR passed`.
+- **An upload of 1 MiB payloads can fill a small memory with no `ERR no_room`.** With 64M, its connection just ended after about 36 requests (7 of 7). `TRACES` gave the size to go on from, and a run beside it finished. With 256M it got `ERR no_room`.
+- **If the data is removed or replaced while in use, a driver gets no `ERR down`.** Its `ACK` had no reply, and its connection was still open after 100 s.
+
+### Tried, and found right
+- Names and payloads that look like HTTP, as a connection's first line. Only `DROP TRACE HTTP/1.1` was taken for it, and closed.
+- The server's own timing of a punctual driver, during another engineer's large upload, `DROP`, `PENDING` or wide run, and beside 9,000 other runs with drivers. Nothing departed.
+- Filling 64M, 128M and 256M with uploads, and then a kill, a restart, a run, a `DROP` and another upload.
+- Writes and syncs that fail with EIO or ENOSPC during a run. No confirmed request was sent again.
+- 180 flipped bits in the journal. All gave exit code 4, but for one that changed nothing in `STATUS`.
+- A driver that half-closes, a million `ACK`s with 255-byte outcomes, and a driver that leaves while four million requests are held, which kept other writes waiting for 2 s.
