@@ -1,5 +1,5 @@
 // How a run's end reaches a driver that's behind.
-import server/scenarios
+import server/scenarios { wait, write_bytes }
 import ./scenes { create_run, receive, send, with_server }
 
 with scenarios
@@ -26,5 +26,38 @@ test "a driver of a dropped run gets DROPPED, though its name has been used agai
     if each(true, false) { finish_short_run("B") }
     expect receive("A").replace(payload, "old") == "REQUEST 1 a old\nDROPPED"
     expect send("engineer", "STATUS r").ends_with(" drivers=0")
+  })
+}
+
+// What the engineer may do under the run's name, once the run is over.
+type Sequel = drop | create | finish
+type Sequels = List<Sequel> where it.size <= 6
+
+test "a driver is told how its own run ended, whatever happens before it reads that" (
+  finishes: Bool,
+  sequels: Sequels,
+) {
+  set_time_limit(120s)
+  with_server(() => {
+    upload_short_trace()
+    command("REPLAY r short")
+    expect send("B", "CONTINUE r 1\nDRIVE r") == "OK\nOK\nREQUEST 1 b new"
+
+    // The replies to these are more than a connection holds.
+    expect send("A", "DRIVE r") == "OK"
+    _ = write_bytes("A", "?\n".repeat(6_000), 0s)
+    wait(1s)
+    if finishes { expect send("B", "ACK 1 ok") == "OK 1\nDONE" } else { command("DROP RUN r") }
+
+    for index, sequel in sequels {
+      match sequel {
+        :drop => _ = send("engineer", "DROP RUN r")
+        :create => _ = send("engineer", "REPLAY r short")
+        :finish => if send("engineer", "RUNS").contains("paused") { finish_short_run("C{index}") }
+      }
+    }
+
+    ending = receive("A").replace("ERR unknown\n", "")
+    expect ending == if finishes { "DONE" } else { "DROPPED" }
   })
 }
