@@ -1,8 +1,6 @@
 # Notes
 
 ## Open questions about the spec
-- **How early can a spread session be dealt?** Here it's at the first of its requests that goes out while it has no other unacknowledged. Any sooner would put it with two drivers, and waiting would hold a request back. Until then its requests go to its old driver and add to no count, so a session whose requests always overlap each other may never move.
-- **Does a session's new driver wait until the old one has read `MOVED`?** Here it doesn't, since that line has no reply. So the old database connection, with any locks that it has, can briefly outlive the move.
 - **Is a request that finished at the very instant that another started "before" it?** Here it is, provided that it also comes earlier in the trace. Waiting is the safer reading, and the two didn't overlap.
 - **What becomes of a request that was out when its driver or the server died?** Nobody knows whether it ran. It's sent again, and marked as a repeat so that the driver can decide.
 - **Does a departed driver's request still count as begun in a free run?** Here it does, since it has been released. The ticket takes that back only under "Holding".
@@ -27,11 +25,13 @@
 10. The report names the earliest request that lost an overlap, and never one that waited for its `FINISH`.
 11. Spreading never repeats, skips or holds back a request.
 12. A session leaves a connected driver only after a `SPREAD`, and at most once for each.
+13. A driver is told `DONE` only if its own run finished, and then always is, so long as it stays connected and keeps reading.
 
 ## Other rules that a user would notice
 - Requests with the same start go out in the order that they were uploaded.
 - A session's requests may overlap each other. They're sent in order, without waiting for acknowledgments, so a repeat can follow a later request of its session that was already acknowledged.
 - A new session goes to the driver that has been given the fewest since it joined or since the last `SPREAD`, and stays until that connection ends or a `SPREAD` deals it again. Nothing else evens out the load, so set `drivers=` to keep the first one back after a crash from getting every active session.
+- After a `SPREAD`, a session that always has a request open is never dealt. Its requests go to its old driver, and add to no count.
 - A driver gets all of its `MOVED` lines before `DONE`, however far behind it is. `DROPPED` may cut them short.
 - `SPREAD` saves nothing, so it works on a full disk. Like any command but `DROP`, it's `ERR missing` for a run that's listed as `dropping`.
 - A driver that pings but never acknowledges holds up its run until it's stopped, or the run is dropped.

@@ -33,6 +33,8 @@ pub type Stage =
   | held(finish: Micros)  // It has begun. That's its finish in the trace.
   | finishing(turn: Int)  // Its FINISH is its driver's `turn`th.
 
+data Finisher {}
+
 data DriverIndexes { sessions: store.Index<(Name, Int)> }
 
 data DeliveryIndexes {
@@ -57,7 +59,7 @@ DeliveryIndexes is store.Indexes<(Name, Number), Delivery> {
   }
 }
 
-// Each key begins with the name of a run, except in `moves`.
+// Each key begins with the name of a run, except in `moves` and `finishers`.
 pub type Crew {
   drivers: store.Table<(Name, DriverId), Driver, store.Unsaved, DriverIndexes> = store.Table(),
   owners: store.Table<(Name, Name), Owner, store.Unsaved> = store.Table(),
@@ -67,6 +69,9 @@ pub type Crew {
   // The session of the MOVED line that has each turn. A run can end before its driver has been sent
   // those, so they're kept until the connection ends.
   moves: store.Table<(DriverId, Int), Name, store.Unsaved> = store.Table(),
+  // The drivers that were in a run when it finished. By the time that one is told, the run may have
+  // been dropped and its name used again, so these are kept until the connection ends too.
+  finishers: store.Table<DriverId, Finisher, store.Unsaved> = store.Table(),
 }
 
 pub Crew is store.Tables
@@ -211,6 +216,15 @@ pub fn Crew.dismiss_all(edit self, run: Name) {
   _ = @drivers.remove_range(:under(run))
   @indexed.remove(run)
 }
+
+// Notes that the run's drivers are owed a DONE.
+pub fn Crew.note_finished(edit self, run: Name) {
+  for (_, id) in @drivers.keys_in(:under(run)) { @finishers.put(id, Finisher {}) }
+}
+
+pub fn Crew.has_finished(self, id: DriverId) -> Bool { @finishers.has(id) }
+
+pub fn Crew.forget_finisher(edit self, id: DriverId) { @finishers.remove(id) }
 
 pub fn Crew.driver(self, run: Name, id: DriverId) -> Driver? { @drivers.get((run, id)) }
 

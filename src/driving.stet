@@ -40,6 +40,7 @@ fn leave(run: Name, id: DriverId) {
   loop {
     has_more = change_even_if_full((state, now) => {
       replay.leave(edit state, run, id, now)
+      state.crew.forget_finisher(id)
       state.crew.forget_moves(id, moves_per_sweep)
     }) catch e {
       Log.line("can't remove a driver yet: {e}")
@@ -92,7 +93,7 @@ pub fn serve(edit connection: listener.Connection, run: Name) {
     connection.send_while_reading("{reply}\n", max_unread_input)
   }
 
-  if not database.state().runs.is_done(run) { return connection.send("DROPPED\n") }
+  if not database.state().crew.has_finished(id) { return connection.send("DROPPED\n") }
 
   // The other drivers can finish the run while this one is still owed MOVED lines.
   while sent.next_move(database.state(), seat) is not none {

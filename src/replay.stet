@@ -335,6 +335,7 @@ fn tidy_up(edit state: State, name: Name, now: MonotonicTime) {
     state.crew.has_same_stages_as(old state.crew)
   }
 
+  state.crew.note_finished(name)
   stop(edit state, name)
   if state.crew.sweep(name, max_steps_per_change) { state.alarms.put(name, now) }
 }
