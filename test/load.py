@@ -329,12 +329,48 @@ def spreading_all_the_time(_server):
     assert actual == expected and 0 < max(moves) <= spreads
 
 
-def drop_everything(_server):
+def drop(name):
     engineer = Client()
+    assert engineer.ask(f"DROP RUN {name}") == "OK" and engineer.ask(f"DROP TRACE {name}") == "OK"
+
+
+def left_behind(name, moves):
+    """Finishes a run, and returns a driver that has yet to read that many MOVED lines."""
+    trace = [(f"{i:036}", start, start + 1, b"") for start in [0, 1] for i in range(2 * moves)]
+    create_run(name, trace, "speed=max")
+    engineer = Client()
+    for number in [2 * moves + 1, 3 * moves + 1]:
+        assert engineer.ask(f"BREAK {name} {number}") == "OK"
+
+    [first] = join(name, 1)
+    follow(first, 2 * moves)
+    assert engineer.ask(f"SPREAD {name}") == "OK"
+    assert engineer.ask(f"CONTINUE {name} {2 * moves + 1}") == "OK"
+    follow(first, moves)
+    [late] = join(name, 1)
+    assert engineer.ask(f"CONTINUE {name} {3 * moves + 1}") == "OK"
+    assert len(follow(late)) == moves
+    return first
+
+
+def pinging_while_behind(_server):
+    # The gate waits a third as long between PINGs as slow/million.sh does, and only for two.
+    delay, slow_lines = (0.01, 5_000) if REQUESTS >= 1_000_000 else (0.003, 2_000)
+    driver = left_behind("behind", 5_000)
+    for count in range(1, 5_001):
+        assert driver.lines.readline().startswith(b"MOVED "), count
+        if count <= slow_lines:
+            time.sleep(delay)
+        if count % 1_000 == 0:
+            driver.socket.sendall(b"PING\n")
+    assert driver.lines.read() == b"DONE\n"
+    drop("behind")
+
+
+def drop_everything(_server):
     for name in ["busy", "wide", "large", "paced", "held", "all", "pool", "crowd", "restless"]:
-        assert engineer.ask(f"DROP RUN {name}") == "OK"
-        assert engineer.ask(f"DROP TRACE {name}") == "OK"
-    assert engineer.ask("TRACES") == "OK 0"
+        drop(name)
+    assert Client().ask("TRACES") == "OK 0"
 
 
 def replay_with_memory_full(server):
@@ -380,6 +416,7 @@ try:
         every_session_is_dealt_at_once,
         every_session_is_open_at_a_spread,
         spreading_all_the_time,
+        pinging_while_behind,
         drop_everything,
         replay_with_memory_full,
         finished_runs_leave_room,
