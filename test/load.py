@@ -3,6 +3,7 @@
 
 PROGRAM and PORT have to be set. REQUESTS sets the size of the large traces.
 """
+import itertools
 import os
 import random
 import socket
@@ -334,9 +335,9 @@ def drop(name):
     assert engineer.ask(f"DROP RUN {name}") == "OK" and engineer.ask(f"DROP TRACE {name}") == "OK"
 
 
-def left_behind(name, moves):
+def left_behind(name, moves, width=36):
     """Finishes a run, and returns a driver that has yet to read that many MOVED lines."""
-    trace = [(f"{i:036}", start, start + 1, b"") for start in [0, 1] for i in range(2 * moves)]
+    trace = [(f"{i:0{width}}", start, start + 1, b"") for start in [0, 1] for i in range(2 * moves)]
     create_run(name, trace, "speed=max")
     engineer = Client()
     for number in [2 * moves + 1, 3 * moves + 1]:
@@ -365,6 +366,32 @@ def pinging_while_behind(_server):
             driver.socket.sendall(b"PING\n")
     assert driver.lines.read() == b"DONE\n"
     drop("behind")
+
+
+def saying_anything_while_behind(_server):
+    """The driver's lines may all have been written when it speaks, or may be more than fit."""
+
+    def read_to_the_end(driver, moves, pause, words):
+        for count in range(moves):
+            if count == 0:
+                time.sleep(pause)
+            if count in [0, moves // 2] and words:
+                driver.socket.sendall(words)
+            elif count == 0:
+                driver.socket.shutdown(socket.SHUT_WR)
+            assert driver.lines.readline().startswith(b"MOVED "), (moves, pause, count)
+        assert driver.lines.read() == b"DONE\n"
+
+    floods = [b"x" * (50 << 20), b"PING\n" * 10_000_000]
+    remarks = [b"PING\n", b"ACK 1 ok\n", b"?\n", b"PI", *floods, None]
+    cases = list(itertools.product([500, 3_000], [0, 3], remarks))
+    with ThreadPoolExecutor(len(cases)) as pool:
+        readers = []
+        for case in cases:
+            readers.append(pool.submit(read_to_the_end, left_behind("talk", case[0], 255), *case))
+            drop("talk")
+        for reader in readers:
+            reader.result()
 
 
 def drop_everything(_server):
@@ -417,6 +444,7 @@ try:
         every_session_is_open_at_a_spread,
         spreading_all_the_time,
         pinging_while_behind,
+        saying_anything_while_behind,
         drop_everything,
         replay_with_memory_full,
         finished_runs_leave_room,
