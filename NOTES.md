@@ -33,6 +33,7 @@
 - A new session goes to the driver that has been given the fewest since it joined or since the last `SPREAD`, and stays until that connection ends or a `SPREAD` deals it again. Nothing else evens out the load, so set `drivers=` to keep the first one back after a crash from getting every active session.
 - After a `SPREAD`, a session that always has a request open is never dealt. Its requests go to its old driver, and add to no count.
 - A driver gets all of its `MOVED` lines before `DONE`, however far behind it is. `DROPPED` may cut them short.
+- After its run's end, a driver's lines are read and ignored. Its connection lasts until it closes that, or for a minute neither sends anything nor is seen to read.
 - `SPREAD` saves nothing, so it works on a full disk. Like any command but `DROP`, it's `ERR missing` for a run that's listed as `dropping`.
 - A driver that pings but never acknowledges holds up its run until it's stopped, or the run is dropped.
 - While the next request is held back, the trace's clock stops at its start. So a delay shifts the rest of the run, and isn't made up for by a burst.

@@ -1,10 +1,12 @@
 // A driver's connection, from its DRIVE command on. It sends only what the store has confirmed, so
 // no driver sees a request whose release a crash could undo.
+import net
 import tasks
 import server/listener
 import ./causes { Cause }
 import ./crew { DriverId }
 import ./inbox { Arrival, Beginning, Entry, Inbox }
+import ./outbox { Backlog, Outbox }
 import ./protocol { Acknowledgment }
 import ./replay
 import ./report { Observation }
@@ -18,9 +20,6 @@ const max_write_size = 64 << 10  // A write ends with the line that takes it pas
 // The server takes a batch of a driver's lines after each write. If a write called for more answers
 // than that, they would pile up until neither side could send.
 const max_write_lines = wire.max_batch_size
-
-// How much a driver may send while it isn't reading.
-const max_unread_input = 4 << 20
 
 const moves_per_sweep = 5_000
 
@@ -61,47 +60,73 @@ type Sent {
 
 // Returns when the connection should be closed.
 pub fn serve(edit connection: listener.Connection, run: Name) {
+  connection.flush()
+  socket = connection.socket
+  with Outbox = Backlog() {
+    tasks.cancel_when(
+      () => drive(edit connection, run) catch e {
+        outbox.flush()  // Any word of the failure has to come after what was already sent.
+        fail e
+      },
+      () => outbox.keep_writing(socket),
+    )
+  }
+}
+
+fn drive(edit connection: listener.Connection, run: Name) {
   seat = Seat { run, id: DriverIds.next() }
-  id = seat.id
+  (id, socket) = (seat.id, connection.socket)
   overlaps = change_even_if_full((state, now) => {
     replay.join(edit state, run, id, now)
     state.runs.run(run).settings.overlaps
   })
 
-  connection.send_while_reading(
-    if overlaps is :hold { "OK hold\n" } else { "OK\n" },
-    max_unread_input,
-  )
+  outbox.send(socket, if overlaps is :hold { "OK hold\n" } else { "OK\n" })
 
   var sent = Sent { overlaps }, inbox = Inbox(overlaps)
   while database.state().crew.driver(run, id) is not none {
-    lines = sent.take_new_lines(database.state(), seat)
-    connection.send_while_reading(lines, max_unread_input)
-
-    if inbox.is_empty() {
-      turns = (sent.last_turn, sent.last_finish)
-      news = database.watch(state => {
-        state.crew.driver(run, id).map(driver => (driver.turns, driver.finishes)) != turns
-      })
-
-      connection.mark_idle()
-      inbox.read_or(edit connection, news.key, () => news.is_due())
+    if Outbox.is_empty() {
+      outbox.send(socket, sent.take_new_lines(database.state(), seat))
     }
 
+    if inbox.is_empty() or Outbox.is_full() {
+      wait_for_work(edit connection, seat, sent, edit inbox)
+    }
+
+    if Outbox.is_full() { continue }
+
     entry = inbox.take_next() else continue
-    reply = respond(edit connection, seat, edit sent, edit inbox, entry)
-    connection.send_while_reading("{reply}\n", max_unread_input)
+    outbox.send(socket, "{respond(edit connection, seat, edit sent, edit inbox, entry)}\n")
   }
 
-  if not database.state().crew.has_finished(id) { return connection.send("DROPPED\n") }
+  connection.mark_idle()
+  outbox.close_after(socket, () => send_ending(socket, seat, edit sent))
+}
+
+// Waits for a line from the driver, one that can be sent to it, or the end of its run.
+fn wait_for_work(edit connection: listener.Connection, seat: Seat, sent: Sent, edit inbox: Inbox) {
+  is_behind = not Outbox.is_empty()
+  turns = (sent.last_turn, sent.last_finish)
+  news = database.watch(state => match state.crew.driver(seat.run, seat.id) {
+    some(driver) => not is_behind and (driver.turns, driver.finishes) != turns
+    none => true
+  })
+
+  if is_behind { Outbox.wake_once_empty(news.key) }
+  connection.mark_idle()
+  inbox.read_or(edit connection, news.key, () => news.is_due() or (is_behind and Outbox.is_empty()))
+}
+
+fn send_ending(socket: net.ConnId, seat: Seat, edit sent: Sent) {
+  if not database.state().crew.has_finished(seat.id) { return outbox.send(socket, "DROPPED\n") }
 
   // The other drivers can finish the run while this one is still owed MOVED lines.
   while sent.next_move(database.state(), seat) is not none {
-    lines = sent.take_new_lines(database.state(), seat)
-    connection.send_while_reading(lines, max_unread_input)
+    outbox.flush()
+    outbox.send(socket, sent.take_new_lines(database.state(), seat))
   }
 
-  connection.send("DONE\n")
+  outbox.send(socket, "DONE\n")
 }
 
 // Returns the driver's next lines, and counts them as sent. Nothing is freed while a request is

@@ -29,6 +29,16 @@ test "a driver of a dropped run gets DROPPED, though its name has been used agai
   })
 }
 
+// Driver B gets the run's one request. A is sent more replies than a connection holds.
+fn leave_behind() {
+  upload_short_trace()
+  command("REPLAY r short")
+  expect send("B", "CONTINUE r 1\nDRIVE r") == "OK\nOK\nREQUEST 1 b new"
+  expect send("A", "DRIVE r") == "OK"
+  _ = write_bytes("A", "?\n".repeat(6_000), 0s)
+  wait(1s)
+}
+
 // What the engineer may do under the run's name, once the run is over.
 type Sequel = drop | create | finish
 type Sequels = List<Sequel> where it.size <= 6
@@ -39,14 +49,7 @@ test "a driver is told how its own run ended, whatever happens before it reads t
 ) {
   set_time_limit(120s)
   with_server(() => {
-    upload_short_trace()
-    command("REPLAY r short")
-    expect send("B", "CONTINUE r 1\nDRIVE r") == "OK\nOK\nREQUEST 1 b new"
-
-    // The replies to these are more than a connection holds.
-    expect send("A", "DRIVE r") == "OK"
-    _ = write_bytes("A", "?\n".repeat(6_000), 0s)
-    wait(1s)
+    leave_behind()
     if finishes { expect send("B", "ACK 1 ok") == "OK 1\nDONE" } else { command("DROP RUN r") }
 
     for index, sequel in sequels {
@@ -59,5 +62,15 @@ test "a driver is told how its own run ended, whatever happens before it reads t
 
     ending = receive("A").replace("ERR unknown\n", "")
     expect ending == if finishes { "DONE" } else { "DROPPED" }
+  })
+}
+
+test "a driver that hangs while it's behind is removed after a minute" {
+  with_server(() => {
+    leave_behind()
+    wait(50s)
+    expect send("B", "PING") == "PONG" and send("engineer", "STATUS r").ends_with(" drivers=2")
+    wait(15s)
+    expect send("engineer", "STATUS r").ends_with(" drivers=1")
   })
 }

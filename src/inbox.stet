@@ -57,6 +57,11 @@ pub fn Inbox.read_or(
   key: tasks.Notify,
   test: concurrent nonblocking fn() -> Bool,
 ) {
+  if @entries.size >= max_unanswered {
+    if not key.wait_until(forever, test) { fail listener.EndReason.aborted }
+    return
+  }
+
   first = connection.read_line_or(wire.max_line_size, key, test) else return
   now = Clock.monotonic()
   entries = wire.take_batch(edit connection, @parse(first, now), line => @parse(line, now))

@@ -16,8 +16,8 @@ import ./terms { Rejection }
 import ./wire
 
 pub const options: listener.Options = listener.Options {
-  idle_timeout: 60s,  // This is also how soon a driver that hangs loses its sessions.
-  request_read_timeout: 60s,
+  idle_timeout: wire.timeout,
+  request_read_timeout: wire.timeout,
   shutdown_timeout: 4s,
 }
 

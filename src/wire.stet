@@ -7,6 +7,9 @@ pub const max_line_size = traces.max_payload_size + 1_024
 
 pub const max_batch_size = 1_000
 
+// How long a client may send nothing, or read nothing. A driver that hangs loses its sessions then.
+pub const timeout = 60s
+
 // Takes the lines that have already arrived, for as long as `parse` accepts them. It never waits.
 // Saving those in one change spares a client that sends ahead a wait for the disk at each line.
 pub fn take_batch<T: Owned>(

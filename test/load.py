@@ -14,6 +14,7 @@ from concurrent.futures import ThreadPoolExecutor
 
 PORT = int(os.environ["PORT"])
 REQUESTS = int(os.environ.get("REQUESTS", 50_000))
+IS_SLOW = REQUESTS >= 1_000_000
 
 
 class Server:
@@ -356,7 +357,7 @@ def left_behind(name, moves, width=36):
 
 def pinging_while_behind(_server):
     # The gate waits a third as long between PINGs as slow/million.sh does, and only for two.
-    delay, slow_lines = (0.01, 5_000) if REQUESTS >= 1_000_000 else (0.003, 2_000)
+    delay, slow_lines = (0.01, 5_000) if IS_SLOW else (0.003, 2_000)
     driver = left_behind("behind", 5_000)
     for count in range(1, 5_001):
         assert driver.lines.readline().startswith(b"MOVED "), count
@@ -366,6 +367,21 @@ def pinging_while_behind(_server):
             driver.socket.sendall(b"PING\n")
     assert driver.lines.read() == b"DONE\n"
     drop("behind")
+
+
+def pinging_without_reading(_server):
+    """That keeps a driver's connection for over a minute only once its run is over."""
+    kept = left_behind("kept", 50_000, 255)
+    create_run("lost", [("s", 0, 1, b"x" * (1 << 20))] * 20, "speed=max")
+    [lost] = join("lost", 1)
+    for _ in range(5):
+        for driver in [kept, lost]:
+            driver.socket.sendall(b"PING\n")
+        time.sleep(14)
+    assert Client().ask("STATUS lost").endswith(" drivers=0")
+    assert len(follow(kept)) == 50_000
+    drop("kept")
+    drop("lost")
 
 
 def saying_anything_while_behind(_server):
@@ -444,6 +460,7 @@ try:
         every_session_is_open_at_a_spread,
         spreading_all_the_time,
         pinging_while_behind,
+        *([pinging_without_reading] if IS_SLOW else []),
         saying_anything_while_behind,
         drop_everything,
         replay_with_memory_full,
