@@ -217,6 +217,25 @@ def everything_is_held_at_once(_server):
     assert Client().listing("REPORT all")[3] == "overlaps departed=0"
 
 
+def every_statement_fails_at_once(_server):
+    """The driver has one thread, and so reads nothing while its answers can't be sent."""
+    trace = [(f"s{i % 100}", 0, 100, b"x" * 100) for i in range(REQUESTS)]
+    create_run("hasty", trace, "speed=max overlaps=hold")
+    driver, replies = Client(), 0
+    assert driver.ask("DRIVE hasty") == "OK hold"
+    while (line := driver.lines.readline()) != b"DONE\n":
+        match line.split():
+            case [b"REQUEST", number, *_]:
+                driver.socket.sendall(b"BEGUN %s\nACK %s ok 100\n" % (number, number))
+            case [b"OK", number]:
+                assert int(number) == replies // 2 + 1
+                replies += 1
+            case words:
+                assert words[0] == b"FINISH", line
+    assert replies == 2 * REQUESTS
+    drop("hasty")
+
+
 def follow(driver, answers=None):
     """Acknowledges each request at once, until the run is done or that many have been confirmed.
 
@@ -455,6 +474,7 @@ try:
         never_early,
         four_drivers_hold,
         everything_is_held_at_once,
+        every_statement_fails_at_once,
         late_drivers_get_their_share,
         every_session_is_dealt_at_once,
         every_session_is_open_at_a_spread,

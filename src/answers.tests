@@ -1,0 +1,41 @@
+// Drivers that send many lines at once, of several kinds.
+import server/scenarios { set_disk_fault, write_bytes_until }
+import ./scenes { create_run, send, with_server }
+
+with scenarios
+
+// Returns the replies that come within the time limit, without any FINISH lines among them.
+fn replies_within(limit: Duration, lines: [Text]) -> List<Text> {
+  reply =
+    write_bytes_until("A", "{lines.join("\n")}\n", limit, it => it.bytes().ends_with("DONE\n"))
+  reply.bytes()
+    .utf8_lossy()
+    .lines()
+    .filter(line => not line.starts_with("FINISH"))
+    .map(line => "{line}")
+}
+
+test "a driver that sends BEGUN and ACK together isn't held up by a slow disk" {
+  set_time_limit(120s)
+  size = 10_000
+  var lines = List<Text>(), expected = List<Text>()
+  for number in 1..=size {
+    if number == size {
+      lines.push("PING")
+      expected.push("PONG")
+    }
+
+    lines += ["BEGUN {number}", "ACK {number} ok 100"]
+    expected += ["OK {number}", "OK {number}"]
+  }
+
+  with_server(() => {
+    trace = List.filled_by(size, i => "s{i % 100} 0 100 ok {"x".repeat(100)}")
+    create_run(trace, "speed=max overlaps=hold")
+    set_disk_fault(:slow(10ms))
+    expect send("A", "CONTINUE r 1\nDRIVE r").count("REQUEST") == size
+    expect replies_within(4s, lines) == expected + ["DONE"]
+    expect send("engineer", "REPORT r")
+      .ends_with("\noverlaps departed=9999 first=1 session=s0 start=0 missed=2")
+  })
+}
