@@ -39,3 +39,39 @@ test "a driver that sends BEGUN and ACK together isn't held up by a slow disk" {
       .ends_with("\noverlaps departed=9999 first=1 session=s0 start=0 missed=2")
   })
 }
+
+// What a driver can say about each of its requests.
+type Remark = begun | ack | ack_unsent | ping | nonsense
+type Remarks = List<Remark> where it.size <= 4
+
+test "lines that come together are answered in order after a few syncs, whatever they are" (
+  before: Remarks,
+  after: Remarks,
+  holds: Bool,
+) {
+  size = 100
+  var lines = List<Text>(), expected = List<Text>()
+  for number in 1..=size {
+    var reply = "OK {number}"
+    for remark in before + [Remark.ack] + if number < size { after } else { [] } {
+      (line, answer): (Text, Text) = match remark {
+        :begun => ("BEGUN {number}", if holds { reply } else { "ERR unknown" })
+        :ack => ("ACK {number} ok", replace(edit reply, "ERR unsent"))
+        :ack_unsent => ("ACK {size + 1} ok", "ERR unsent")
+        :ping => ("PING", "PONG")
+        :nonsense => ("ACK", "ERR bad")
+      }
+
+      lines.push(line)
+      expected.push(answer)
+    }
+  }
+
+  with_server(() => {
+    trace: List<Text> = List.filled(size, "s 0 100 ok p")
+    create_run(trace, "speed=max overlaps={if holds { "hold" } else { "free" }}")
+    _ = send("A", "CONTINUE r 1\nDRIVE r")
+    set_disk_fault(:slow(1s))
+    expect replies_within(3s, lines) == expected + ["DONE"]
+  })
+}
