@@ -41,8 +41,8 @@
 - After a restart, a run that wasn't paused goes on as soon as it has its drivers. The gap before its next request is waited out again in full.
 - Requests before a breakpoint still go out, are repeated and can be acknowledged while the run is paused.
 - A driver can begin or acknowledge only what it was sent on its current connection before that line arrived, and can acknowledge it only once.
-- `ACK`s that arrive together are all taken before anything that they free goes out. So one of them can lose its overlap with a request that an earlier one frees, or never get its `FINISH`.
-- Only `ACK`s that come one after another share a write to the disk, so a driver that alternates them with `BEGUN` is slower.
+- `ACK` and `BEGUN` lines that arrive together are all taken before anything that they free goes out, whatever lines are between them. So an `ACK` can lose its overlap with a request that an earlier one frees, or never get its `FINISH`.
+- Those lines share a write to the disk. If it fails, the one `ERR` is for them all.
 - An `ACK` that's taken while its `FINISH` is still queued counts as one without a `FINISH`.
 - A trace can have many runs at once, and can't be dropped while it has any.
 - There can be 10,000 traces and 10,000 runs. Uploads are refused at about 70% of the memory limit, which leaves runs some room to go on.

@@ -53,7 +53,7 @@ test "lines that come together are answered in order after a few syncs, whatever
   var lines = List<Text>(), expected = List<Text>()
   for number in 1..=size {
     var reply = "OK {number}"
-    for remark in before + [Remark.ack] + if number < size { after } else { [] } {
+    for remark in if number < size { before + [Remark.ack] + after } else { [Remark.ack] } {
       (line, answer): (Text, Text) = match remark {
         :begun => ("BEGUN {number}", if holds { reply } else { "ERR unknown" })
         :ack => ("ACK {number} ok", replace(edit reply, "ERR unsent"))

@@ -5,9 +5,10 @@
 import server/rules
 import ./commands
 import ./crew { DriverId }
-import ./driving { Observed }
+import ./driving
 import ./dropping { Target }
 import ./holding
+import ./inbox { Observed, Step }
 import ./protocol { Change }
 import ./runs { Settings }
 import ./sessions
@@ -17,8 +18,7 @@ import ./terms { Name, Number }
 pub type Cause =
   | command(Change)
   | drop(Target)
-  | beginnings(run: Name, driver: DriverId, numbers: List<Number?>)
-  | acknowledgments(run: Name, driver: DriverId, observations: List<Observed>, last_finish: Int)
+  | steps(run: Name, driver: DriverId, steps: List<Step>, last_finish: Int)
 
 // Returns the client's reply. These changes add little or nothing, so may use the store's reserve.
 pub fn act_on(cause: Cause) -> Text {
@@ -37,9 +37,8 @@ fn apply(edit state: State, cause: Cause, now: MonotonicTime) -> Text {
       dropping.mark(edit state, target)
       "OK"
     }
-    :beginnings(run, id, numbers) => driving.take_beginnings(edit state, run, id, numbers, now)
-    :acknowledgments(run, id, observations, last_finish) =>
-      driving.take_acknowledgments(edit state, run, id, observations, last_finish, now)
+    :steps(run, id, steps, last_finish) =>
+      driving.take_steps(edit state, run, id, steps, last_finish, now)
   }
 }
 
@@ -78,10 +77,10 @@ spec fn explains_breakpoints(cause: Cause?, before: State, after: State) -> Bool
 spec fn explains_beginnings(cause: Cause?, before: State, after: State) -> Bool {
   every name: Name, number: Number {
     if after.crew.is_running(name, number) and not before.crew.is_running(name, number) {
-      cause is some(:beginnings(run, driver, numbers))
+      cause is some(:steps(run, driver, steps, _))
         and run == name
         and after.crew.delivery(name, number)?.driver == driver
-        and any named in numbers { named == number }
+        and any step in steps { step is :begin(named) and named == number }
     }
   }
 }
@@ -93,10 +92,10 @@ spec fn explains_acknowledgments(cause: Cause?, before: State, after: State) -> 
     if after.runs.is_live(name)
         and after.runs.is_acknowledged(name, number)
         and not before.runs.is_acknowledged(name, number) {
-      cause is some(:acknowledgments(run, driver, observations, _))
+      cause is some(:steps(run, driver, steps, _))
         and run == name
         and before.crew.delivery(name, number)?.driver == driver
-        and any observed in observations {
+        and any observed in observations(steps) {
           observed is some((named, seen))
             and named == number
             and after.runs.reports(after.traces, name, number, seen)
@@ -105,11 +104,15 @@ spec fn explains_acknowledgments(cause: Cause?, before: State, after: State) -> 
   }
 }
 
+pub spec fn observations(steps: [Step]) -> [Observed] {
+  steps.map(step => if step is :acknowledge(observed) { observed } else { none })
+}
+
 // **Report.** It changes only by that run's ACKs, and a new first departure is what one said.
 spec fn explains_departures(cause: Cause?, before: State, after: State) -> Bool {
   match cause {
-    some(:acknowledgments(run, _, observations, _)) =>
-      after.runs.reports_nothing_but(before.runs, run, observations)
+    some(:steps(run, _, steps, _)) =>
+      after.runs.reports_nothing_but(before.runs, run, observations(steps))
     else => after.runs.has_same_reports_as(before.runs)
   }
 }

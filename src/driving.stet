@@ -5,21 +5,22 @@ import tasks
 import server/listener
 import ./causes { Cause }
 import ./crew { DriverId }
-import ./inbox { Arrival, Beginning, Entry, Inbox }
+import ./inbox { Inbox, Observed, Step }
 import ./outbox { Backlog, Outbox }
-import ./protocol { Acknowledgment }
 import ./replay
-import ./report { Observation }
 import ./runs { Overlaps }
 import ./state { change_even_if_full, database, State }
-import ./terms { Micros, Name, Number }
+import ./terms { Name, Number }
 import ./wire
 
 const max_write_size = 64 << 10  // A write ends with the line that takes it past this.
 
-// The server takes a batch of a driver's lines after each write. If a write called for more answers
-// than that, they would pile up until neither side could send.
-const max_write_lines = wire.max_batch_size
+const max_write_lines = 1_000
+
+// The server takes up to this many of a driver's lines for each that it has just written, before it
+// writes more. If a request led to more than that, they would pile up until neither side could
+// send.
+const answers_per_line = 4
 
 const moves_per_sweep = 5_000
 
@@ -50,13 +51,8 @@ fn leave(run: Name, id: DriverId) {
   }
 }
 
-// What has been written to one driver, and when.
-type Sent {
-  overlaps: Overlaps,
-  last_turn: Int = 0,
-  last_finish: Int = 0,
-  unacknowledged: Map<Number, MonotonicTime> = Map(),
-}
+// What has been written to one driver.
+type Sent { overlaps: Overlaps, last_turn: Int = 0, last_finish: Int = 0 }
 
 // Returns when the connection should be closed.
 pub fn serve(edit connection: listener.Connection, run: Name) {
@@ -85,26 +81,22 @@ fn drive(edit connection: listener.Connection, run: Name) {
 
   var sent = Sent { overlaps }, inbox = Inbox(overlaps)
   while database.state().crew.driver(run, id) is not none {
-    if Outbox.is_empty() {
-      outbox.send(socket, sent.take_new_lines(database.state(), seat))
-    }
-
+    count = if Outbox.is_empty() { sent.send_new_lines(socket, seat, edit inbox) } else { 0 }
     if inbox.is_empty() or Outbox.is_full() {
       wait_for_work(edit connection, seat, sent, edit inbox)
     }
 
-    if Outbox.is_full() { continue }
-
-    entry = inbox.take_next() else continue
-    outbox.send(socket, "{respond(edit connection, seat, edit sent, edit inbox, entry)}\n")
+    answer(edit connection, seat, sent, edit inbox, answers_per_line * count)
   }
 
   connection.mark_idle()
-  outbox.close_after(socket, () => send_ending(socket, seat, edit sent))
+  outbox.close_after(socket, () => send_ending(socket, seat, edit sent, edit inbox))
 }
 
 // Waits for a line from the driver, one that can be sent to it, or the end of its run.
 fn wait_for_work(edit connection: listener.Connection, seat: Seat, sent: Sent, edit inbox: Inbox) {
+  if inbox.is_empty() and inbox.end is some(reason) { fail reason }
+
   is_behind = not Outbox.is_empty()
   turns = (sent.last_turn, sent.last_finish)
   news = database.watch(state => match state.crew.driver(seat.run, seat.id) {
@@ -117,47 +109,62 @@ fn wait_for_work(edit connection: listener.Connection, seat: Seat, sent: Sent, e
   inbox.read_or(edit connection, news.key, () => news.is_due() or (is_behind and Outbox.is_empty()))
 }
 
-fn send_ending(socket: net.ConnId, seat: Seat, edit sent: Sent) {
+fn send_ending(socket: net.ConnId, seat: Seat, edit sent: Sent, edit inbox: Inbox) {
   if not database.state().crew.has_finished(seat.id) { return outbox.send(socket, "DROPPED\n") }
 
   // The other drivers can finish the run while this one is still owed MOVED lines.
   while sent.next_move(database.state(), seat) is not none {
     outbox.flush()
-    outbox.send(socket, sent.take_new_lines(database.state(), seat))
+    _ = sent.send_new_lines(socket, seat, edit inbox)
   }
 
   outbox.send(socket, "DONE\n")
 }
 
-// Returns the driver's next lines, and counts them as sent. Nothing is freed while a request is
-// still to be sent, so any FINISH is older than those and goes first.
-fn Sent.take_new_lines(edit self, state: State, seat: Seat) -> List<u8> {
-  var lines = List<u8>()
-  for _ in 0..max_write_lines {
-    if lines.size >= max_write_size { break }
-    if @take_finish(state, seat) is some(number) {
-      lines.extend("FINISH {number}\n")
-      continue
-    }
-
-    if @next_move(state, seat) is some(session) {
-      lines.extend("MOVED {session}\n")
-      @last_turn += 1
-      continue
-    }
-
-    (number, delivery) = replay.next_to_send(state, seat.run, seat.id, @last_turn) else break
-    trace = state.runs.run(seat.run).trace
-    session = state.traces.request(trace, number).session
-    lines.extend("{if delivery.is_repeat { "REPEAT" } else { "REQUEST" }} {number} {session} ")
-    lines.append(state.traces.payload(trace, number))
-    lines.push('\n')
-
-    @last_turn = delivery.turn
-    @unacknowledged[number] = Clock.monotonic()
+// Returns how many it sent.
+fn Sent.send_new_lines(edit self, socket: net.ConnId, seat: Seat, edit inbox: Inbox) -> Int {
+  state = database.state()
+  var lines = List<u8>(), count = 0
+  while count < max_write_lines
+      and lines.size < max_write_size
+      and @add_line(state, seat, edit inbox, edit lines) {
+    count += 1
   }
 
-  lines
+  outbox.send(socket, lines)
+  count
+}
+
+// Adds the driver's next line, if it has one, and counts that as sent. Nothing is freed while a
+// request is still to be sent, so any FINISH is older than those and goes first.
+fn Sent.add_line(
+  edit self,
+  state: State,
+  seat: Seat,
+  edit inbox: Inbox,
+  edit lines: List<u8>,
+) -> Bool {
+  if @take_finish(state, seat) is some(number) {
+    lines.extend("FINISH {number}\n")
+    return true
+  }
+
+  if @next_move(state, seat) is some(session) {
+    lines.extend("MOVED {session}\n")
+    @last_turn += 1
+    return true
+  }
+
+  (number, delivery) = replay.next_to_send(state, seat.run, seat.id, @last_turn) else return false
+  trace = state.runs.run(seat.run).trace
+  session = state.traces.request(trace, number).session
+  lines.extend("{if delivery.is_repeat { "REPEAT" } else { "REQUEST" }} {number} {session} ")
+  lines.append(state.traces.payload(trace, number))
+  lines.push('\n')
+
+  @last_turn = delivery.turn
+  inbox.note_sent(number)
+  true
 }
 
 // No turn is ever skipped, since a request can't be acknowledged before it's sent.
@@ -180,142 +187,130 @@ fn Sent.take_finish(edit self, state: State, seat: Seat) -> Number? {
   number
 }
 
-// Returns how long a request had been out when a line about it arrived. It's none if the request
-// hadn't been sent by then, or has been acknowledged.
-fn Sent.time_since(self, number: Number, arrival: MonotonicTime) -> Duration? {
-  elapsed = arrival - try @unacknowledged.get(number)
-  if elapsed < 0s { none } else { elapsed }
-}
-
-// Returns the request that each BEGUN named, or none if that one wasn't out.
-fn Sent.observe_beginnings(self, batch: [Beginning]) -> List<Number?> {
-  claim result.size == batch.size and are_named_by(result, batch)
-
-  batch.map(said => @time_since(said.number, said.at).map(_ => said.number))
-}
-
-spec fn are_named_by(numbers: [Number?], batch: [Beginning]) -> Bool {
-  every index, named in numbers { named is none or batch.get(index)?.number == named }
-}
-
-// What came of a request that was sent and is unacknowledged. It's none for any other ACK.
-pub type Observed = (Number, Observation)?
-
-// If the driver didn't time the request, it took from when it was sent until its ACK arrived. In a
-// holding run that would include the time that it was held, so there it stays unknown.
-fn Sent.observe(edit self, arrival: Arrival) -> Observed {
-  Acknowledgment { number, outcome, took } = arrival.acknowledgment
-  elapsed = try @time_since(number, arrival.at)
-  _ = @unacknowledged.swap_remove(number)
-  measured: Micros? = if @overlaps is :hold { none } else { Micros(elapsed.micros()) }
-  (number, Observation { outcome, took: took else measured })
-}
-
-fn Sent.observe_all(edit self, batch: [Arrival]) -> List<Observed> {
-  claim result.size == batch.size and are_from(result, batch)
-
-  batch.map(arrival => @observe(arrival))
-}
-
-spec fn are_from(observations: [Observed], batch: [Arrival]) -> Bool {
-  every index, observed in observations {
-    if observed is some((number, seen)) {
-      batch.get(index)?.acknowledgment is some(said)
-        and said.number == number
-        and said.outcome == seen.outcome
-        and (said.took is none or said.took == seen.took)
-    }
-  }
-}
-
-fn respond(
+// Answers a batch of the driver's lines, and then any more batches that fit in `quota` lines.
+fn answer(
   edit connection: listener.Connection,
   seat: Seat,
-  edit sent: Sent,
+  sent: Sent,
   edit inbox: Inbox,
-  take entry: Entry,
-) -> Text {
-  // It begins and acknowledges only the requests that this driver's lines named.
+  quota: Int,
+) {
+  // It begins and acknowledges only what this driver's lines called for.
   claim before causes.act_on(cause) {
-    match cause {
-      :beginnings(run, id, numbers) => run == seat.run
-        and id == seat.id
-        and any Inbox.take_beginnings(_, _) returned batch { are_named_by(numbers, batch) }
-      :acknowledgments(run, id, observations, _) => run == seat.run
-        and id == seat.id
-        and any Inbox.take_batch(_, _) returned batch { are_from(observations, batch) }
-      :command(_) | :drop(_) => false
-    }
+    cause is :steps(run, id, asked, _)
+      and run == seat.run
+      and id == seat.id
+      and any Inbox.take_batch(_) returned batch { asked == batch }
   }
 
-  match take entry {
-    :begin(first) => {
-      numbers = sent.observe_beginnings(inbox.take_beginnings(first))
-      inbox.read_during(
-        edit connection,
-        () => causes.act_on(:beginnings(seat.run, seat.id, numbers)),
-      )
-    }
-    :acknowledge(first) => {
-      observations = sent.observe_all(inbox.take_batch(first))
-      cause: Cause = :acknowledgments(seat.run, seat.id, observations, sent.last_finish)
+  var count = 0
+  while not inbox.is_empty() and not Outbox.is_full() {
+    steps = inbox.take_batch()
+    count += steps.size
+    replies = if steps.any(step => step.has_effect()) {
+      cause: Cause = :steps(seat.run, seat.id, steps, sent.last_finish)
       inbox.read_during(edit connection, () => causes.act_on(cause))
+    } else {
+      steps.map(step => if step is :reply(text) { text } else { "ERR unsent" }).join("\n")
     }
-    :ping => "PONG"
-    :rejected(reason) => "ERR {reason.name}"
-    :end(reason) => fail reason
+
+    outbox.send(connection.socket, "{replies}\n")
+    if count + wire.max_batch_size > quota { return }
   }
 }
 
-// Returns a line for each, since some may be rejected and others not. It saves nothing, and so
-// works on a full disk.
-pub fn take_beginnings(
+// Returns a line for each, since some may be rejected and others not. Without an ACK it saves
+// nothing, and so works on a full disk.
+pub fn take_steps(
   edit state: State,
   run: Name,
   id: DriverId,
-  numbers: List<Number?>,
+  steps: List<Step>,
+  last_finish: Int,
   now: MonotonicTime,
 ) -> Text {
   claim if succeeds {
-    causes.justifies(:beginnings(run, id, numbers), old state, state)
+    causes.justifies(:steps(run, id, steps, last_finish), old state, state)
   }
 
-  replies = begin_all(edit state, run, id, numbers)
+  replies = take_each(edit state, run, id, steps, last_finish)
 
   // The run may have been dropped since the driver was last looked for.
-  if state.crew.driver(run, id) is not none { replay.free_held(edit state, run, now) }
+  if state.crew.driver(run, id) is not none {
+    if steps.any(step => step is :acknowledge(some(_))) {
+      replay.advance(edit state, run, now)
+    } else {
+      replay.free_held(edit state, run, now)
+    }
+  }
+
   replies.join("\n")
 }
 
-fn begin_all(edit state: State, run: Name, id: DriverId, numbers: [Number?]) -> List<Text> {
-  claim if (old state).is_valid() { only_begun(old state, state, run, id, numbers) }
+fn take_each(
+  edit state: State,
+  run: Name,
+  id: DriverId,
+  steps: [Step],
+  last_finish: Int,
+) -> List<Text> {
+  claim if (old state).is_valid() { only_follows(old state, state, run, id, steps) }
 
   var replies = List<Text>()
-  for named in numbers {
-    invariant if (old state).is_valid() { only_begun(old state, state, run, id, numbers) }
+  for step in steps {
+    invariant if (old state).is_valid() { only_follows(old state, state, run, id, steps) }
 
-    replies.push(begin(edit state, run, id, named))
+    replies.push(match step {
+      :begin(named) => begin(edit state, run, id, named)
+      :acknowledge(observed) => acknowledge(edit state, run, id, observed, last_finish)
+      :reply(text) => text
+    })
   }
 
   replies
 }
 
-spec fn only_begun(
+spec fn only_follows(before: State, after: State, run: Name, id: DriverId, steps: [Step]) -> Bool {
+  after.goes_on_from(before)
+    and identical(after.traces, before.traces)
+    and only_begun(before, after, run, id, steps)
+    and only_acknowledged(before, after, run, id, steps)
+}
+
+spec fn only_begun(before: State, after: State, run: Name, id: DriverId, steps: [Step]) -> Bool {
+  every name: Name, number: Number {
+    if after.crew.delivery(name, number) is some(kept) {
+      before.crew.delivery(name, number) is some(was)
+        and kept.driver == was.driver
+        and if kept.stage != was.stage {
+          name == run
+            and kept.driver == id
+            and kept.stage is :held(_)
+            and any step in steps { step is :begin(named) and named == number }
+        }
+    }
+  }
+}
+
+spec fn only_acknowledged(
   before: State,
   after: State,
   run: Name,
   id: DriverId,
-  numbers: [Number?],
+  steps: [Step],
 ) -> Bool {
-  after.goes_on_from(before)
-    and identical(after, State { ..before, crew: after.crew })
+  after.runs.only_acknowledged_since(before.runs)
+    and after.runs.reports_nothing_but(before.runs, run, causes.observations(steps))
     and every name: Name, number: Number {
-      if after.crew.stage_of(name, number) != before.crew.stage_of(name, number) {
+      if after.runs.is_acknowledged(name, number)
+          and not before.runs.is_acknowledged(name, number) {
         name == run
-          and after.crew.delivery(name, number) is some(delivery)
-          and delivery.driver == id
-          and delivery.stage is :held(_)
-          and any named in numbers { named == number }
+          and before.crew.delivery(name, number)?.driver == id
+          and any observed in causes.observations(steps) {
+            observed is some((named, seen))
+              and named == number
+              and after.runs.reports(after.traces, name, number, seen)
+          }
       }
     }
 }
@@ -324,77 +319,6 @@ fn begin(edit state: State, run: Name, id: DriverId, named: Number?) -> Text {
   number = named else return "ERR unsent"
   replay.begin(edit state, run, id, number) catch e { return "ERR {e.name}" }
   "OK {number}"
-}
-
-// Returns a line for each, since some may be rejected and others not.
-pub fn take_acknowledgments(
-  edit state: State,
-  run: Name,
-  id: DriverId,
-  observations: List<Observed>,
-  last_finish: Int,
-  now: MonotonicTime,
-) -> Text {
-  claim if succeeds {
-    causes.justifies(:acknowledgments(run, id, observations, last_finish), old state, state)
-  }
-
-  replies = acknowledge_all(edit state, run, id, observations, last_finish)
-
-  // The run may have been dropped since the driver was last looked for.
-  if state.crew.driver(run, id) is not none { replay.advance(edit state, run, now) }
-  replies.join("\n")
-}
-
-fn acknowledge_all(
-  edit state: State,
-  run: Name,
-  id: DriverId,
-  observations: [Observed],
-  last_finish: Int,
-) -> List<Text> {
-  claim if (old state).is_valid() { only_acknowledged(old state, state, run, id, observations) }
-
-  var replies = List<Text>()
-  for observed in observations {
-    invariant if (old state).is_valid() {
-      only_acknowledged(old state, state, run, id, observations)
-    }
-
-    replies.push(acknowledge(edit state, run, id, observed, last_finish))
-  }
-
-  replies
-}
-
-spec fn only_acknowledged(
-  before: State,
-  after: State,
-  run: Name,
-  id: DriverId,
-  observations: [Observed],
-) -> Bool {
-  after.goes_on_from(before)
-    and identical(after.traces, before.traces)
-    and (every name: Name, number: Number {
-      if after.crew.delivery(name, number) is some(kept) {
-        before.crew.delivery(name, number) == kept
-      }
-    })
-    and after.runs.only_acknowledged_since(before.runs)
-    and after.runs.reports_nothing_but(before.runs, run, observations)
-    and every name: Name, number: Number {
-      if after.runs.is_acknowledged(name, number)
-          and not before.runs.is_acknowledged(name, number) {
-        name == run
-          and before.crew.delivery(name, number)?.driver == id
-          and any observed in observations {
-            observed is some((named, seen))
-              and named == number
-              and after.runs.reports(after.traces, name, number, seen)
-          }
-      }
-    }
 }
 
 fn acknowledge(

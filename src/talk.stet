@@ -46,7 +46,7 @@ fn respond(edit connection: listener.Connection, take command: Command) -> Text?
     match cause {
       :command(asked) => command == :change(asked)
       :drop(target) => command == :drop(target)
-      :beginnings(run, _, _) | :acknowledgments(run, _, _, _) => command == :drive(run)
+      :steps(run, _, _, _) => command == :drive(run)
     }
   }
 

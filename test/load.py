@@ -217,16 +217,16 @@ def everything_is_held_at_once(_server):
     assert Client().listing("REPORT all")[3] == "overlaps departed=0"
 
 
-def every_statement_fails_at_once(_server):
+def fail_at_once(payload, outcome):
     """The driver has one thread, and so reads nothing while its answers can't be sent."""
-    trace = [(f"s{i % 100}", 0, 100, b"x" * 100) for i in range(REQUESTS)]
+    trace = [(f"s{i % 100}", 0, 100, payload) for i in range(REQUESTS)]
     create_run("hasty", trace, "speed=max overlaps=hold")
     driver, replies = Client(), 0
     assert driver.ask("DRIVE hasty") == "OK hold"
     while (line := driver.lines.readline()) != b"DONE\n":
         match line.split():
             case [b"REQUEST", number, *_]:
-                driver.socket.sendall(b"BEGUN %s\nACK %s ok 100\n" % (number, number))
+                driver.socket.sendall(b"BEGUN %s\nACK %s %s 100\n" % (number, number, outcome))
             case [b"OK", number]:
                 assert int(number) == replies // 2 + 1
                 replies += 1
@@ -234,6 +234,11 @@ def every_statement_fails_at_once(_server):
                 assert words[0] == b"FINISH", line
     assert replies == 2 * REQUESTS
     drop("hasty")
+
+
+def every_statement_fails_at_once(_server):
+    fail_at_once(b"x" * 100, b"ok")
+    fail_at_once(b"", b"e" * 255)  # the most that a driver can have to send for what it reads
 
 
 def follow(driver, answers=None):
