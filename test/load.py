@@ -157,6 +157,53 @@ def never_early(_server):
     print(f"median delay {delays[50] * 1000:.1f} ms, and longest {delays[-1] * 1000:.1f} ms")
 
 
+def timings_after(name, driver, took=None):
+    """Reads to the run's end, giving that time for each further request. Then drops the run."""
+    while (line := driver.lines.readline()) != b"DONE\n":
+        assert line.startswith((b"REQUEST ", b"OK ", b"PONG")), line
+        if line.startswith(b"REQUEST "):
+            number = int(line.split(b" ", 2)[1])
+            driver.socket.sendall(b"ACK %d ok %d\n" % (number, took(number)))
+    driver.close()
+    timings = Client().listing(f"REPORT {name}")[2]
+    drop(name)
+    return timings
+
+
+def replayed_by_first(timings):
+    assert timings.startswith("timings departed=1 first=1 "), timings
+    return int(timings.rpartition("=")[2])
+
+
+def timed_with_requests_unread(_server):
+    large = [(f"s{i}", 0, 10_000_000, b"x" * (1 << 20)) for i in range(20)]
+    trace = [("a", 0, 100_000, b""), *large, ("a", 100_000, 100_001, b"")]
+
+    def replay(delay):
+        create_run("unread", trace, "speed=100% tolerance=50000")
+        [driver] = join("unread", 1)
+        assert driver.lines.readline() == b"REQUEST 1 a \n"
+        time.sleep(delay)
+        driver.socket.sendall(b"ACK 1 ok\n")
+        time.sleep(3 - delay)
+        return timings_after("unread", driver, lambda n: trace[n - 1][2] - trace[n - 1][1])
+
+    assert (timings := replay(0.1)) == "timings departed=0", timings
+    assert 1_000_000 <= replayed_by_first(replay(1)) < 1_500_000
+
+
+def timed_after_a_burst(_server):
+    size = 50_000
+    trace = [(f"s{i % 100}", 0, 100_000, b"") for i in range(size)]
+    create_run("burst", trace, "speed=max tolerance=50000")
+    burst = b"".join(b"ACK %d ok 100000\n" % n for n in range(1, size)) + b"ACK %d ok\n" % size
+    [driver] = join("burst", 1)
+    for _ in range(size):
+        driver.lines.readline()
+    threading.Timer(0.1, driver.socket.sendall, [burst]).start()
+    assert (timings := timings_after("burst", driver)) == "timings departed=0", timings
+
+
 def hold(name, on_request, on_finish, result=b"ok"):
     """Begins the requests that `on_request` returns, and acknowledges each when it's told to."""
     driver = Client()
@@ -477,6 +524,8 @@ try:
         everything_overlaps,
         largest_payloads,
         never_early,
+        timed_with_requests_unread,
+        timed_after_a_burst,
         four_drivers_hold,
         everything_is_held_at_once,
         every_statement_fails_at_once,
