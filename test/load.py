@@ -6,6 +6,7 @@ PROGRAM and PORT have to be set. REQUESTS sets the size of the large traces.
 import itertools
 import os
 import random
+import signal
 import socket
 import subprocess
 import threading
@@ -202,6 +203,22 @@ def timed_after_a_burst(_server):
         driver.lines.readline()
     threading.Timer(0.1, driver.socket.sendall, [burst]).start()
     assert (timings := timings_after("burst", driver)) == "timings departed=0", timings
+
+
+def timed_while_the_server_stalls(server):
+    """A stall stands for anything that keeps the server from reading. It never makes an ACK late."""
+    for pings, delay in itertools.product([0, 200_000, 2_000_000], [0, 0.7]):
+        create_run("stall", [("a", 0, 1, b"")], "tolerance=400000")
+        lines = b"PING\n" * pings + b"ACK 1 ok\n"
+        [driver] = join("stall", 1)
+        assert driver.lines.readline() == b"REQUEST 1 a \n"
+        time.sleep(delay)
+        server.process.send_signal(signal.SIGSTOP)
+        threading.Thread(target=driver.socket.sendall, args=[lines]).start()
+        time.sleep(0.5)
+        server.process.send_signal(signal.SIGCONT)
+        timings = timings_after("stall", driver)
+        assert timings.startswith(f"timings departed={1 if delay else 0}"), (pings, timings)
 
 
 def hold(name, on_request, on_finish, result=b"ok"):
@@ -526,6 +543,7 @@ try:
         never_early,
         timed_with_requests_unread,
         timed_after_a_burst,
+        timed_while_the_server_stalls,
         four_drivers_hold,
         everything_is_held_at_once,
         every_statement_fails_at_once,
