@@ -26,6 +26,7 @@
 11. Spreading never repeats, skips or holds back a request.
 12. A session leaves a connected driver only after a `SPREAD`, and at most once for each.
 13. A driver is told `DONE` only if its own run finished, and then always is, so long as it stays connected and keeps reading.
+14. The server's own delay in reading an `ACK` never makes a timing depart.
 
 ## Other rules that a user would notice
 - Requests with the same start go out in the order that they were uploaded.

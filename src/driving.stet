@@ -156,14 +156,15 @@ fn Sent.add_line(
   }
 
   (number, delivery) = replay.next_to_send(state, seat.run, seat.id, @last_turn) else return false
-  trace = state.runs.run(seat.run).trace
-  session = state.traces.request(trace, number).session
-  lines.extend("{if delivery.is_repeat { "REPEAT" } else { "REQUEST" }} {number} {session} ")
-  lines.append(state.traces.payload(trace, number))
+  run = state.runs.run(seat.run)
+  request = state.traces.request(run.trace, number)
+  word = if delivery.is_repeat { "REPEAT" } else { "REQUEST" }
+  lines.extend("{word} {number} {request.session} ")
+  lines.append(state.traces.payload(run.trace, number))
   lines.push('\n')
 
   @last_turn = delivery.turn
-  inbox.note_sent(number)
+  inbox.note_sent(number, request.duration() + run.settings.tolerance)
   true
 }
 
@@ -211,6 +212,7 @@ fn answer(
       cause: Cause = :steps(seat.run, seat.id, steps, sent.last_finish)
       inbox.read_during(edit connection, () => causes.act_on(cause))
     } else {
+      inbox.read_now(edit connection)
       steps.map(step => if step is :reply(text) { text } else { "ERR unsent" }).join("\n")
     }
 

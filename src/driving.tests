@@ -195,3 +195,24 @@ test "the engineer can list what's out, and see what has no driver" {
     expect send("engineer", "PENDING r") == "OK 2\n2 bo unassigned\n3 ann unassigned"
   })
 }
+
+test "a driver whose lines come in pieces stays for as long as it goes on" {
+  with_server(() => {
+    create_small_run()
+    expect write_bytes("driver", "DRIVE r\nPI", 1s).bytes() == "OK\n"
+    for _ in 0..10 {
+      wait(20s)
+      expect write_bytes("driver", "NG\nPI", 1s).bytes() == "PONG\n"
+    }
+  })
+}
+
+test "a driver's line that's too long ends its connection, once those before it are answered" {
+  with_server(() => {
+    create_small_run()
+    _ = send("driver", "CONTINUE r 1\nDRIVE r")
+    line = "x".repeat(wire.max_line_size + each(1, 500_000))
+    reply = write_bytes("driver", "ACK 2 ok\n{line}\nPING\n", 5s)
+    expect reply.bytes() == "OK 2\nERR long\n" and reply.is_closed()
+  })
+}

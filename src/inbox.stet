@@ -1,15 +1,21 @@
-// What a driver has sent and hasn't yet been answered. Its lines are read even while the server
-// waits for the disk, so that saving one acknowledgment doesn't make the next look late.
+// What a driver has sent and hasn't yet been answered. Its lines are read whenever the server
+// waits, and parsed only when their turn comes, so that the work for one doesn't make the next look
+// late.
 import error
 import tasks
 import server/listener
 import ./protocol { Acknowledgment, DriverMessage }
 import ./report { Observation }
 import ./runs { Overlaps }
-import ./terms { Micros, Number, Rejection }
+import ./stopwatch { Arrival, Stopwatch }
+import ./terms { Number, Rejection }
 import ./wire
 
-const max_unanswered = 10_000  // Any more lines are left in the connection for now.
+const max_unparsed_size = 4 << 20  // Any more is left in the connection for now.
+const piece_overhead = 64          // about what a Piece takes beside its lines
+
+// Whole lines that were read together, of which the first `parsed` bytes have been dealt with.
+data Piece { lines: List<u8>, arrival: Arrival, parsed: Size = 0 }
 
 // What one of a driver's lines calls for. A BEGUN or an ACK has none if its request wasn't out.
 pub type Step = begin(Number?) | acknowledge(Observed) | reply(Text)
@@ -24,28 +30,37 @@ fn Step.is_like(self, other: Step) -> Bool {
 
 pub type Inbox {
   overlaps: Overlaps,
-  unacknowledged: Map<Number, MonotonicTime> = Map(),  // when each request was sent
-  steps: Deque<Step> = Deque(),
+  stopwatch: Stopwatch = Stopwatch(),
+  steps: Deque<Step> = Deque(),  // These come before the pieces.
+  pieces: Deque<Piece> = Deque(),
+  unparsed_size: Int = 0,
   // Why there will be no more lines. Those that came before still count.
   pub readonly end: listener.EndReason? = none,
 }
 
 pub fn Inbox.new(overlaps: Overlaps) -> Inbox { Inbox { overlaps } }
 
-pub fn Inbox.is_empty(self) -> Bool { @steps.is_empty() }
+pub fn Inbox.is_empty(self) -> Bool { @steps.is_empty() and @pieces.is_empty() }
 
-pub fn Inbox.note_sent(edit self, number: Number) { @unacknowledged[number] = Clock.monotonic() }
+// The request is late after `allowed` microseconds. A holding run's time would include how long it
+// was held, so there it isn't timed.
+pub fn Inbox.note_sent(edit self, number: Number, allowed: Int) {
+  @stopwatch.start(number, if @overlaps is :hold { none } else { allowed }, Clock.monotonic())
+}
+
+// ## Parsing
 
 // Takes the lines to answer next, which can all be saved in one change. One that has no effect only
 // waits for that change if it's among those that do. Otherwise it's answered before the change, or
 // after what that frees has been sent.
 pub fn Inbox.take_batch(edit self) -> List<Step> {
-  limit = min(@steps.size, wire.max_batch_size)
+  while @steps.size < wire.max_batch_size and not @pieces.is_empty() { @parse_next() }
+
   var size = 0
-  while size < limit and not @steps[size].has_effect() { size += 1 }
+  while size < @steps.size and not @steps[size].has_effect() { size += 1 }
 
   if size == 0 {
-    for at in 0..limit {
+    for at in 0..@steps.size {
       if @steps[at].has_effect() or (at == size and @steps[at].is_like(@steps[at - 1])) {
         size = at + 1
       }
@@ -55,29 +70,23 @@ pub fn Inbox.take_batch(edit self) -> List<Step> {
   List.filled_by(size, _ => @steps.pop_front() else panic("it has that many"))
 }
 
-// Waits for a line, unless `test` is true first, and also reads those that came with it.
-pub fn Inbox.read_or(
-  edit self,
-  edit connection: listener.Connection,
-  key: tasks.Notify,
-  test: concurrent nonblocking fn() -> Bool,
-) {
-  if @end is not none or @steps.size >= max_unanswered {
-    if not key.wait_until(forever, test) { fail listener.EndReason.aborted }
-    return
+fn Inbox.parse_next(edit self) {
+  var piece = @pieces.pop_front() else panic("there's a line to parse")
+  (raw, _) = piece.lines[piece.parsed..].cut('\n')
+  line = raw.strip_suffix("\r") else raw
+  if line.size > wire.max_line_size {
+    @end = :too_long
+    return @pieces.clear()
   }
 
-  first = (connection.read_line_or(wire.max_line_size, key, test) catch reason {
-    @end = reason
-    return
-  }) else return
-
-  now = Clock.monotonic()
-  steps = wire.take_batch(edit connection, @parse(first, now), line => @parse(line, now))
-  for step in take steps { @steps.push_back(step) }
+  step = @parse(line, piece.arrival)
+  @steps.push_back(step)
+  piece.parsed += raw.size + 1
+  if piece.parsed < piece.lines.size { return @pieces.push_front(piece) }
+  @unparsed_size -= piece.lines.size + piece_overhead
 }
 
-fn Inbox.parse(edit self, line: [u8], arrival: MonotonicTime) -> Step {
+fn Inbox.parse(edit self, line: [u8], arrival: Arrival) -> Step {
   message = protocol.parse_driver_message(line, @overlaps) catch reason {
     return :reply("ERR {reason.name}")
   }
@@ -85,7 +94,7 @@ fn Inbox.parse(edit self, line: [u8], arrival: MonotonicTime) -> Step {
   @step_for(message, arrival)
 }
 
-fn Inbox.step_for(edit self, message: DriverMessage, arrival: MonotonicTime) -> Step {
+fn Inbox.step_for(edit self, message: DriverMessage, arrival: Arrival) -> Step {
   // It begins or acknowledges only the request that the line named, and in the way that it said.
   claim match result {
     :begin(some(number)) => message == :begin(number)
@@ -97,27 +106,87 @@ fn Inbox.step_for(edit self, message: DriverMessage, arrival: MonotonicTime) -> 
   }
 
   match message {
-    :begin(number) => :begin(@time_since(number, arrival).map(_ => number))
+    :begin(number) => :begin(if @stopwatch.was_out(number, arrival) { number } else { none })
     :acknowledge(acknowledgment) => :acknowledge(@observe(acknowledgment, arrival))
     :ping => :reply("PONG")
   }
 }
 
-// Returns how long a request had been out when a line about it arrived. It's none if the request
-// hadn't been sent by then, or has been acknowledged.
-fn Inbox.time_since(self, number: Number, arrival: MonotonicTime) -> Duration? {
-  elapsed = arrival - try @unacknowledged.get(number)
-  if elapsed < 0s { none } else { elapsed }
+// If the driver didn't time the request, it took from when it was sent until its ACK arrived.
+fn Inbox.observe(edit self, acknowledgment: Acknowledgment, arrival: Arrival) -> Observed {
+  Acknowledgment { number, outcome, took } = acknowledgment
+  if not @stopwatch.was_out(number, arrival) { return none }
+  measured = @stopwatch.stop(number, arrival)
+  (number, Observation { outcome, took: took else measured })
 }
 
-// If the driver didn't time the request, it took from when it was sent until its ACK arrived. In a
-// holding run that would include the time that it was held, so there it stays unknown.
-fn Inbox.observe(edit self, acknowledgment: Acknowledgment, arrival: MonotonicTime) -> Observed {
-  Acknowledgment { number, outcome, took } = acknowledgment
-  elapsed = try @time_since(number, arrival)
-  _ = @unacknowledged.swap_remove(number)
-  measured: Micros? = if @overlaps is :hold { none } else { Micros(elapsed.micros()) }
-  (number, Observation { outcome, took: took else measured })
+// ## Reading
+
+// Waits for a line, unless `test` is true first, and reads all that have come. It may return early.
+pub fn Inbox.read_or(
+  edit self,
+  edit connection: listener.Connection,
+  key: tasks.Notify,
+  test: concurrent nonblocking fn() -> Bool,
+) {
+  if @end is not none or @unparsed_size >= max_unparsed_size {
+    if not key.wait_until(forever, test) { fail listener.EndReason.aborted }
+    return
+  }
+
+  {
+    look = @stopwatch.next_look()
+    if read_line_by(edit connection, look, key, test) is some(line) { @add(concat([line, "\r\n"])) }
+    @read_the_rest(edit connection)
+  } catch reason {
+    @end = reason
+  }
+}
+
+// Lets other tasks have a turn, and then reads the lines that have come.
+pub fn Inbox.read_now(edit self, edit connection: listener.Connection) {
+  _ = tasks.yield_now()
+  @read_or(edit connection, tasks.Notify.new(), () => true)
+}
+
+// The same as `read_line_or`, but it also returns none at that time.
+fn read_line_by(
+  edit connection: listener.Connection,
+  time: MonotonicTime?,
+  key: tasks.Notify,
+  test: concurrent nonblocking fn() -> Bool,
+) -> List<u8>? {
+  at = time else return connection.read_line_or(wire.max_line_size, key, test)
+  tasks.cancel_when(
+    () => connection.read_line_or(wire.max_line_size, key, () => test() or Clock.monotonic() >= at),
+    () => {
+      while tasks.sleep(max(at - Clock.monotonic(), 1ms)) is :woke { key.wake_all() }
+    },
+  )
+}
+
+// It doesn't wait for the driver.
+fn Inbox.read_the_rest(edit self, edit connection: listener.Connection) {
+  loop {
+    if connection.buffered().find_last('\n') is some(end) {
+      @add(connection.buffered()[..end + 1])
+      connection.skip(end + 1)
+    }
+
+    now = Clock.monotonic()
+    if Net.peek(connection.socket) is :quiet { return @stopwatch.note_quiet(now) }
+    if @unparsed_size >= max_unparsed_size or connection.buffered_size() > wire.max_line_size {
+      return
+    }
+
+    connection.fill_buffer()
+  }
+}
+
+fn Inbox.add(edit self, take lines: List<u8>) {
+  arrival = @stopwatch.note_input(lines.size, Clock.monotonic())
+  @unparsed_size += lines.size + piece_overhead
+  @pieces.push_back(Piece { lines, arrival })
 }
 
 shared port Saving = Progress { finish, is_finished }
