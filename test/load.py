@@ -3,9 +3,12 @@
 
 PROGRAM and PORT have to be set. REQUESTS sets the size of the large traces.
 """
+import base64
+import hashlib
 import itertools
 import os
 import random
+import shutil
 import signal
 import socket
 import subprocess
@@ -27,6 +30,11 @@ class Server:
     def kill(self):
         self.process.kill()
         self.process.wait()
+
+    def start_afresh(self, **settings):
+        self.kill()
+        shutil.rmtree("data")
+        self.start(**settings)
 
 
 class Client:
@@ -533,6 +541,19 @@ def finished_runs_leave_room(server):
     create_run("last", [("s", 0, 1, b"")], "speed=max")
 
 
+def unique_name(index, width):
+    return base64.b85encode(hashlib.shake_128(b"%d" % index).digest(width)).decode()[:width]
+
+
+def a_session_for_each_request(server):
+    for size, sessions in [(200_000, 200_000), (150_000, 150_000), (200_000, 1_000)]:
+        server.start_afresh(STET_MEMORY="64M")
+        names = [unique_name(i, 36) for i in range(sessions)]
+        trace = [(names[i % sessions], 10 * i + 10, 10 * i + 1_010, b"x" * 100) for i in range(size)]
+        create_run("t", trace, "speed=max")
+        assert drive("t", lambda *_: None), (size, sessions)
+
+
 server = Server()
 server.start()
 try:
@@ -557,6 +578,7 @@ try:
         drop_everything,
         replay_with_memory_full,
         finished_runs_leave_room,
+        a_session_for_each_request,
     ]:
         began = time.monotonic()
         check(server)
