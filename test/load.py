@@ -554,6 +554,42 @@ def a_session_for_each_request(server):
         assert drive("t", lambda *_: None), (size, sessions)
 
 
+def upload_what_fits(trace, sessions, payload):
+    """Adds a request for each of those sessions until one is refused, and returns how many fit."""
+    engineer, size = Client(), 0
+    assert engineer.ask(f"TRACE {trace}") == "OK"
+    lines = (
+        f"ADD {trace} {n} {session} {10 * n} {10 * n + 1_000} ok {payload}\n".encode()
+        for n, session in enumerate(sessions, 1)
+    )
+    while batch := list(itertools.islice(lines, 500)):
+        engineer.socket.sendall(b"".join(batch))
+        for _ in batch:
+            if (reply := engineer.lines.readline()) != b"OK\n":
+                assert reply == b"ERR no_room\n", reply
+                return size
+            size += 1
+    return size
+
+
+def whatever_is_accepted_can_be_replayed(server):
+    """Each trace has 100 requests open. It fills the memory, or another then takes the rest."""
+    for memory, size, sessions, width, run in [
+        ("32M", 10**9, 10**9, 8, "r"),
+        ("32M", 10**9, 10**9, 36, "r" * 255),
+        ("64M", 10**9, 10**9, 255, "r" * 100),
+        ("64M", 80_000, 40_000, 255, "r" * 255),  # Every session comes back.
+        *([("64M", 10**9, 10**9, 8, "r" * 255), ("256M", 10**9, 10**9, 36, "r")] if IS_SLOW else []),
+    ]:
+        server.start_afresh(STET_MEMORY=memory)
+        size = upload_what_fits("t", (unique_name(i % sessions, width) for i in range(size)), "")
+        assert size > 50_000 and Client().ask(f"SEAL t {size}") == "OK"
+        upload_what_fits("hog", itertools.repeat("s"), "x" * 500)
+        assert Client().ask(f"REPLAY {run} t speed=max") == "OK"
+        assert Client().ask(f"CONTINUE {run} 1") == "OK"
+        assert drive(run, lambda *_: None), (memory, size, width, len(run))
+
+
 server = Server()
 server.start()
 try:
@@ -579,6 +615,7 @@ try:
         replay_with_memory_full,
         finished_runs_leave_room,
         a_session_for_each_request,
+        whatever_is_accepted_can_be_replayed,
     ]:
         began = time.monotonic()
         check(server)
