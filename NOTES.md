@@ -27,6 +27,7 @@
 12. A session leaves a connected driver only after a `SPREAD`, and at most once for each.
 13. A driver is told `DONE` only if its own run finished, and then always is, so long as it stays connected and keeps reading.
 14. The server's own delay in reading an `ACK` never makes a timing depart.
+15. A lone run with few requests open never runs out of memory on a trace that was accepted.
 
 ## Other rules that a user would notice
 - Requests with the same start go out in the order that they were uploaded.
@@ -46,4 +47,4 @@
 - Those lines share a write to the disk. If it fails, the one `ERR` is for them all.
 - An `ACK` that's taken while its `FINISH` is still queued counts as one without a `FINISH`.
 - A trace can have many runs at once, and can't be dropped while it has any.
-- There can be 10,000 traces and 10,000 runs. Uploads are refused at about 70% of the memory limit, which leaves runs some room to go on.
+- There can be 10,000 traces and 10,000 runs.

@@ -1,7 +1,9 @@
 // The connected drivers, and the sessions and requests that each one has. None of this is saved,
 // because a restart ends every connection.
 import server/store
+import ./owners { Owner, Owners }
 import ./terms { max_count, Count, Micros, Name, Number }
+import ./traces { Traces }
 
 // It stands for one connection, and is never used again. So a row that names a driver who has left
 // means nothing, and leaving doesn't have to remove any at once.
@@ -13,10 +15,6 @@ pub data Driver {
   finishes: Int = 0,  // how many requests it has been told to finish
   spreads: Size = 0,  // how many SPREADs there have been since it joined
 }
-
-// A session's driver, and that driver's `spreads` when it was dealt the session. So a SPREAD makes
-// every session due to be dealt again, without visiting any.
-data Owner { driver: DriverId, spreads: Size }
 
 // An open request, which has that turn in its driver's line.
 pub data Delivery {
@@ -62,7 +60,7 @@ DeliveryIndexes is store.Indexes<(Name, Number), Delivery> {
 // Each key begins with the name of a run, except in `moves` and `finishers`.
 pub type Crew {
   drivers: store.Table<(Name, DriverId), Driver, store.Unsaved, DriverIndexes> = store.Table(),
-  owners: store.Table<(Name, Name), Owner, store.Unsaved> = store.Table(),
+  pub readonly owners: Owners = Owners(),
   deliveries: store.Table<(Name, Number), Delivery, store.Unsaved, DeliveryIndexes> = store.Table(),
   // This many of each run's first requests are indexed by session whenever a driver has them.
   indexed: store.Table<Name, Count, store.Unsaved> = store.Table(),
@@ -188,7 +186,7 @@ pub spec fn Delivery.follows(self, before: Delivery) -> Bool {
 // Whether nothing at all is kept under the run's name.
 pub spec fn Crew.has_forgotten(self, run: Name) -> Bool {
   (every id: DriverId { @drivers.row((run, id)) is none })
-    and (every session: Name { @owners.row((run, session)) is none })
+    and @owners.has_forgotten(run)
     and (every number: Number { @deliveries.row((run, number)) is none })
     and @indexed.row(run) is none
 }
@@ -283,12 +281,20 @@ spec fn Crew.is_spread_if(self, is_spread: Bool, before: Crew, key: (Name, Drive
 
 // Returns the driver for the session's next request. One that's due to be dealt stays while it has
 // a request open, or it would be with two drivers.
-fn Crew.driver_for(edit self, run: Name, session: Name) -> DriverId {
-  owner = @owners.get((run, session)) else return @deal(run, session)
-  driver = @driver(run, owner.driver) else return @deal(run, session)
+fn Crew.driver_for(
+  edit self,
+  run: Name,
+  number: Number,
+  session: Name,
+  traces: Traces,
+  trace: Name,
+) -> DriverId {
+  owner =
+    @owners.get(run, session, traces, trace) else return @deal(run, number, session, traces, trace)
+  driver = @driver(run, owner.driver) else return @deal(run, number, session, traces, trace)
   if owner.spreads >= driver.spreads or @has_open(owner.driver, session) { return owner.driver }
 
-  id = @deal(run, session)
+  id = @deal(run, number, session, traces, trace)
   if id != owner.driver {
     turn = @take_turn(run, owner.driver)
     @moves.put((owner.driver, turn), session)
@@ -310,12 +316,25 @@ fn Crew.has_open(self, id: DriverId, session: Name) -> Bool {
 }
 
 // Gives the session to the driver with the fewest, or the one of those that joined first.
-fn Crew.deal(edit self, run: Name, session: Name) -> DriverId {
+fn Crew.deal(
+  edit self,
+  run: Name,
+  number: Number,
+  session: Name,
+  traces: Traces,
+  trace: Name,
+) -> DriverId {
   (_, id) = @drivers.all_by(it => it.sessions).under(run).limit(1).keys().first()
     else panic("a run without drivers hands nothing out")
   driver = @driver(run, id) else panic("an owner is connected")
   @drivers.put((run, id), Driver { ..driver, sessions: driver.sessions + 1 })
-  @owners.put((run, session), Owner { driver: id, spreads: driver.spreads })
+  @owners.put(
+    run,
+    session,
+    Owner { request: number, driver: id, spreads: driver.spreads },
+    traces,
+    trace,
+  )
   id
 }
 
@@ -330,7 +349,15 @@ pub fn Crew.forget_moves(edit self, id: DriverId, limit: Int) -> Bool {
 // ## Requests
 
 // Puts a request in line for its session's driver. The run has to have a driver.
-pub fn Crew.assign(edit self, run: Name, number: Number, session: Name, is_repeat: Bool) {
+pub fn Crew.assign(
+  edit self,
+  run: Name,
+  number: Number,
+  session: Name,
+  traces: Traces,
+  trace: Name,
+  is_repeat: Bool,
+) {
   // **Sessions.** The request goes to its session's driver, and takes that driver's next turn.
   claim @delivery(run, number) is some(added)
     and @has_session(run, added.driver, session)
@@ -379,7 +406,7 @@ pub fn Crew.assign(edit self, run: Name, number: Number, session: Name, is_repea
   claim if (old self).is_valid() { @is_valid() }
   claim if (old self).is_indexed() { @is_indexed() }
 
-  id = @driver_for(run, session)
+  id = @driver_for(run, number, session, traces, trace)
   turn = @take_turn(run, id)
   indexed: Name? = if number <= @indexed_count(run) { session } else { none }
   @deliveries.put((run, number), Delivery { driver: id, turn, is_repeat, session: indexed })
@@ -417,8 +444,7 @@ pub fn Crew.delivery_after(self, run: Name, id: DriverId, turn: Int) -> (Number,
 
 // Removes some of what a run's dismissed drivers left, and returns whether there may be more.
 pub fn Crew.sweep(edit self, run: Name, limit: Int) -> Bool {
-  @owners.remove_range(:under(run), limit).size >= limit
-    or @deliveries.remove_range(:under(run), limit).size >= limit
+  @owners.sweep(run, limit) or @deliveries.remove_range(:under(run), limit).size >= limit
 }
 
 // ## Holding

@@ -1,5 +1,6 @@
 import sim
 import tasks
+import ./traces { Request }
 
 fn crew_of(size: Int) -> Crew {
   var crew = Crew()
@@ -8,9 +9,24 @@ fn crew_of(size: Int) -> Crew {
   crew
 }
 
+// Returns a trace named "t", whose requests are of these sessions.
+fn trace_of(sessions: [Name]) -> Traces {
+  var traces = Traces()
+  traces.create("t")
+  for index, session in sessions {
+    traces.add("t", index + 1, Request { session, start: 0, finish: 9, outcome: "ok" }, [])
+  }
+
+  traces
+}
+
+fn Crew.give(edit self, traces: Traces, number: Number, run: Name = "r", is_repeat: Bool = false) {
+  @assign(run, number, traces.request("t", number).session, traces, "t", is_repeat)
+}
+
 // Returns the connected driver that has the session.
-fn Crew.owner(self, run: Name, session: Name) -> DriverId? {
-  id = try @owners.get((run, session))?.driver
+fn Crew.owner(self, traces: Traces, run: Name, session: Name) -> DriverId? {
+  id = try @owners.get(run, session, traces, "t")?.driver
   if @drivers.has((run, id)) { id } else { none }
 }
 
@@ -26,36 +42,37 @@ fn Crew.line_of(self, id: DriverId, run: Name = "r") -> List<Int> {
 }
 
 test "sessions are shared out evenly, and each stays with its driver" {
+  traces = trace_of(["ann", "ann", "bo", "cy", "bo", "cy", "di"])
   var crew = crew_of(2)
-  for index, session in ["ann", "ann", "bo", "cy", "bo"] {
-    crew.assign("r", index + 1, session, false)
-  }
+  for number in 1..=5 { crew.give(traces, number) }
 
   expect crew.line_of(1) == [1, 2, 4] and crew.line_of(2) == [3, 5]
 
   crew.join("r", 3)
   crew.finish("r", 4)
-  crew.assign("r", 6, "cy", false)
-  crew.assign("r", 7, "di", false)
+  crew.give(traces, 6)
+  crew.give(traces, 7)
   expect crew.line_of(1) == [1, 2, 6] and crew.line_of(3) == [7]
 }
 
 test "a driver that leaves has no sessions and no requests" {
+  traces = trace_of(["ann"])
   var crew = crew_of(2)
-  crew.assign("r", 1, "ann", false)
-  expect crew.owner("r", "ann") == 1 and crew.holder("r", 1) == 1
+  crew.give(traces, 1)
+  expect crew.owner(traces, "r", "ann") == 1 and crew.holder("r", 1) == 1
 
   crew.leave("r", 1)
-  expect crew.owner("r", "ann") is none and crew.holder("r", 1) is none
+  expect crew.owner(traces, "r", "ann") is none and crew.holder("r", 1) is none
 
-  crew.assign("r", 1, "ann", true)
-  expect crew.owner("r", "ann") == 2 and crew.holder("r", 1) == 2
+  crew.give(traces, 1, is_repeat: true)
+  expect crew.owner(traces, "r", "ann") == 2 and crew.holder("r", 1) == 2
 }
 
 // Returns the requests of a driver that joins after driver 1 has left with one open.
 fn line_of_newcomer(id: DriverId) -> List<Int> {
+  traces = trace_of(["ann"])
   var crew = crew_of(1)
-  crew.assign("r", 1, "ann", false)
+  crew.give(traces, 1)
   crew.leave("r", 1)
   crew.join("r", id)
   crew.line_of(id)
@@ -68,11 +85,12 @@ test "a driver can't join under an id that would give it another's requests" {
 }
 
 test "a driver gets only its own run's requests" {
+  traces = trace_of(["ann", "bo", "ann"])
   var crew = crew_of(1)
   crew.join("r2", 2)
-  crew.assign("r", 1, "ann", false)
-  crew.assign("r", 2, "bo", false)
-  crew.assign("r2", 3, "ann", false)
+  crew.give(traces, 1)
+  crew.give(traces, 2)
+  crew.give(traces, 3, "r2")
   expect crew.line_of(1) == [1, 2] and crew.line_of(2, "r2") == [3]
   expect crew.line_of(2) == []
 
@@ -81,56 +99,60 @@ test "a driver gets only its own run's requests" {
 }
 
 // Returns the driver that gets the request, which acknowledges it at once.
-fn Crew.play(edit self, number: Number, session: Name, run: Name = "r") -> DriverId? {
-  @assign(run, number, session, false)
+fn Crew.play(edit self, traces: Traces, number: Number, run: Name = "r") -> DriverId? {
+  @give(traces, number, run)
   id = @holder(run, number)
   @finish(run, number)
   id
 }
 
 test "a spread session is dealt at its first request that finds no other open, and only then" {
+  traces = trace_of(["ann", "ann", "ann", "bo", "ann", "ann"])
   var crew = crew_of(1)
   crew.note_indexed("r", 6)
-  for number in [1, 2] { crew.assign("r", number, "ann", false) }
+  for number in [1, 2] { crew.give(traces, number) }
 
   crew.join("r", 2)
   crew.spread("r")
   crew.finish("r", each(1, 2))
-  expect crew.play(3, "ann") == 1
+  expect crew.play(traces, 3) == 1
 
   // That added to no count, so driver 1 is still the first choice.
-  crew.assign("r", 4, "bo", false)
+  crew.give(traces, 4)
   expect crew.holder("r", 4) == 1
 
   for number in [1, 2] { crew.finish("r", number) }
 
-  expect crew.play(5, "ann") == 2
+  expect crew.play(traces, 5) == 2
   crew.join("r", 3)
-  expect crew.play(6, "ann") == 2
+  expect crew.play(traces, 6) == 2
 }
 
 test "a session that's first dealt after a SPREAD isn't dealt again" {
+  traces = trace_of(["ann", "ann"])
   var crew = crew_of(2)
   crew.spread("r")
-  expect crew.play(1, "ann") == 1 and crew.play(2, "ann") == 1
+  expect crew.play(traces, 1) == 1 and crew.play(traces, 2) == 1
 }
 
 test "a SPREAD leaves other runs alone" {
+  traces = trace_of(["ann", "ann", "bo"])
   var crew = crew_of(1)
   for id in [2, 3] { crew.join("r2", id) }
 
-  expect crew.play(1, "ann", "r2") == 2
+  expect crew.play(traces, 1, "r2") == 2
   crew.spread("r")
-  expect crew.play(2, "ann", "r2") == 2 and crew.play(3, "bo", "r2") == 3
+  expect crew.play(traces, 2, "r2") == 2 and crew.play(traces, 3, "r2") == 3
 }
 
 test "a MOVED line outlasts its run, until its driver's are forgotten" {
+  traces = trace_of(["ann", "bo", "cy", "di", "ann", "bo", "cy", "di"])
   var crew = crew_of(1)
-  for index, session in ["ann", "bo", "cy", "di"] { _ = crew.play(index + 1, session) }
+  for number in 1..=4 { _ = crew.play(traces, number) }
 
   crew.join("r", 2)
   crew.spread("r")
-  for index, session in ["ann", "bo", "cy", "di"] { _ = crew.play(index + 5, session) }
+  for number in 5..=8 { _ = crew.play(traces, number) }
 
   crew.dismiss_all("r")
   expect not crew.sweep("r", 9) and not crew.forget_moves(2, 9)

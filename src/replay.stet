@@ -436,7 +436,8 @@ fn release_next(edit state: State, name: Name, time: Micros) -> Release {
 
   release = state.runs.release_next(state.traces, name, time)
   if release is :released(number, request) {
-    state.crew.assign(name, number, request.session, is_repeat: false)
+    trace = state.runs.run(name).trace
+    state.crew.assign(name, number, request.session, state.traces, trace, is_repeat: false)
   }
 
   release
@@ -457,6 +458,7 @@ fn resend_if_orphaned(edit state: State, name: Name, number: Number) {
   claim state.crew.has_same_stages_as(old state.crew)
 
   if state.crew.holder(name, number) is not none { return }
-  request = state.traces.request(state.runs.run(name).trace, number)
-  state.crew.assign(name, number, request.session, is_repeat: true)
+  trace = state.runs.run(name).trace
+  request = state.traces.request(trace, number)
+  state.crew.assign(name, number, request.session, state.traces, trace, is_repeat: true)
 }

@@ -2,7 +2,6 @@
 // what's on disk.
 import error
 import net
-import server/config
 import server/listener
 import ./causes
 import ./commands
@@ -10,6 +9,7 @@ import ./driving
 import ./dropping
 import ./protocol { Command }
 import ./queries
+import ./room
 import ./spreading
 import ./state { change, database }
 import ./terms { Rejection }
@@ -50,14 +50,19 @@ fn respond(edit connection: listener.Connection, take command: Command) -> Text?
     }
   }
 
+  has_room = match command {
+    :add(_) => room.allows_upload(database.state())
+    :change(:create_run(run, _, _)) => room.allows_run(database.state(), run)
+    else => true
+  }
+
+  if not has_room {
+    connection.send("ERR no_room\n")
+    return none
+  }
+
   match take command {
     :add(first) => {
-      // The store would take a little more than this, and leave the runs no room to go on.
-      if not config.has_memory_for_growth(3 * wire.max_line_size) {
-        connection.send("ERR no_room\n")
-        return none
-      }
-
       batch = wire.take_batch(edit connection, first, protocol.parse_addition)
       change(state => commands.add_all(edit state, batch))
     }

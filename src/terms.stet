@@ -1,7 +1,8 @@
 // The plain values that every module shares.
 
 // The name of a trace, a run, a session or an outcome.
-pub type Name = Text where 1 <= it.size <= 255
+pub type Name = Text where 1 <= it.size <= max_name_size
+pub const max_name_size = 255
 
 // A request's place in its trace, counting from 1.
 pub type Number = Int where 1 <= it <= max_count

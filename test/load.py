@@ -578,14 +578,19 @@ def whatever_is_accepted_can_be_replayed(server):
         ("32M", 10**9, 10**9, 8, "r"),
         ("32M", 10**9, 10**9, 36, "r" * 255),
         ("64M", 10**9, 10**9, 255, "r" * 100),
+        ("48M", 60_000, 10**9, 36, "r" * 255),
         ("64M", 80_000, 40_000, 255, "r" * 255),  # Every session comes back.
         *([("64M", 10**9, 10**9, 8, "r" * 255), ("256M", 10**9, 10**9, 36, "r")] if IS_SLOW else []),
     ]:
         server.start_afresh(STET_MEMORY=memory)
+        fills_memory = size == 10**9
         size = upload_what_fits("t", (unique_name(i % sessions, width) for i in range(size)), "")
         assert size > 50_000 and Client().ask(f"SEAL t {size}") == "OK"
-        upload_what_fits("hog", itertools.repeat("s"), "x" * 500)
+        if fills_memory and len(run) > 64:
+            assert Client().ask(f"REPLAY {run} t") == "ERR no_room"
+            run = run[:64]
         assert Client().ask(f"REPLAY {run} t speed=max") == "OK"
+        upload_what_fits("hog", itertools.repeat("s"), "x" * 500)
         assert Client().ask(f"CONTINUE {run} 1") == "OK"
         assert drive(run, lambda *_: None), (memory, size, width, len(run))
 
