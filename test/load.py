@@ -347,9 +347,8 @@ def pooled_trace(size):
     return [(n % 100, 100 * n, 100 * n + 2_000, b"") for n in range(1, size + 1)]
 
 
-def spread_after(name, trace, first_part, newcomers):
+def spread_after(name, first_part, newcomers):
     """One driver replays the first part. Returns every driver's lines from after the SPREAD."""
-    create_run(name, trace, "speed=max")
     assert Client().ask(f"BREAK {name} {first_part + 1}") == "OK"
     drivers = join(name, 1)
     assert [number for _, number in follow(drivers[0], first_part)] == [*range(1, first_part + 1)]
@@ -370,13 +369,15 @@ def check_shares(received, requests_each, sessions_each):
 
 
 def late_drivers_get_their_share(_server):
-    check_shares(spread_after("pool", pooled_trace(5_000), 1_000, 3), 1_000, 25)
+    create_run("pool", pooled_trace(5_000), "speed=max")
+    check_shares(spread_after("pool", 1_000, 3), 1_000, 25)
 
 
 def every_session_is_dealt_at_once(_server):
     size = REQUESTS // 2
     trace = [(session, start, start + 1, b"") for start in [0, 1] for session in range(size)]
-    check_shares(spread_after("crowd", trace, size, 3), size // 4, size // 4)
+    create_run("crowd", trace, "speed=max")
+    check_shares(spread_after("crowd", size, 3), size // 4, size // 4)
 
 
 def every_session_is_open_at_a_spread(_server):
@@ -595,6 +596,17 @@ def whatever_is_accepted_can_be_replayed(server):
         assert drive(run, lambda *_: None), (memory, size, width, len(run))
 
 
+def spreading_with_memory_full(server):
+    server.start_afresh(STET_MEMORY="64M")
+    size, rng = 40_000, random.Random(3)
+    sessions = [rng.randrange(10**254, 10**255) for _ in range(size)]
+    assert upload_what_fits("t", sessions * 2, "") == 2 * size
+    for line in [f"SEAL t {2 * size}", "REPLAY r t speed=max", "CONTINUE r 1"]:
+        assert Client().ask(line) == "OK"
+    upload_what_fits("hog", itertools.repeat("s"), "x" * 500)
+    check_shares(spread_after("r", size, 3), size // 4, size // 4)
+
+
 server = Server()
 server.start()
 try:
@@ -621,6 +633,7 @@ try:
         finished_runs_leave_room,
         a_session_for_each_request,
         whatever_is_accepted_can_be_replayed,
+        spreading_with_memory_full,
     ]:
         began = time.monotonic()
         check(server)
