@@ -65,10 +65,10 @@ pub type Crew {
   // This many of each run's first requests are indexed by session whenever a driver has them.
   indexed: store.Table<Name, Count, store.Unsaved> = store.Table(),
   // The session of the MOVED line that has each turn. A run can end before its driver has been sent
-  // those, so they're kept until the connection ends.
+  // those, so they're kept until it has, or its connection ends.
   moves: store.Table<(DriverId, Int), Name, store.Unsaved> = store.Table(),
   // The drivers that were in a run when it finished. By the time that one is told, the run may have
-  // been dropped and its name used again, so these are kept until the connection ends too.
+  // been dropped and its name used again, so these are kept until the connection ends.
   finishers: store.Table<DriverId, Finisher, store.Unsaved> = store.Table(),
 }
 
@@ -341,7 +341,7 @@ fn Crew.deal(
 // Returns the session that has left the driver, if that turn is a MOVED line's.
 pub fn Crew.move_at(self, id: DriverId, turn: Int) -> Name? { @moves.get((id, turn)) }
 
-// Removes some of a departed driver's MOVED lines, and returns whether there may be more.
+// Removes the driver's oldest MOVED lines, and returns whether there may be more.
 pub fn Crew.forget_moves(edit self, id: DriverId, limit: Int) -> Bool {
   @moves.remove_range(:under(id), limit).size >= limit
 }

@@ -23,6 +23,7 @@ const max_write_lines = 1_000
 const answers_per_line = 4
 
 const moves_per_sweep = 5_000
+const max_sent_moves = 500  // Once this many MOVED lines have been sent, they're forgotten.
 
 pub shared port DriverIds = IdCounter { next }
 pub data IdCounter { last: DriverId = 0 }
@@ -52,7 +53,12 @@ fn leave(run: Name, id: DriverId) {
 }
 
 // What has been written to one driver.
-type Sent { overlaps: Overlaps, last_turn: Int = 0, last_finish: Int = 0 }
+type Sent {
+  overlaps: Overlaps,
+  last_turn: Int = 0,
+  last_finish: Int = 0,
+  moves: Int = 0,  // how many MOVED lines, apart from those that have been forgotten
+}
 
 // Returns when the connection should be closed.
 pub fn serve(edit connection: listener.Connection, run: Name) {
@@ -87,6 +93,9 @@ fn drive(edit connection: listener.Connection, run: Name) {
     }
 
     answer(edit connection, seat, sent, edit inbox, answers_per_line * count)
+    if sent.moves >= max_sent_moves {
+      forget_sent_moves(edit connection, id, edit sent, edit inbox)
+    }
   }
 
   connection.mark_idle()
@@ -107,6 +116,19 @@ fn wait_for_work(edit connection: listener.Connection, seat: Seat, sent: Sent, e
   if is_behind { Outbox.wake_once_empty(news.key) }
   connection.mark_idle()
   inbox.read_or(edit connection, news.key, () => news.is_due() or (is_behind and Outbox.is_empty()))
+}
+
+fn forget_sent_moves(
+  edit connection: listener.Connection,
+  id: DriverId,
+  edit sent: Sent,
+  edit inbox: Inbox,
+) {
+  count = replace(edit sent.moves, 0)
+  _ = inbox.read_during(
+    edit connection,
+    () => change_even_if_full((state, _) => state.crew.forget_moves(id, count)),
+  )
 }
 
 fn send_ending(socket: net.ConnId, seat: Seat, edit sent: Sent, edit inbox: Inbox) {
@@ -152,6 +174,7 @@ fn Sent.add_line(
   if @next_move(state, seat) is some(session) {
     lines.extend("MOVED {session}\n")
     @last_turn += 1
+    @moves += 1
     return true
   }
 

@@ -195,25 +195,25 @@ data Progress { has_ended: Bool = false }
 fn Progress.finish(edit self) { @has_ended = true }
 fn Progress.is_finished(self) -> Bool { @has_ended }
 
-// Returns the reply from `save`, and goes on reading until that's ready.
-pub fn Inbox.read_during(
+// Returns the outcome of `save`, and goes on reading until that's ready.
+pub fn Inbox.read_during<T: Copy + Owned>(
   edit self,
   edit connection: listener.Connection,
-  save: concurrent fn() -> Text fails Rejection | error.Error,
-) -> Text {
+  save: concurrent fn() -> T fails Rejection | error.Error,
+) -> T {
   saved = tasks.Notify.new()
   with Saving = Progress {} {
-    (_, reply) = tasks.all(
+    (_, outcome) = tasks.all(
       () => @read_until_saved(edit connection, saved),
       () => {
-        text = save()
+        value = save()
         Saving.finish()
         saved.wake_all()
-        text
+        value
       },
     )
 
-    reply
+    outcome
   }
 }
 
