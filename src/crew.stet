@@ -110,6 +110,21 @@ pub spec fn Crew.is_connected(self, run: Name, id: DriverId) -> Bool {
   @drivers.row((run, id)) is not none
 }
 
+pub spec fn Crew.has_no_drivers(self, run: Name) -> Bool {
+  every id: DriverId { not @is_connected(run, id) }
+}
+
+pub spec fn Crew.has_same_drivers_as(self, before: Crew) -> Bool {
+  every run: Name, id: DriverId { @is_connected(run, id) == before.is_connected(run, id) }
+}
+
+// Whether no driver has gone, except with all the others of its run.
+pub spec fn Crew.keeps_drivers_together(self, before: Crew) -> Bool {
+  every run: Name, id: DriverId {
+    if before.is_connected(run, id) { @is_connected(run, id) or @has_no_drivers(run) }
+  }
+}
+
 pub spec fn Crew.connected_count(self, run: Name) -> Int { @drivers.count_in(:under(run)) }
 
 pub spec fn Crew.turns(self, run: Name, id: DriverId) -> Int {
@@ -211,13 +226,32 @@ pub fn Crew.join(edit self, run: Name, id: DriverId) {
 pub fn Crew.leave(edit self, run: Name, id: DriverId) { @drivers.remove((run, id)) }
 
 pub fn Crew.dismiss_all(edit self, run: Name) {
+  claim identical(self, Crew { ..old self, drivers: @drivers, indexed: @indexed })
+  claim @indexed.differs_only_at(old @indexed, run) and @indexed.row(run) is none
+  claim every any_run: Name, id: DriverId {
+    @drivers.row((any_run, id))
+      == if any_run == run { none } else { (old @drivers).row((any_run, id)) }
+  }
+
   _ = @drivers.remove_range(:under(run))
   @indexed.remove(run)
 }
 
 // Notes that the run's drivers are owed a DONE.
 pub fn Crew.note_finished(edit self, run: Name) {
-  for (_, id) in @drivers.keys_in(:under(run)) { @finishers.put(id, Finisher {}) }
+  claim identical(self, Crew { ..old self, finishers: @finishers })
+  claim every id: DriverId {
+    @has_finished(id) == ((old self).has_finished(id) or @is_connected(run, id))
+  }
+
+  keys = @drivers.keys_in(:under(run))
+  for at, key in keys {
+    invariant every id: DriverId {
+      @has_finished(id) == ((old self).has_finished(id) or keys[..at].has((run, id)))
+    }
+
+    @finishers.put(key.1, Finisher {})
+  }
 }
 
 pub fn Crew.has_finished(self, id: DriverId) -> Bool { @finishers.has(id) }
@@ -358,9 +392,11 @@ pub fn Crew.assign(
   trace: Name,
   is_repeat: Bool,
 ) {
+  spec can_find = (old @owners).is_valid() and (old @owners).agree_with(run, traces, trace)
+
   // **Sessions.** The request goes to its session's driver, and takes that driver's next turn.
   claim @delivery(run, number) is some(added)
-    and @has_session(run, added.driver, session)
+    and (if can_find { @has_session(run, added.driver, session) })
     and added.is_repeat == is_repeat
     and added.stage is :sent
     and (added.session is none or added.session == session)
@@ -369,7 +405,8 @@ pub fn Crew.assign(
 
   // A connected driver can lose only this session, and only if that's due and has nothing open.
   claim every any_run: Name, id: DriverId, any_session: Name {
-    if (old self).has_session(any_run, id, any_session)
+    if can_find
+        and (old self).has_session(any_run, id, any_session)
         and not @has_session(any_run, id, any_session) {
       any_run == run
         and any_session == session
@@ -385,16 +422,17 @@ pub fn Crew.assign(
   claim @has_no_more_due_than(old self)
 
   // **Moving.** That driver is given a MOVED at the back of its line, and no other is given one.
-  claim if (old self).owners.row((run, session))?.driver is some(id)
-      and (old self).is_connected(run, id)
-      and not @has_session(run, id, session) {
-    turn = @turns(run, id)
-    turn == (old self).turns(run, id) + 1
-      and @moves.row((id, turn)) == session
-      and @moves.differs_only_at(old @moves, (id, turn))
-  } else {
-    identical(@moves, old @moves)
-  }
+  claim not can_find
+    or if (old self).owners.row((run, session))?.driver is some(id)
+        and (old self).is_connected(run, id)
+        and not @has_session(run, id, session) {
+          turn = @turns(run, id)
+          turn == (old self).turns(run, id) + 1
+            and @moves.row((id, turn)) == session
+            and @moves.differs_only_at(old @moves, (id, turn))
+        } else {
+          identical(@moves, old @moves)
+        }
 
   // Every other request stays where it was.
   claim @deliveries.differs_only_at(old @deliveries, (run, number))
@@ -405,6 +443,11 @@ pub fn Crew.assign(
 
   claim if (old self).is_valid() { @is_valid() }
   claim if (old self).is_indexed() { @is_indexed() }
+  claim if can_find { @owners.is_valid() }
+  claim every key: (Name, Name) {
+    @owners.row(key) == (old self).owners.row(key)
+      or (key == (run, session) and @owners.row(key)?.request == number)
+  }
 
   id = @driver_for(run, number, session, traces, trace)
   turn = @take_turn(run, id)
@@ -444,6 +487,22 @@ pub fn Crew.delivery_after(self, run: Name, id: DriverId, turn: Int) -> (Number,
 
 // Removes some of what a run's dismissed drivers left, and returns whether there may be more.
 pub fn Crew.sweep(edit self, run: Name, limit: Int) -> Bool {
+  claim identical(self, Crew { ..old self, owners: @owners, deliveries: @deliveries })
+  claim if (old @owners).is_valid() { @owners.is_valid() }
+  claim every any_run: Name, session: Name {
+    @owners.row((any_run, session))
+      == if any_run == run { none } else { (old @owners).row((any_run, session)) }
+  }
+
+  claim every any_run: Name, number: Number {
+    @deliveries.row((any_run, number)) == (old @deliveries).row((any_run, number))
+      or (any_run == run and @deliveries.row((any_run, number)) is none)
+  }
+
+  claim result
+    or (@owners.has_forgotten(run)
+      and every number: Number { @deliveries.row((run, number)) is none })
+
   @owners.sweep(run, limit) or @deliveries.remove_range(:under(run), limit).size >= limit
 }
 

@@ -5,6 +5,7 @@ import tasks
 import server/listener
 import ./causes { Cause }
 import ./crew { DriverId }
+import ./holding
 import ./inbox { Inbox, Observed, Step }
 import ./outbox { Backlog, Outbox }
 import ./replay
@@ -259,6 +260,7 @@ pub fn take_steps(
   }
 
   replies = take_each(edit state, run, id, steps, last_finish)
+  spec taken = state
 
   // The run may have been dropped since the driver was last looked for.
   if state.crew.driver(run, id) is not none {
@@ -269,7 +271,46 @@ pub fn take_steps(
     }
   }
 
+  prove if (old state).is_valid() {
+    causes.justifies(:steps(run, id, steps, last_finish), old state, state)
+  } by {
+    freeing_needs_no_cause(old state, taken, state, run, id, steps, last_finish)
+  }
+
   replies.join("\n")
+}
+
+proof fn freeing_needs_no_cause(
+  before: State,
+  taken: State,
+  after: State,
+  run: Name,
+  id: DriverId,
+  steps: List<Step>,
+  last_finish: Int,
+) {
+  require before.is_valid(), only_follows(before, taken, run, id, steps)
+  require after.goes_on_from(taken),
+    after.only_released_since(taken),
+    holding.only_frees(taken, after)
+  require after.crew.keeps_drivers_together(taken.crew)
+  claim causes.justifies(:steps(run, id, steps, last_finish), before, after)
+
+  prove after.goes_on_from(before)
+  prove after.keeps_progress(before)
+  prove holding.frees_none_early(before, after)
+  prove every name: Name, number: Number {
+    if after.crew.is_running(name, number) {
+      taken.crew.delivery(name, number) is some(was) and after.crew.is_connected(name, was.driver)
+    }
+  }
+
+  prove every name: Name, number: Number {
+    if after.crew.is_running(name, number) {
+      taken.crew.delivery(name, number) is some(was)
+        and after.crew.delivery(name, number)?.driver == was.driver
+    }
+  }
 }
 
 fn take_each(
@@ -282,17 +323,46 @@ fn take_each(
   claim if (old state).is_valid() { only_follows(old state, state, run, id, steps) }
 
   var replies = List<Text>()
-  for step in steps {
+  for at, step in steps {
     invariant if (old state).is_valid() { only_follows(old state, state, run, id, steps) }
 
-    replies.push(match step {
-      :begin(named) => begin(edit state, run, id, named)
-      :acknowledge(observed) => acknowledge(edit state, run, id, observed, last_finish)
-      :reply(text) => text
-    })
+    spec earlier = state
+    replies.push(take_step(edit state, run, id, step, last_finish))
+    prove if (old state).is_valid() { only_follows(old state, state, run, id, steps) } by {
+      steps_add_up(old state, earlier, state, run, id, steps, at)
+    }
   }
 
   replies
+}
+
+fn take_step(edit state: State, run: Name, id: DriverId, step: Step, last_finish: Int) -> Text {
+  claim if (old state).is_valid() { only_follows(old state, state, run, id, [step]) }
+
+  match step {
+    :begin(named) => begin(edit state, run, id, named)
+    :acknowledge(observed) => acknowledge(edit state, run, id, observed, last_finish)
+    :reply(text) => text
+  }
+}
+
+proof fn steps_add_up(
+  before: State,
+  earlier: State,
+  after: State,
+  run: Name,
+  id: DriverId,
+  steps: [Step],
+  at: Int,
+) {
+  require before.is_valid(), only_follows(before, earlier, run, id, steps)
+  require 0 <= at < steps.size, only_follows(earlier, after, run, id, [steps[at]])
+  claim only_follows(before, after, run, id, steps)
+
+  prove causes.observations([steps[at]]) == [causes.observations(steps)[at]]
+  prove after.goes_on_from(before)
+  prove only_begun(before, after, run, id, steps)
+  prove after.runs.reports_nothing_but(before.runs, run, causes.observations(steps))
 }
 
 spec fn only_follows(before: State, after: State, run: Name, id: DriverId, steps: [Step]) -> Bool {

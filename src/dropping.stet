@@ -39,8 +39,11 @@ fn sweep(edit state: State, target: Target, limit: Int) -> Bool {
   match target {
     :trace(name) => state.traces.sweep(name, limit)
     :run(name) => {
-      has_more = state.runs.is_dropping(name)
-        and (state.crew.sweep(name, limit) or state.runs.sweep(name, limit))
+      if not state.runs.is_dropping(name) { return false }
+      if replay.sweep(edit state, name, limit) { return true }
+
+      prove causes.justifies(none, old state, state)
+      has_more = state.runs.sweep(name, limit)
       prove if (old state).is_valid() { state.is_valid() }
       has_more
     }

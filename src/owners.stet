@@ -137,6 +137,11 @@ fn Owners.start(edit self, run: Name, trace: Trace) -> Directory {
 // Removes up to about that many of a run's sessions, and returns whether there may be more.
 pub fn Owners.sweep(edit self, run: Name, limit: Int) -> Bool {
   claim if (old self).is_valid() { @is_valid() }
+  claim every key: (Name, Name) {
+    @row(key) == if key.0 == run { none } else { (old self).row(key) }
+  }
+
+  claim result or @has_forgotten(run)
 
   @directories.remove(run)
   _ = @buckets.remove_range(:under(run), limit.ceil_div(requests_per_bucket))

@@ -108,6 +108,8 @@ pub fn free_held(edit state: State, name: Name, now: MonotonicTime) {
 
   claim if succeeds and (old state).is_valid() { holding.is_freed(state, name, now) }
 
+  claim state.crew.has_same_drivers_as(old state.crew)
+
   // It changes no clock, and can only bring the alarm forward.
   claim identical(state.traces, old state.traces) and identical(state.runs, old state.runs)
   claim state.playbacks.row(name)?.clock == (old state).playbacks.row(name)?.clock
@@ -128,6 +130,8 @@ pub fn free_held(edit state: State, name: Name, now: MonotonicTime) {
     invariant if sessions.all_have_drivers(old state, name) {
       sessions.all_have_drivers(state, name)
     }
+
+    invariant state.crew.has_same_drivers_as(old state.crew)
 
     number = state.crew.first_held(name, start) else return
     state.crew.tell_to_finish(name, number)
@@ -237,6 +241,7 @@ pub fn advance(edit state: State, name: Name, now: MonotonicTime) {
   claim if succeeds and (old state).is_valid() { state.goes_on_from(old state) }
   claim if succeeds and (old state).is_valid() { holding.only_frees(old state, state) }
   claim state.only_released_since(old state)
+  claim state.crew.keeps_drivers_together(old state.crew)
 
   // With its drivers or without, it tells all that it can to finish, or goes on with that at once.
   claim if succeeds and (old state).is_valid() { holding.is_freed(state, name, now) }
@@ -321,6 +326,13 @@ spec fn is_tidied(state: State, name: Name, now: MonotonicTime) -> Bool {
 }
 
 pub fn stop(edit state: State, name: Name) {
+  claim if (old state).is_valid() { state.goes_on_from(old state) }
+  claim state.crew.has_no_drivers(name)
+  claim every run: Name, number: Number {
+    state.crew.delivery(run, number)
+      == if run == name { none } else { (old state).crew.delivery(run, number) }
+  }
+
   state.crew.dismiss_all(name)
   state.playbacks.remove(name)
   state.alarms.remove(name)
@@ -336,8 +348,29 @@ fn tidy_up(edit state: State, name: Name, now: MonotonicTime) {
   }
 
   state.crew.note_finished(name)
+  prove if (old state).is_valid() { state.goes_on_from(old state) }
   stop(edit state, name)
-  if state.crew.sweep(name, max_steps_per_change) { state.alarms.put(name, now) }
+  prove if (old state).is_valid() { state.goes_on_from(old state) }
+  if sweep(edit state, name, max_steps_per_change) { state.alarms.put(name, now) }
+}
+
+// Removes some of what a stopped run's drivers left, and returns whether there may be more.
+pub fn sweep(edit state: State, name: Name, limit: Int) -> Bool {
+  claim if (old state).is_valid() and (old state).crew.has_no_drivers(name) {
+    state.goes_on_from(old state) and state.crew.has_same_stages_as(old state.crew)
+  }
+
+  claim identical(state, State { ..old state, crew: state.crew })
+  claim every session: Name { state.crew.owners.row((name, session)) is none }
+
+  has_more = state.crew.sweep(name, limit)
+  prove if (old state).crew.has_no_drivers(name) {
+    every run: Name, number: Number {
+      state.crew.delivery(run, number) == (old state).crew.delivery(run, number)
+    }
+  }
+
+  has_more
 }
 
 // Returns when to go on, or none if that's up to a driver or the engineer.
@@ -357,6 +390,7 @@ fn hand_out(
   }
 
   claim state.only_released_since(old state)
+  claim state.crew.has_same_drivers_as(old state.crew)
   claim identical(state.playbacks, old state.playbacks) and playback.begun == old playback.begun
 
   claim if succeeds and (old playback).clock is some(was) {
@@ -377,6 +411,7 @@ fn hand_out(
     }
 
     invariant state.only_released_since(old state)
+    invariant state.crew.has_same_drivers_as(old state.crew)
     invariant if (old state).is_valid()
         and sessions.has_resent(old state, name, old playback.resending_after) {
       state.crew.has_same_stages_as(old state.crew)

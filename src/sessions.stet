@@ -7,6 +7,8 @@ import ./terms { Count, Name, Number }
 pub spec fn are_valid(state: State) -> Bool {
   state.crew.is_valid()
     and state.crew.is_indexed()
+    and state.crew.owners.is_valid()
+    and owners_have_their_sessions(state)
     and drivers_have_live_runs(state)
     and requests_are_with_their_sessions(state)
     and requests_are_in_order(state)
@@ -15,6 +17,15 @@ pub spec fn are_valid(state: State) -> Bool {
         has_resent(state, name, playback.resending_after)
       }
     }
+}
+
+// A session is found by the request that its owner gives for it.
+spec fn owners_have_their_sessions(state: State) -> Bool {
+  every name: Name, session: Name {
+    if state.crew.owners.row((name, session)) is some(owner) {
+      session_of(state, name, owner.request) == session
+    }
+  }
 }
 
 // **One driver.** A request that a driver has is open, and that driver has its session.

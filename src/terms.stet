@@ -1,7 +1,7 @@
 // The plain values that every module shares.
 
 // The name of a trace, a run, a session or an outcome.
-pub type Name = Text where 1 <= it.size <= max_name_size
+pub type Name = Text where 1 <= it.size <= 255
 pub const max_name_size = 255
 
 // A request's place in its trace, counting from 1.
