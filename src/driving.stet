@@ -15,7 +15,6 @@ import ./terms { Name, Number }
 import ./wire
 
 const max_write_size = 64 << 10  // A write ends with the line that takes it past this.
-
 const max_write_lines = 1_000
 
 // The server takes up to this many of a driver's lines for each that it has just written, before it
@@ -137,6 +136,7 @@ fn send_ending(socket: net.ConnId, seat: Seat, edit sent: Sent, edit inbox: Inbo
 
   // The other drivers can finish the run while this one is still owed MOVED lines.
   while sent.next_move(database.state(), seat) is not none {
+    _ = tasks.yield_now()
     outbox.flush()
     _ = sent.send_new_lines(socket, seat, edit inbox)
   }
