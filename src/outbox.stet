@@ -1,6 +1,7 @@
 // What has been sent to a driver, but doesn't fit in its connection yet. A task of its own writes
 // that, so the server goes on reading and answering a driver that's behind.
 import net
+import serving
 import tasks
 import server/listener
 import ./terms { Rejection }
@@ -86,7 +87,7 @@ pub fn close_after(socket: net.ConnId, send_last: fn() fails Rejection | listene
       flush()
       Net.shutdown(socket)
     },
-    () => discard_input(socket),
+    () => serving.limit_idle_waits(forever, () => discard_input(socket)),  // A shutdown ends it.
   )
 }
 

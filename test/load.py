@@ -640,5 +640,12 @@ try:
         print(f"{check.__name__}: {time.monotonic() - began:.1f} s", flush=True)
     server.process.terminate()
     assert server.process.wait(20) == 0
+
+    # A driver that has been sent all its lines doesn't hold up a shutdown.
+    server.start_afresh()
+    lingering = left_behind("last", 500)
+    time.sleep(0.5)
+    server.process.terminate()
+    assert server.process.wait(3) == 0 and len(follow(lingering)) == 500
 finally:
     server.kill()
