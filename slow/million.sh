@@ -1,9 +1,11 @@
 #!/bin/sh
-# Runs test/load.py with a million requests, which takes a few minutes. Only at that size does a
-# burst of lines fill a connection's buffers. Run `stet build` first.
+# Runs the scripts in test/ with a million requests and their longest waits, which takes about ten
+# minutes. Only at that size does a burst of lines fill a connection's buffers. Run `stet build` first.
 set -e
 project=$(cd "$(dirname "$0")/.." && pwd)
 folder=$(mktemp -d)
 trap 'rm -rf "$folder"' EXIT
 cd "$folder"
-REQUESTS=1000000 PORT=${PORT:-7099} PROGRAM=$project/tmp/main python3 "$project/test/load.py"
+export REQUESTS=1000000 PORT=${PORT:-7099} PROGRAM="$project/tmp/main"
+python3 "$project/test/load.py"
+python3 "$project/test/memory.py"

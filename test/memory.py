@@ -1,0 +1,82 @@
+#!/usr/bin/env python3
+"""Checks that the built server can replay whatever it accepts, with little memory."""
+import base64
+import hashlib
+import itertools
+import random
+import sys
+
+sys.dont_write_bytecode = True
+from load import IS_SLOW, Client, check_shares, create_run, drive, run_checks, spread_after
+
+
+def unique_name(index, width):
+    return base64.b85encode(hashlib.shake_128(b"%d" % index).digest(width)).decode()[:width]
+
+
+def a_session_for_each_request(server):
+    for size, sessions in [(200_000, 200_000), (150_000, 150_000), (200_000, 1_000)]:
+        server.start_afresh(STET_MEMORY="64M")
+        names = [unique_name(i, 36) for i in range(sessions)]
+        trace = [(names[i % sessions], 10 * i + 10, 10 * i + 1_010, b"x" * 100) for i in range(size)]
+        create_run("t", trace, "speed=max")
+        assert drive("t", lambda *_: None), (size, sessions)
+
+
+def upload_what_fits(trace, sessions, payload):
+    """Adds a request for each of those sessions until one is refused, and returns how many fit."""
+    engineer, size = Client(), 0
+    assert engineer.ask(f"TRACE {trace}") == "OK"
+    lines = (
+        f"ADD {trace} {n} {session} {10 * n} {10 * n + 1_000} ok {payload}\n".encode()
+        for n, session in enumerate(sessions, 1)
+    )
+    while batch := list(itertools.islice(lines, 500)):
+        engineer.socket.sendall(b"".join(batch))
+        for _ in batch:
+            if (reply := engineer.lines.readline()) != b"OK\n":
+                assert reply == b"ERR no_room\n", reply
+                return size
+            size += 1
+    return size
+
+
+def whatever_is_accepted_can_be_replayed(server):
+    """Each trace has 100 requests open. It fills the memory, or another then takes the rest."""
+    for memory, size, sessions, width, run in [
+        ("32M", 10**9, 10**9, 8, "r"),
+        ("32M", 10**9, 10**9, 36, "r" * 255),
+        ("64M", 10**9, 10**9, 255, "r" * 100),
+        ("48M", 60_000, 10**9, 36, "r" * 255),
+        ("64M", 80_000, 40_000, 255, "r" * 255),  # Every session comes back.
+        *([("64M", 10**9, 10**9, 8, "r" * 255), ("256M", 10**9, 10**9, 36, "r")] if IS_SLOW else []),
+    ]:
+        server.start_afresh(STET_MEMORY=memory)
+        fills_memory = size == 10**9
+        size = upload_what_fits("t", (unique_name(i % sessions, width) for i in range(size)), "")
+        assert size > 50_000 and Client().ask(f"SEAL t {size}") == "OK"
+        if fills_memory and len(run) > 64:
+            assert Client().ask(f"REPLAY {run} t") == "ERR no_room"
+            run = run[:64]
+        assert Client().ask(f"REPLAY {run} t speed=max") == "OK"
+        upload_what_fits("hog", itertools.repeat("s"), "x" * 500)
+        assert Client().ask(f"CONTINUE {run} 1") == "OK"
+        assert drive(run, lambda *_: None), (memory, size, width, len(run))
+
+
+def spreading_with_memory_full(server):
+    server.start_afresh(STET_MEMORY="64M")
+    size, rng = 40_000, random.Random(3)
+    sessions = [rng.randrange(10**254, 10**255) for _ in range(size)]
+    assert upload_what_fits("t", sessions * 2, "") == 2 * size
+    for line in [f"SEAL t {2 * size}", "REPLAY r t speed=max", "CONTINUE r 1"]:
+        assert Client().ask(line) == "OK"
+    upload_what_fits("hog", itertools.repeat("s"), "x" * 500)
+    check_shares(spread_after("r", size, 3), size // 4, size // 4)
+
+
+run_checks(
+    a_session_for_each_request,
+    whatever_is_accepted_can_be_replayed,
+    spreading_with_memory_full,
+)
