@@ -8,6 +8,7 @@
 - **Which timings can depart from the trace?** How long each request took. A late start isn't reported, since it follows from the chosen speed, a breakpoint or an earlier request.
 - **May a server that was late catch up?** A little, or every write to the disk would slow the run. So two requests can go out up to a quarter of a second closer together than the speed says, if the first was that late. Neither is ever ahead of its own time.
 - **May a run be limited in how many requests it has out?** Here it isn't, since a limit would make overlapping requests wait for each other. So a trace with a great many overlaps can use up the memory. Other runs then stall too, and drivers are closed with `ERR no_room`, until that run is dropped or its requests are acknowledged.
+- **Do unread `MOVED` lines count as open requests under rule 15?** Here they do, since each takes memory until it's sent. So with memory full, a `SPREAD` of tens of thousands of sessions can stall a run until their old driver reads on or is removed.
 - **Should a driver need a lease?** Here it doesn't. One that hangs for a minute loses its sessions, but when it wakes it still reads the requests that were sent before its connection closed, which another driver has repeated by then. Only the driver can refuse those, and README.md says how. The alternative is to hand nothing over until the engineer says that the old driver is dead.
 - **Does a trace arrive sorted?** Here it has to be uploaded in order of start, and a request that goes back in time is rejected. One number then gives its place in the upload, the replay and the report.
 - **Who may do what?** The spec names no accounts, so anyone who can reach the port may act as an engineer or a driver.
