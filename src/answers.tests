@@ -75,3 +75,28 @@ test "lines that come together are answered in order after a few syncs, whatever
     expect replies_within(3s, lines) == expected + ["DONE"]
   })
 }
+
+test "only the last CR before a driver's LF is part of the line's end" {
+  with_server(() => {
+    create_run(["a 0 9 ok p"], "speed=max")
+    expect send("A", "CONTINUE r 1\nDRIVE r") == "OK\nOK\nREQUEST 1 a p"
+
+    // The first line of a write is read by itself, and the rest together.
+    for (line, reply) in [("PING\r", "PONG"), ("PING\r\r", "ERR unknown")] {
+      expect send("A", line) == reply
+      expect send("A", "PING\n{line}\nPING") == "PONG\n{reply}\nPONG"
+    }
+
+    expect send("A", "ACK 1 ok\r\r") == "ERR bad"
+    expect send("A", "ACK 1 ok 9\r") == "OK 1\nDONE"
+  })
+}
+
+test "a request that ACKs free goes out after their replies, and before those to later lines" {
+  with_server(() => {
+    create_run(["a 0 9 ok p", "b 0 9 ok p", "a 9 10 ok p"], "speed=max")
+    expect send("A", "CONTINUE r 1\nDRIVE r") == "OK\nOK\nREQUEST 1 a p\nREQUEST 2 b p"
+    expect send("A", "PING\nACK 1 ok 9\nPING\nACK 2 ok 9\nACK 2 ok 9\nPING\nACK 9 ok").lines()
+      == ["PONG", "OK 1", "PONG", "OK 2", "ERR unsent", "REQUEST 3 a p", "PONG", "ERR unsent"]
+  })
+}

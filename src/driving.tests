@@ -1,4 +1,5 @@
 // Drivers that talk to the real server.
+import crc
 import server/scenarios { checkpoint, close, power_loss, send_sigterm, start, wait, write_bytes }
 import ./scenes { create_run, receive, send, with_server }
 
@@ -214,5 +215,29 @@ test "a driver's line that's too long ends its connection, once those before it 
     line = "x".repeat(wire.max_line_size + each(1, 500_000))
     reply = write_bytes("driver", "ACK 2 ok\n{line}\nPING\n", 5s)
     expect reply.bytes() == "OK 2\nERR long\n" and reply.is_closed()
+  })
+}
+
+test "two sessions with the same CRC-32 are told apart" {
+  expect crc.crc32(0, "plumless") == crc.crc32(0, "buckeroo")
+  with_server(() => {
+    trace = ["plumless", "buckeroo", "buckeroo", "plumless"].map(session => "{session} 0 9 ok p")
+    create_run(trace, "speed=max drivers=2")
+    expect send("one", "CONTINUE r 1\nDRIVE r") == "OK\nOK"
+    expect send("two", "DRIVE r") == "OK\nREQUEST 2 buckeroo p\nREQUEST 3 buckeroo p"
+    expect receive("one") == "REQUEST 1 plumless p\nREQUEST 4 plumless p"
+  })
+}
+
+test "a run can have the largest times" {
+  largest = 9_007_199_254_740_992
+  with_server(() => {
+    create_run(["a 0 {largest} ok p", "b {largest} {largest} ok p"], "speed=max tolerance=0")
+    expect send("driver", "CONTINUE r 1\nDRIVE r") == "OK\nOK\nREQUEST 1 a p"
+    expect send("driver", "ACK 1 ok {largest + 1}") == "ERR bad"
+    expect send("driver", "ACK 1 ok {largest}") == "OK 1\nREQUEST 2 b p"
+    expect send("driver", "ACK 2 ok 1") == "OK 2\nDONE"
+    expect send("engineer", "REPORT r").lines()[3]
+      == "timings departed=1 first=2 session=b start={largest} traced=0 replayed=1"
   })
 }

@@ -1,5 +1,5 @@
 // An engineer's commands, sent to the real server.
-import server/scenarios { power_loss, start, write_bytes }
+import server/scenarios { power_loss, start, write_bytes, write_bytes_until }
 import ./scenes { send, with_server }
 
 with scenarios
@@ -78,5 +78,49 @@ test "a payload reaches its driver byte for byte, if its line ended in CR LF" (
     expect send("engineer", "SEAL t 2\nREPLAY r t\nCONTINUE r 1") == "OK\nOK\nOK"
     expect write_bytes("driver", "DRIVE r\n", 5s).bytes()
       == concat(["OK\nREQUEST 1 a ", payload, "\nREQUEST 2 a ", payload, "\n"])
+  })
+}
+
+test "a run of an empty trace is done from the start" {
+  with_server(() => {
+    expect send("engineer", "TRACE t\nSEAL t 0\nREPLAY r t") == "OK\nOK\nOK"
+    expect send("engineer", "STATUS r")
+      == "OK done size=0 released=0 acknowledged=0 oldest=- break=- drivers=0"
+    expect send("engineer", "PAUSE r\nBREAK r 1\nCONTINUE r 1").lines()
+      == ["ERR passed", "ERR missing", "ERR running"]
+    expect send("driver", "DRIVE r") == "OK\nDONE"
+  })
+}
+
+// Sends the lines all at once, and expects an OK for each.
+fn command_all(lines: [Text]) {
+  oks = "OK\n".repeat(lines.size)
+  reply =
+    write_bytes_until("engineer", "{lines.join("\n")}\n", 10m, it => it.bytes().size >= oks.size)
+  expect reply.bytes() == oks
+}
+
+test "there can be 10,000 traces and 10,000 runs, and a drop makes room for another" {
+  set_time_limit(120s)
+  with_server(() => {
+    command_all(["TRACE t", "SEAL t 0"])
+    command_all(List.filled_by(9_999, i => "TRACE t{i}"))
+    expect send("engineer", "TRACE x\nTRACE t") == "ERR full\nERR exists"
+    command_all(["DROP TRACE t0", "TRACE x"])
+
+    command_all(List.filled_by(10_000, i => "REPLAY r{i} t"))
+    expect send("engineer", "REPLAY x t\nREPLAY r0 t") == "ERR full\nERR exists"
+    command_all(["DROP RUN r0", "REPLAY x t"])
+  })
+}
+
+test "a payload that's too large is rejected, and a line that's too long ends the connection" {
+  with_server(() => {
+    expect send("first", "TRACE t") == "OK"
+    expect send("first", "ADD t 1 a 0 9 ok {"p".repeat(1_048_577)}") == "ERR bad"
+
+    reply = write_bytes("first", "ADD t 1 a 0 9 ok {"p".repeat(1_050_000)}\n", 5s)
+    expect reply.bytes() == "ERR long\n" and reply.is_closed()
+    expect send("second", "TRACES") == "OK 1\nt uploading 0"
   })
 }
