@@ -1,18 +1,18 @@
 // Drivers that talk to the real server.
 import crc
 import server/scenarios { checkpoint, close, power_loss, send_sigterm, start, wait, write_bytes }
-import ./scenes { create_run, receive, send, with_server }
+import ./scenes { create_run, receive, replied_at, send, with_server }
 
 with scenarios
 
 // Ann's two requests come one after the other, and Bo's overlaps both.
-fn create_small_run() {
+fn create_two_session_run() {
   create_run(["ann 0 10 ok A", "bo 1 50 ok B", "ann 20 30 ok C"], "speed=max")
 }
 
 test "two drivers replay a trace to its end" {
   with_server(() => {
-    create_small_run()
+    create_two_session_run()
     for driver in ["one", "two"] { expect send(driver, "DRIVE r") == "OK" }
 
     expect send("engineer", "CONTINUE r 1") == "OK"
@@ -33,7 +33,7 @@ test "two drivers replay a trace to its end" {
 
 test "a driver's mistakes are rejected one by one" {
   with_server(() => {
-    create_small_run()
+    create_two_session_run()
     expect send("one", "DRIVE other") == "ERR missing"
     expect send("one", "CONTINUE r 1\nDRIVE r") == "OK\nOK\nREQUEST 1 ann A\nREQUEST 2 bo B"
     expect send("one", "ACK 3 ok\nACK 2 ok\nACK 2 ok\nACK 1\nPAUSE r\nPING").lines()
@@ -43,7 +43,7 @@ test "a driver's mistakes are rejected one by one" {
 
 test "a silent driver loses its sessions, and one that pings keeps them" {
   with_server(() => {
-    create_small_run()
+    create_two_session_run()
     for driver in ["silent", "alive"] { expect send(driver, "DRIVE r") == "OK" }
 
     expect send("engineer", "CONTINUE r 1") == "OK"
@@ -58,7 +58,7 @@ test "a silent driver loses its sessions, and one that pings keeps them" {
 
 test "a run goes on where it was after a driver or the server dies" {
   with_server(() => {
-    create_small_run()
+    create_two_session_run()
     expect send("first", "CONTINUE r 1\nDRIVE r") == "OK\nOK\nREQUEST 1 ann A\nREQUEST 2 bo B"
     close("first")
     wait(1s)
@@ -150,7 +150,7 @@ test "the server times a request by when its ACK arrived, whatever else it's sav
     requests: List<Text> = List.filled(last, "ann 0 1 ok A")
     create_run(requests)
     _ = send("driver", "CONTINUE r 1\nDRIVE r")
-    sent_at = checkpoint().at - 150  // A scene takes that long over any reply.
+    sent_at = replied_at()
     _ = write_bytes("driver", lines, 0s)
     wait(pause * 1ms)
     took = (checkpoint().at - sent_at) * 1_000
@@ -165,7 +165,7 @@ test "the server times a request by when its ACK arrived, whatever else it's sav
 
 test "an ACK that came before its request was sent doesn't count" {
   with_server(() => {
-    create_small_run()
+    create_two_session_run()
     _ = send("driver", "CONTINUE r 1\nDRIVE r")
     expect send("driver", "ACK 1 ok\nPING\nACK 3 ok") == "OK 1\nREQUEST 3 ann C\nPONG\nERR unsent"
     expect send("driver", "ACK 3 ok") == "OK 3"
@@ -174,7 +174,7 @@ test "an ACK that came before its request was sent doesn't count" {
 
 test "the ACKs that a driver sent just before it closed still count" {
   with_server(() => {
-    create_small_run()
+    create_two_session_run()
     _ = send("driver", "CONTINUE r 1\nDRIVE r")
     _ = write_bytes("driver", "ACK 1 ok\nACK 2 ok\n", 0s)
     close("driver")
@@ -185,7 +185,7 @@ test "the ACKs that a driver sent just before it closed still count" {
 
 test "the engineer can list what's out, and see what has no driver" {
   with_server(() => {
-    create_small_run()
+    create_two_session_run()
     expect send("engineer", "PENDING r\nPENDING other\nPENDING") == "OK 0\nERR missing\nERR bad"
     _ = send("driver", "CONTINUE r 1\nDRIVE r")
     expect send("driver", "ACK 1 ok") == "OK 1\nREQUEST 3 ann C"
@@ -199,7 +199,7 @@ test "the engineer can list what's out, and see what has no driver" {
 
 test "a driver whose lines come in pieces stays for as long as it goes on" {
   with_server(() => {
-    create_small_run()
+    create_two_session_run()
     expect write_bytes("driver", "DRIVE r\nPI", 1s).bytes() == "OK\n"
     for _ in 0..10 {
       wait(20s)
@@ -210,7 +210,7 @@ test "a driver whose lines come in pieces stays for as long as it goes on" {
 
 test "a driver's line that's too long ends its connection, once those before it are answered" {
   with_server(() => {
-    create_small_run()
+    create_two_session_run()
     _ = send("driver", "CONTINUE r 1\nDRIVE r")
     line = "x".repeat(wire.max_line_size + each(1, 500_000))
     reply = write_bytes("driver", "ACK 2 ok\n{line}\nPING\n", 5s)

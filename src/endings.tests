@@ -1,10 +1,8 @@
 // How a run's end reaches a driver that's behind.
 import server/scenarios { wait, write_bytes }
-import ./scenes { create_run, receive, send, with_server }
+import ./scenes { command, create_run, receive, send, with_server }
 
 with scenarios
-
-fn command(line: Str) { expect send("engineer", line) == "OK" }
 
 fn upload_short_trace() {
   for line in ["TRACE short", "ADD short 1 b 0 1 ok new", "SEAL short 1"] { command(line) }

@@ -6,13 +6,13 @@ import ./scenes { create_run, receive, send, with_server }
 with scenarios
 
 // Two requests that overlap, and one that has to wait for both.
-fn create_small_run() {
+fn create_three_session_run() {
   create_run(["ann 0 10 ok A", "bo 1 11 ok B", "cy 20 30 ok C"], "speed=max")
 }
 
 test "whatever fails, a confirmed acknowledgment is kept, and no request is skipped" {
   with_server(() => {
-    create_small_run()
+    create_three_session_run()
     _ = send("first", "CONTINUE r 1\nDRIVE r")
     expect send("first", "ACK 2 ok 10") == "OK 2"
     reply = simulate(() => send("first", "ACK 1 broken 10"))
@@ -36,7 +36,7 @@ test "whatever fails, a confirmed acknowledgment is kept, and no request is skip
 
 test "whatever fails, a confirmed breakpoint holds" {
   with_server(() => {
-    create_small_run()
+    create_three_session_run()
     expect send("engineer", "CONTINUE r 1") == "OK"
     reply = simulate(() => send("engineer", "BREAK r 2"))
 
@@ -50,7 +50,7 @@ test "whatever fails, a confirmed breakpoint holds" {
 
 test "whatever fails, a drop can be finished" {
   with_server(() => {
-    create_small_run()
+    create_three_session_run()
     _ = send("driver", "CONTINUE r 1\nDRIVE r")
     _ = simulate(() => send("engineer", "DROP RUN r"))
 
@@ -78,7 +78,7 @@ test "an acknowledgment that can't be saved releases nothing, and its request is
 
 test "when two drivers acknowledge at once, the next request goes out just once" {
   with_server(() => {
-    create_small_run()
+    create_three_session_run()
     for driver in ["1", "2"] { expect send(driver, "DRIVE r") == "OK" }
 
     expect send("engineer", "CONTINUE r 1") == "OK"
@@ -102,7 +102,7 @@ test "a breakpoint that races a release either holds or is rejected" {
 
 test "drivers that join at once don't share a request" {
   with_server(() => {
-    create_small_run()
+    create_three_session_run()
     expect send("engineer", "CONTINUE r 1") == "OK"
     replies = simulate(only: [], () => tasks.map_index(3, i => send("driver {i}", "DRIVE r")))
     expect replies.sorted() == ["OK", "OK", "OK\nREQUEST 1 ann A\nREQUEST 2 bo B"]
@@ -111,7 +111,7 @@ test "drivers that join at once don't share a request" {
 
 test "a drop that races an acknowledgment still dismisses the driver" {
   with_server(() => {
-    create_small_run()
+    create_three_session_run()
     _ = send("driver", "CONTINUE r 1\nDRIVE r")
     (dropped, acknowledged) = simulate(only: [], () => {
       tasks.all(() => send("engineer", "DROP RUN r"), () => send("driver", "ACK 1 ok"))

@@ -360,7 +360,7 @@ fn Model.wait(edit self, ms: Int) {
 }
 
 // Sends an engineer's line, which is either carried out or refused for that reason.
-fn command(line: Str, is_allowed: Bool, refusal: Str) {
+fn try_command(line: Str, is_allowed: Bool, refusal: Str) {
   expect send("engineer", line) == if is_allowed { "OK" } else { "ERR {refusal}" }
 }
 
@@ -429,7 +429,7 @@ fn Model.play(edit self, event: Event) {
     }
     :set_breakpoint(pick) => {
       index = pick % @entries.size
-      command("BREAK r {index + 1}", index >= @released, "passed")
+      try_command("BREAK r {index + 1}", index >= @released, "passed")
       if index >= @released { @entries[index].has_breakpoint = true }
     }
     :clear_breakpoint(pick) => {
@@ -438,17 +438,17 @@ fn Model.play(edit self, event: Event) {
           .first_where(it => it.has_breakpoint)
           .map(it => it.number - 1)
         else pick % @entries.size
-      command("CLEAR r {index + 1}", @entries[index].has_breakpoint, "missing")
+      try_command("CLEAR r {index + 1}", @entries[index].has_breakpoint, "missing")
       @entries[index].has_breakpoint = false
     }
-    :pause if @released == @entries.size => command("PAUSE r", false, "passed")
+    :pause if @released == @entries.size => try_command("PAUSE r", false, "passed")
     :pause => {
       expect send("engineer", "PAUSE r") == "OK {@released + 1}"
       @entries[@released].has_breakpoint = true
     }
     :resume => {
       index = @entries.find_where(entry => entry.has_breakpoint) else return
-      command("CONTINUE r {index + 1}", index == @released, "running")
+      try_command("CONTINUE r {index + 1}", index == @released, "running")
       if index == @released { @entries[index].has_breakpoint = false }
     }
     :set_speed(speed) => {

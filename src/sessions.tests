@@ -1,7 +1,7 @@
 // Spreading sessions, as the real server's drivers and engineer see it.
 import tasks
 import server/scenarios { close, kill, set_disk_fault, start, wait }
-import ./scenes { create_run, receive, send, with_server }
+import ./scenes { command, create_run, receive, send, with_server }
 
 with scenarios
 
@@ -13,7 +13,6 @@ fn finish_of(number: Int) -> Int { (number - 1) / 4 * 200 + 100 }
 fn requests(numbers: [Int]) -> Text { numbers.map(n => "REQUEST {n} {session(n)} p").join("\n") }
 fn oks(numbers: [Int]) -> Text { numbers.map(n => "OK {n}").join("\n") }
 
-fn command(line: Str) { expect send("engineer", line) == "OK" }
 fn join(driver: Str) { expect send(driver, "DRIVE r") == "OK" }
 
 fn acknowledge(driver: Str, numbers: [Int], then: Str = "") {

@@ -2,7 +2,7 @@
 import server/scenarios {
   checkpoint, close, power_loss, set_disk_fault, start, wait, write_bytes_until,
 }
-import ./scenes { create_run, receive, send, with_server }
+import ./scenes { create_run, receive, replied_at, reply_ms, send, with_server }
 
 with scenarios
 
@@ -13,12 +13,11 @@ const overlapping: List<Text> = [
   "c 9000000 90000000 ok C",
 ]
 
-// Expects the driver to get just this line, that many milliseconds after `since`. A scene takes 150
-// ms over any reply, even one that's sent at once. The margin is for two writes to its disk, of 3
-// or 4 ms each, and the timer.
+// Expects the driver to get just this line, that many milliseconds after `since`. The margin is for
+// two writes to the scene's disk, of 3 or 4 ms each, and the timer.
 fn expect_at(since: Int, ms: Int, line: Str) {
   expect receive("driver", 30s) == line
-  expect 0 <= checkpoint().at - 150 - since - ms <= 10
+  expect 0 <= replied_at() - since - ms <= 10
 }
 
 // Starts the run, and returns when that was.
@@ -101,7 +100,7 @@ test "time that's lost to a full disk isn't made up for by a burst" {
     expect receive("driver", 2s) == "REQUEST 2 b B"
 
     // The clock is left a quarter of a second ahead, less the few milliseconds that saving took.
-    since = checkpoint().at - 150
+    since = replied_at()
     expect_at(since - 5, 3_750, "REQUEST 3 c C")
   })
 }
@@ -116,7 +115,7 @@ test "a release that's slow to be saved doesn't shorten the gap after it" {
     expect_at(since, 7_000, "REQUEST 2 b B")
 
     // The clock is left a quarter of a second ahead.
-    expect_at(checkpoint().at - 150, 3_750, "REQUEST 3 c C")
+    expect_at(replied_at(), 3_750, "REQUEST 3 c C")
   })
 }
 
@@ -148,8 +147,8 @@ test "however slow the disk is, each gap is kept, and grows only by what held it
       reply = write_bytes_until("driver", line, 30s, it => it.contains(expected))
       expect reply.bytes().ends_with(expected)
 
-      // The scene's own 150 ms over each reply can delay an acknowledgment.
-      longest = (max(1 + gap, (reply_after else 0) + stall) + stall) * 1_000 + 200
+      // The time that the scene takes over each reply can delay an acknowledgment.
+      longest = (max(1 + gap, (reply_after else 0) + stall) + stall) * 1_000 + reply_ms + 50
       expect (1 + gap) * 1_000 - 260 <= checkpoint().at - since <= longest
     }
   })

@@ -1,6 +1,6 @@
 // The server's own timing of a request, when it's slow to get to the ACK.
 import server/scenarios { checkpoint, set_disk_fault, wait, write_bytes, write_bytes_until }
-import ./scenes { create_run, send, with_server }
+import ./scenes { create_run, replied_at, send, with_server }
 
 with scenarios
 
@@ -16,7 +16,7 @@ test "a timing departs just if its ACK was early or late, whatever came before t
   with_server(() => {
     create_run(["a 0 3000000 ok A", "b 0 1 ok B"], "tolerance=1500000")
     _ = send("driver", "CONTINUE r 1\nDRIVE r")
-    sent_at = checkpoint().at - 150  // A scene takes that long over any reply.
+    sent_at = replied_at()
     set_disk_fault(:slow(sync * 2s))
     _ = write_bytes("driver", "ACK 2 ok 1\n{"PING\n".repeat(pings * 1_000)}", 0s)
     wait(Duration.from_ms(sent_at + took * 1_000 - checkpoint().at))
