@@ -1,6 +1,6 @@
 import sim
 import tasks
-import ./traces { Request }
+import ./fixtures { add_trace, request_of }
 
 fn crew_of(size: Int) -> Crew {
   var crew = Crew()
@@ -12,11 +12,7 @@ fn crew_of(size: Int) -> Crew {
 // Returns a trace named "t", whose requests are of these sessions.
 fn trace_of(sessions: [Name]) -> Traces {
   var traces = Traces()
-  traces.create("t")
-  for index, session in sessions {
-    traces.add("t", index + 1, Request { session, start: 0, finish: 9, outcome: "ok" }, [])
-  }
-
+  add_trace(edit traces, sessions.map(session => request_of(session)))
   traces
 }
 

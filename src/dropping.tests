@@ -1,29 +1,17 @@
 import server/scenarios { write_bytes }
+import ./fixtures { add_run, request_of }
 import ./runs { Settings }
 import ./scenes { create_run, send, with_server }
-import ./traces { Request }
 
 // Adds a trace "t" of three requests that overlap, and a run "r" that has handed them all out.
-fn add_run(edit state: State, driver: Int) {
-  state.traces.create("t")
-  for number in 1..=3 {
-    state.traces.add(
-      "t",
-      number,
-      Request { session: "s{number}", start: 0, finish: 9, outcome: "ok" },
-      [],
-    )
-  }
-
-  state.traces.seal("t", 3)
-  state.runs.create(state.traces, "r", "t", Settings {})
-  state.runs.continue_from("r", 1)
+fn add_busy_run(edit state: State, driver: Int) {
+  add_run(edit state, [request_of("s1"), request_of("s2"), request_of("s3")])
   replay.join(edit state, "r", driver, Clock.monotonic())
 }
 
 test "what's half dropped can't be used, and then its name starts afresh" {
   var state = State {}
-  add_run(edit state, driver: 1)
+  add_busy_run(edit state, driver: 1)
 
   mark(edit state, :run("r"))
   while sweep(edit state, :run("r"), 1) {
@@ -39,7 +27,7 @@ test "what's half dropped can't be used, and then its name starts afresh" {
     expect state.runs.create(state.traces, "r", "t", Settings {}) fails :missing
   }
 
-  add_run(edit state, driver: 3)
+  add_busy_run(edit state, driver: 3)
 
   // These are the late sweeps of a second client that was dropping the old ones.
   expect not sweep(edit state, :run("r"), 9) and not sweep(edit state, :trace("t"), 9)

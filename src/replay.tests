@@ -1,5 +1,5 @@
+import ./fixtures { request_of, state_with_run }
 import ./runs { Settings }
-import ./traces { Request }
 
 const as_traced = Observation { outcome: "ok", took: 9 }
 
@@ -7,17 +7,8 @@ fn now() -> MonotonicTime { Clock.monotonic() }
 
 // Starts a run named "r". Its trace has five requests that overlap, and then one that doesn't.
 fn started(settings: Settings) -> State {
-  var state = State {}
-  state.traces.create("t")
-  for index, session in ["ann", "bo", "ann", "bo", "ann"] {
-    state.traces.add("t", index + 1, Request { session, start: 0, finish: 9, outcome: "ok" }, [])
-  }
-
-  state.traces.add("t", 6, Request { session: "ann", start: 10, finish: 11, outcome: "ok" }, [])
-  state.traces.seal("t", 6)
-  state.runs.create(state.traces, "r", "t", settings)
-  state.runs.continue_from("r", 1)
-  state
+  overlapping = ["ann", "bo", "ann", "bo", "ann"].map(session => request_of(session))
+  state_with_run(overlapping + [request_of("ann", 10, 11)], settings)
 }
 
 // Returns a driver's requests in the order that it gets them, with a star after each repeat.
@@ -79,17 +70,9 @@ test "the drivers are dismissed at the last acknowledgment" {
 }
 
 test "a slow save after a change of speed doesn't replay a gap that has already gone by" {
-  var state = State {}
-  state.traces.create("t")
-  for index, start in [0, 3_600_000_000, 3_601_000_000] {
-    request = Request { session: "ann", start, finish: 4_000_000_000, outcome: "ok" }
-    state.traces.add("t", index + 1, request, [])
-  }
-
-  state.traces.seal("t", 3)
-  state.runs.create(state.traces, "r", "t", Settings { speed: :max })
+  requests = [0, 3_600_000_000, 3_601_000_000].map(start => request_of("ann", start, 4_000_000_000))
+  var state = state_with_run(requests, Settings { speed: :max })
   state.runs.set_breakpoint("r", 3)
-  state.runs.continue_from("r", 1)
   began = now()
   join(edit state, "r", 1, began)
   set_speed(edit state, "r", :percent(100), began)
@@ -102,16 +85,8 @@ test "a slow save after a change of speed doesn't replay a gap that has already 
 // Starts a holding run of requests that all overlap, and have these finishes. Drivers 1 and 2 take
 // turns at them, and have begun them all. A third driver is idle.
 fn all_begun(finishes: [Micros]) -> State {
-  var state = State {}
-  state.traces.create("t")
-  for index, finish in finishes {
-    request = Request { session: "s{index % 2}", start: 0, finish, outcome: "ok" }
-    state.traces.add("t", index + 1, request, [])
-  }
-
-  state.traces.seal("t", finishes.size)
-  state.runs.create(state.traces, "r", "t", Settings { speed: :max, drivers: 3, overlaps: :hold })
-  state.runs.continue_from("r", 1)
+  requests = List.filled_by(finishes.size, i => request_of("s{i % 2}", 0, finishes[i]))
+  var state = state_with_run(requests, Settings { speed: :max, drivers: 3, overlaps: :hold })
   for id in 1..=3 { join(edit state, "r", id, now()) }
 
   ring_alarms(edit state)

@@ -1,19 +1,12 @@
+import ./fixtures { request_of, state_with_run }
 import ./terms { max_micros }
 
 // A run named "r", of a trace with these starts and finishes.
 data Fixture { traces: Traces, runs: Runs }
 
 fn fixture(spans: [(Micros, Micros)]) -> Fixture {
-  var traces = Traces(), runs = Runs()
-  traces.create("t")
-  for index, (start, finish) in spans {
-    traces.add("t", index + 1, Request { session: "a", start, finish, outcome: "ok" }, [])
-  }
-
-  traces.seal("t", spans.size)
-  runs.create(traces, "r", "t", Settings {})
-  if not spans.is_empty() { runs.continue_from("r", 1) }
-  Fixture { traces, runs }
+  state = state_with_run(spans.map(((start, finish)) => request_of("a", start, finish)))
+  Fixture { traces: state.traces, runs: state.runs }
 }
 
 // Releases all that may go out, and returns their numbers.

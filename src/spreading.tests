@@ -1,19 +1,11 @@
+import ./fixtures { request_of, state_with_run }
 import ./replay
 import ./runs { Settings }
-import ./traces { Request }
 
 test "a session that's open in a run too wide for one batch stays with its driver" {
   size = 2 * requests_per_batch + 1
-  var state = State {}
-  state.traces.create("t")
-  for index in 0..2 * size {
-    request = Request { session: "s{index % size}", start: 0, finish: 9, outcome: "ok" }
-    state.traces.add("t", index + 1, request, [])
-  }
-
-  state.traces.seal("t", 2 * size)
-  state.runs.create(state.traces, "r", "t", Settings { speed: :max })
-  state.runs.continue_from("r", 1)
+  trace = List.filled_by(2 * size, i => request_of("s{i % size}"))
+  var state = state_with_run(trace, Settings { speed: :max })
   state.runs.set_breakpoint("r", size + 1)
   replay.join(edit state, "r", 1, Clock.monotonic())
   release_all(edit state)
