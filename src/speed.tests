@@ -1,4 +1,4 @@
-// When requests reach a driver of the real server.
+// Whether requests reach a driver of the real server at the chosen speed.
 import server/scenarios {
   checkpoint, close, power_loss, set_disk_fault, start, wait, write_bytes_until,
 }
