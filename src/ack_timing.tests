@@ -18,30 +18,45 @@ test "the server times a request if its driver doesn't" {
   })
 }
 
+// Starts a run of a short request and then these. The short one's ACK keeps the server saving for
+// seconds. Returns when the requests were sent.
+fn start_with_a_slow_save(requests: List<Text>) -> Int {
+  create_run(["bo 0 1 ok B"] + requests)
+  _ = send("driver", "CONTINUE r 1\nDRIVE r")
+  sent_at = replied_at()
+  set_disk_fault(:slow(2s))
+  write_while_saving("ACK 1 ok 1\n")
+  sent_at
+}
+
+// The server is still saving the first ACK if that has had no reply.
+fn write_while_saving(lines: Str) { expect write_bytes("driver", lines, 0s).bytes() == "" }
+
+fn read_to_the_end() -> Text {
+  write_bytes_until("driver", "", 30s, it => it.bytes().ends_with("DONE\n")).bytes().utf8_lossy()
+}
+
 test "the time that the server spends saving isn't counted against a request" {
   with_server(() => {
-    requests: List<Text> = List.filled(20, "ann 0 1000000 ok A")
-    create_run(requests)
-    since = checkpoint().at
-    _ = send("driver", "CONTINUE r 1\nDRIVE r")
-    wait(Duration.from_ms(since + 1_007 - checkpoint().at))
+    sent_at = start_with_a_slow_save(List.filled(20, "ann 0 1000000 ok A"))
+    wait(Duration.from_ms(sent_at + 1_000 - checkpoint().at))
 
-    // They all finish on time, but the PINGs keep them from being saved together.
-    replies = send("driver", List.filled_by(20, i => "ACK {i + 1} ok").join("\nPING\n"))
-    expect replies.ends_with("OK 20\nDONE")
+    // They all finish on time, and then wait for that save and for their own.
+    write_while_saving(List.filled_by(20, i => "ACK {i + 2} ok\n").join("PING\n"))
+    expect read_to_the_end().ends_with("OK 21\nDONE\n")
     expect send("engineer", "REPORT r").lines()[3] == "timings departed=0"
   })
 }
 
-// What a driver can send ahead of an ACK. Any line between two ACKs makes them separate writes.
+// What a driver can send ahead of an ACK.
 type Earlier = ack | ping | nonsense
 type Millis = Int where 0 <= it <= 200
 
 test "the server times a request by when its ACK arrived, whatever else it's saving" (
-  earlier_ones: [Earlier; 300],  // enough to be still saving when the scene stops reading replies
+  earlier_ones: [Earlier; 300],
   pause: Millis,
 ) {
-  var lines = "", last = 1
+  var lines = "", last = 2
   for earlier in earlier_ones {
     lines.add(match earlier {
       :ack => "ACK {last} ok 1\n"
@@ -53,14 +68,12 @@ test "the server times a request by when its ACK arrived, whatever else it's sav
   }
 
   with_server(() => {
-    requests: List<Text> = List.filled(last, "ann 0 1 ok A")
-    create_run(requests)
-    _ = send("driver", "CONTINUE r 1\nDRIVE r")
-    sent_at = replied_at()
-    _ = write_bytes("driver", lines, 0s)
+    sent_at = start_with_a_slow_save(List.filled(last - 1, "ann 0 1 ok A"))
+    write_while_saving(lines)
     wait(pause * 1ms)
     took = (checkpoint().at - sent_at) * 1_000
-    _ = send("driver", "ACK {last} ok")
+    write_while_saving("ACK {last} ok\n")
+    _ = read_to_the_end()
 
     // The margin is for the scene's network.
     (report, replayed) = send("engineer", "REPORT r").lines()[3].cut_last('=')
