@@ -5,14 +5,13 @@
 import server/rules
 import ./commands
 import ./crew { DriverId }
-import ./driving
 import ./dropping { Target }
 import ./holding
-import ./inbox { Observed, Step }
 import ./protocol { Change }
 import ./runs { Settings }
 import ./sessions
 import ./state { database, State }
+import ./steps { observations, take_steps, Step }
 import ./terms { Name, Number }
 
 pub type Cause =
@@ -37,8 +36,7 @@ fn apply(edit state: State, cause: Cause, now: MonotonicTime) -> Text {
       dropping.mark(edit state, target)
       "OK"
     }
-    :steps(run, id, steps, last_finish) =>
-      driving.take_steps(edit state, run, id, steps, last_finish, now)
+    :steps(run, id, steps, last_finish) => take_steps(edit state, run, id, steps, last_finish, now)
   }
 }
 
@@ -102,10 +100,6 @@ spec fn explains_acknowledgments(cause: Cause?, before: State, after: State) -> 
         }
     }
   }
-}
-
-pub spec fn observations(steps: [Step]) -> [Observed] {
-  steps.map(step => if step is :acknowledge(observed) { observed } else { none })
 }
 
 // **Report.** It changes only by that run's ACKs, and a new first departure is what one said.

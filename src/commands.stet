@@ -24,7 +24,7 @@ fn add(edit state: State, addition: Addition) -> Text {
   claim identical(state, State { ..old state, traces: state.traces })
 
   state.traces.add(addition.trace, addition.number, addition.request, addition.payload) catch e {
-    return "ERR {e.name}"
+    return e.reply()
   }
 
   "OK"

@@ -5,8 +5,7 @@ import tasks
 import server/listener
 import ./causes { Cause }
 import ./crew { DriverId }
-import ./holding
-import ./inbox { Inbox, Observed, Step }
+import ./inbox { Inbox }
 import ./outbox { Backlog, Outbox }
 import ./replay
 import ./runs { Overlaps }
@@ -237,196 +236,10 @@ fn answer(
       inbox.read_during(edit connection, () => causes.act_on(cause))
     } else {
       inbox.read_now(edit connection)
-      steps.map(step => if step is :reply(text) { text } else { "ERR unsent" }).join("\n")
+      steps.map(step => step.answer()).join("\n")
     }
 
     outbox.send(connection.socket, "{replies}\n")
     if count + wire.max_batch_size > quota { return }
   }
-}
-
-// Returns a line for each, since some may be rejected and others not. Without an ACK it saves
-// nothing, and so works on a full disk.
-pub fn take_steps(
-  edit state: State,
-  run: Name,
-  id: DriverId,
-  steps: List<Step>,
-  last_finish: Int,
-  now: MonotonicTime,
-) -> Text {
-  claim if succeeds {
-    causes.justifies(:steps(run, id, steps, last_finish), old state, state)
-  }
-
-  replies = take_each(edit state, run, id, steps, last_finish)
-  spec taken = state
-
-  // The run may have been dropped since the driver was last looked for.
-  if state.crew.driver(run, id) is not none {
-    if steps.any(step => step is :acknowledge(some(_))) {
-      replay.advance(edit state, run, now)
-    } else {
-      replay.free_held(edit state, run, now)
-    }
-  }
-
-  prove if (old state).is_valid() {
-    causes.justifies(:steps(run, id, steps, last_finish), old state, state)
-  } by {
-    freeing_needs_no_cause(old state, taken, state, run, id, steps, last_finish)
-  }
-
-  replies.join("\n")
-}
-
-proof fn freeing_needs_no_cause(
-  before: State,
-  taken: State,
-  after: State,
-  run: Name,
-  id: DriverId,
-  steps: List<Step>,
-  last_finish: Int,
-) {
-  require before.is_valid(), only_follows(before, taken, run, id, steps)
-  require after.goes_on_from(taken),
-    after.only_released_since(taken),
-    holding.only_frees(taken, after)
-  require after.crew.keeps_drivers_together(taken.crew)
-  claim causes.justifies(:steps(run, id, steps, last_finish), before, after)
-
-  prove after.goes_on_from(before)
-  prove after.keeps_progress(before)
-  prove holding.frees_none_early(before, after)
-  prove every name: Name, number: Number {
-    if after.crew.is_running(name, number) {
-      taken.crew.delivery(name, number) is some(was) and after.crew.is_connected(name, was.driver)
-    }
-  }
-
-  prove every name: Name, number: Number {
-    if after.crew.is_running(name, number) {
-      taken.crew.delivery(name, number) is some(was)
-        and after.crew.delivery(name, number)?.driver == was.driver
-    }
-  }
-}
-
-fn take_each(
-  edit state: State,
-  run: Name,
-  id: DriverId,
-  steps: [Step],
-  last_finish: Int,
-) -> List<Text> {
-  claim if (old state).is_valid() { only_follows(old state, state, run, id, steps) }
-
-  var replies = List<Text>()
-  for at, step in steps {
-    invariant if (old state).is_valid() { only_follows(old state, state, run, id, steps) }
-
-    spec earlier = state
-    replies.push(take_step(edit state, run, id, step, last_finish))
-    prove if (old state).is_valid() { only_follows(old state, state, run, id, steps) } by {
-      steps_add_up(old state, earlier, state, run, id, steps, at)
-    }
-  }
-
-  replies
-}
-
-fn take_step(edit state: State, run: Name, id: DriverId, step: Step, last_finish: Int) -> Text {
-  claim if (old state).is_valid() { only_follows(old state, state, run, id, [step]) }
-
-  match step {
-    :begin(named) => begin(edit state, run, id, named)
-    :acknowledge(observed) => acknowledge(edit state, run, id, observed, last_finish)
-    :reply(text) => text
-  }
-}
-
-proof fn steps_add_up(
-  before: State,
-  earlier: State,
-  after: State,
-  run: Name,
-  id: DriverId,
-  steps: [Step],
-  at: Int,
-) {
-  require before.is_valid(), only_follows(before, earlier, run, id, steps)
-  require 0 <= at < steps.size, only_follows(earlier, after, run, id, [steps[at]])
-  claim only_follows(before, after, run, id, steps)
-
-  prove causes.observations([steps[at]]) == [causes.observations(steps)[at]]
-  prove after.goes_on_from(before)
-  prove only_begun(before, after, run, id, steps)
-  prove after.runs.reports_nothing_but(before.runs, run, causes.observations(steps))
-}
-
-spec fn only_follows(before: State, after: State, run: Name, id: DriverId, steps: [Step]) -> Bool {
-  after.goes_on_from(before)
-    and identical(after.traces, before.traces)
-    and only_begun(before, after, run, id, steps)
-    and only_acknowledged(before, after, run, id, steps)
-}
-
-spec fn only_begun(before: State, after: State, run: Name, id: DriverId, steps: [Step]) -> Bool {
-  every name: Name, number: Number {
-    if after.crew.delivery(name, number) is some(kept) {
-      before.crew.delivery(name, number) is some(was)
-        and kept.driver == was.driver
-        and if kept.stage != was.stage {
-          name == run
-            and kept.driver == id
-            and kept.stage is :held(_)
-            and any step in steps { step is :begin(named) and named == number }
-        }
-    }
-  }
-}
-
-spec fn only_acknowledged(
-  before: State,
-  after: State,
-  run: Name,
-  id: DriverId,
-  steps: [Step],
-) -> Bool {
-  after.runs.only_acknowledged_since(before.runs)
-    and after.runs.reports_nothing_but(before.runs, run, causes.observations(steps))
-    and every name: Name, number: Number {
-      if after.runs.is_acknowledged(name, number)
-          and not before.runs.is_acknowledged(name, number) {
-        name == run
-          and before.crew.delivery(name, number)?.driver == id
-          and any observed in causes.observations(steps) {
-            observed is some((named, seen))
-              and named == number
-              and after.runs.reports(after.traces, name, number, seen)
-          }
-      }
-    }
-}
-
-fn begin(edit state: State, run: Name, id: DriverId, named: Number?) -> Text {
-  number = named else return "ERR unsent"
-  replay.begin(edit state, run, id, number) catch e { return "ERR {e.name}" }
-  "OK {number}"
-}
-
-fn acknowledge(
-  edit state: State,
-  run: Name,
-  id: DriverId,
-  observed: Observed,
-  last_finish: Int,
-) -> Text {
-  (number, seen) = observed else return "ERR unsent"
-  replay.acknowledge(edit state, run, id, number, seen, last_finish) catch e {
-    return "ERR {e.name}"
-  }
-
-  "OK {number}"
 }

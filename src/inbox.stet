@@ -5,8 +5,9 @@ import error
 import tasks
 import server/listener
 import ./protocol { Acknowledgment, DriverMessage }
-import ./report { Observation }
+import ./report { Observation, Observed }
 import ./runs { Overlaps }
+import ./steps { Step }
 import ./stopwatch { Arrival, Stopwatch }
 import ./terms { Number, Rejection }
 import ./wire
@@ -16,17 +17,6 @@ const piece_overhead = 64          // about what a Piece takes beside its lines
 
 // Whole lines that were read together, of which the first `parsed` bytes have been dealt with.
 data Piece { lines: List<u8>, arrival: Arrival, parsed: Size = 0 }
-
-// What one of a driver's lines calls for. A BEGUN or an ACK has none if its request wasn't out.
-pub type Step = begin(Number?) | acknowledge(Observed) | reply(Text)
-pub type Observed = (Number, Observation)?
-
-pub fn Step.has_effect(self) -> Bool { self is :begin(some(_)) | :acknowledge(some(_)) }
-
-fn Step.is_like(self, other: Step) -> Bool {
-  (self is :begin(_) and other is :begin(_))
-    or (self is :acknowledge(_) and other is :acknowledge(_))
-}
 
 pub type Inbox {
   overlaps: Overlaps,
@@ -88,7 +78,7 @@ fn Inbox.parse_next(edit self) {
 
 fn Inbox.parse(edit self, line: [u8], arrival: Arrival) -> Step {
   message = protocol.parse_driver_message(line, @overlaps) catch reason {
-    return :reply("ERR {reason.name}")
+    return :reply(reason.reply())
   }
 
   @step_for(message, arrival)

@@ -5,6 +5,9 @@ import ./traces { Request }
 // What came of a request in a replay. `took` is none if nobody timed it.
 pub data Observation { outcome: Name, took: Micros? }
 
+// The request that a driver's line acknowledged, and what came of it. It's none for any other line.
+pub type Observed = (Number, Observation)?
+
 // The requests that departed from the trace in one way. `first` goes by the trace's order, and not
 // by when the acknowledgments came. It has a T that says how that request departed.
 pub data Departures<T: Copy + Equal> { count: Count = 0, first: (Number, T)? = none }
@@ -108,17 +111,13 @@ spec fn Departures.follow(self, before: Departures<T>) -> Bool {
 }
 
 // Whether the first outcome and timing that departed are as they were, or are among those observed.
-pub spec fn Report.comes_from(
-  self,
-  before: Report,
-  observations: [(Number, Observation)?],
-) -> Bool {
-  @outcomes.come_from(before.outcomes, observations)
-    and @timings.come_from(before.timings, observations)
+pub spec fn Report.comes_from(self, before: Report, observations: [Observed]) -> Bool {
+  is_old_or_observed(@outcomes.first, before.outcomes.first, observations)
+    and is_old_or_observed(@timings.first, before.timings.first, observations)
 }
 
-spec fn Departures.come_from(self, before: Departures<T>, observations: [(Number, T)?]) -> Bool {
-  @first == before.first or any observed in observations { observed == @first }
+spec fn is_old_or_observed(first: Observed, before: Observed, observations: [Observed]) -> Bool {
+  first == before or any observed in observations { observed == first }
 }
 
 fn Departures.add(edit self, number: Number, take seen: T) {

@@ -6,7 +6,7 @@
 // acknowledged.
 import server/store
 import ./pace { Speed }
-import ./report { Observation, Report }
+import ./report { Observation, Observed, Report }
 import ./terms { Count, Micros, Name, Number, Rejection }
 import ./traces { Request, Traces }
 
@@ -236,7 +236,7 @@ pub spec fn Runs.reports_nothing_but(
   self,
   before: Runs,
   name: Name,
-  observations: [(Number, Observation)?],
+  observations: [Observed],
 ) -> Bool {
   every any_run: Name {
     if @runs.row(any_run) is some(run) {

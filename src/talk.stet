@@ -29,7 +29,7 @@ pub fn handle_connection(edit connection: listener.Connection) {
       match e {
         // The client may be speaking another protocol, so its later lines mustn't run as commands.
         Rejection(:unknown) => return connection.send("ERR unknown\n")
-        Rejection(reason) => "ERR {reason.name}"
+        Rejection(reason) => reason.reply()
         error.Error(failure) => return report_failure(edit connection, failure)
         listener.EndReason(reason) => fail reason
       }

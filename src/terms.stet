@@ -13,7 +13,7 @@ pub const max_count = 1 << 40  // far more requests than fit in memory
 pub type Micros = Int where 0 <= it <= max_micros
 pub const max_micros = 1 << 53
 
-// Why a command was rejected. The client gets "ERR" and the case's name.
+// Why a client's line was rejected.
 pub type Rejection =
   | unknown   // There's no such command.
   | bad       // An argument is missing, extra, malformed or out of range.
@@ -29,3 +29,5 @@ pub type Rejection =
   | passed    // That request has already gone out, so it's too late to stop before it.
   | running   // The run isn't stopped at that breakpoint.
   | in_use    // The trace has a run, which has to be dropped first.
+
+pub fn Rejection.reply(self) -> Text { "ERR {@name}" }
