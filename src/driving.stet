@@ -5,16 +5,13 @@ import tasks
 import server/listener
 import ./causes { Cause }
 import ./crew { DriverId }
+import ./feed { Feed }
 import ./inbox { Inbox }
 import ./outbox { Backlog, Outbox }
 import ./replay
-import ./runs { Overlaps }
-import ./state { change_even_if_full, database, State }
-import ./terms { Name, Number }
+import ./state { change_even_if_full, database }
+import ./terms { Name }
 import ./wire
-
-const max_write_size = 64 << 10  // A write ends with the line that takes it past this.
-const max_write_lines = 1_000
 
 // The server takes up to this many of a driver's lines for each that it has just written, before it
 // writes more. If a request led to more than that, they would pile up until neither side could
@@ -51,14 +48,6 @@ fn leave(run: Name, id: DriverId) {
   }
 }
 
-// What has been written to one driver.
-type Sent {
-  overlaps: Overlaps,
-  last_turn: Int = 0,
-  last_finish: Int = 0,
-  moves: Int = 0,  // how many MOVED lines, apart from those that have been forgotten
-}
-
 // Returns when the connection should be closed.
 pub fn serve(edit connection: listener.Connection, run: Name) {
   connection.flush()
@@ -84,29 +73,29 @@ fn drive(edit connection: listener.Connection, run: Name) {
 
   outbox.send(socket, if overlaps is :hold { "OK hold\n" } else { "OK\n" })
 
-  var sent = Sent { overlaps }, inbox = Inbox(overlaps)
+  var feed = Feed(run, id, overlaps), inbox = Inbox(overlaps)
   while database.state().crew.driver(run, id) is not none {
-    count = if Outbox.is_empty() { sent.send_new_lines(socket, seat, edit inbox) } else { 0 }
+    count = if Outbox.is_empty() { send_new_lines(socket, edit feed, edit inbox) } else { 0 }
     if inbox.is_empty() or Outbox.is_full() {
-      wait_for_work(edit connection, seat, sent, edit inbox)
+      wait_for_work(edit connection, seat, feed, edit inbox)
     }
 
-    answer(edit connection, seat, sent, edit inbox, answers_per_line * count)
-    if sent.moves >= max_sent_moves {
-      forget_sent_moves(edit connection, id, edit sent, edit inbox)
+    answer(edit connection, seat, feed, edit inbox, answers_per_line * count)
+    if feed.sent_moves >= max_sent_moves {
+      forget_sent_moves(edit connection, id, edit feed, edit inbox)
     }
   }
 
   connection.mark_idle()
-  outbox.close_after(socket, () => send_ending(socket, seat, edit sent, edit inbox))
+  outbox.close_after(socket, () => send_ending(socket, seat, edit feed, edit inbox))
 }
 
 // Waits for a line from the driver, one that can be sent to it, or the end of its run.
-fn wait_for_work(edit connection: listener.Connection, seat: Seat, sent: Sent, edit inbox: Inbox) {
+fn wait_for_work(edit connection: listener.Connection, seat: Seat, feed: Feed, edit inbox: Inbox) {
   if inbox.is_empty() and inbox.end is some(reason) { fail reason }
 
   is_behind = not Outbox.is_empty()
-  turns = (sent.last_turn, sent.last_finish)
+  turns = (feed.last_turn, feed.last_finish)
   news = database.watch(state => match state.crew.driver(seat.run, seat.id) {
     some(driver) => not is_behind and (driver.turns, driver.finishes) != turns
     none => true
@@ -120,102 +109,41 @@ fn wait_for_work(edit connection: listener.Connection, seat: Seat, sent: Sent, e
 fn forget_sent_moves(
   edit connection: listener.Connection,
   id: DriverId,
-  edit sent: Sent,
+  edit feed: Feed,
   edit inbox: Inbox,
 ) {
-  count = replace(edit sent.moves, 0)
+  count = feed.take_sent_moves()
   _ = inbox.read_during(
     edit connection,
     () => change_even_if_full((state, _) => state.crew.forget_moves(id, count)),
   )
 }
 
-fn send_ending(socket: net.ConnId, seat: Seat, edit sent: Sent, edit inbox: Inbox) {
+fn send_ending(socket: net.ConnId, seat: Seat, edit feed: Feed, edit inbox: Inbox) {
   if not database.state().crew.has_finished(seat.id) { return outbox.send(socket, "DROPPED\n") }
 
   // The other drivers can finish the run while this one is still owed MOVED lines.
-  while sent.next_move(database.state(), seat) is not none {
+  while feed.next_move(database.state()) is not none {
     _ = tasks.yield_now()
     outbox.flush()
-    _ = sent.send_new_lines(socket, seat, edit inbox)
+    _ = send_new_lines(socket, edit feed, edit inbox)
   }
 
   outbox.send(socket, "DONE\n")
 }
 
 // Returns how many it sent.
-fn Sent.send_new_lines(edit self, socket: net.ConnId, seat: Seat, edit inbox: Inbox) -> Int {
-  state = database.state()
-  var lines = List<u8>(), count = 0
-  while count < max_write_lines
-      and lines.size < max_write_size
-      and @add_line(state, seat, edit inbox, edit lines) {
-    count += 1
-  }
-
+fn send_new_lines(socket: net.ConnId, edit feed: Feed, edit inbox: Inbox) -> Int {
+  (lines, count) = feed.take_lines(database.state(), edit inbox)
   outbox.send(socket, lines)
   count
-}
-
-// Adds the driver's next line, if it has one, and counts that as sent. Nothing is freed while a
-// request is still to be sent, so any FINISH is older than those and goes first.
-fn Sent.add_line(
-  edit self,
-  state: State,
-  seat: Seat,
-  edit inbox: Inbox,
-  edit lines: List<u8>,
-) -> Bool {
-  if @take_finish(state, seat) is some(number) {
-    lines.extend("FINISH {number}\n")
-    return true
-  }
-
-  if @next_move(state, seat) is some(session) {
-    lines.extend("MOVED {session}\n")
-    @last_turn += 1
-    @moves += 1
-    return true
-  }
-
-  (number, delivery) = replay.next_to_send(state, seat.run, seat.id, @last_turn) else return false
-  run = state.runs.run(seat.run)
-  request = state.traces.request(run.trace, number)
-  word = if delivery.is_repeat { "REPEAT" } else { "REQUEST" }
-  lines.extend("{word} {number} {request.session} ")
-  lines.append(state.traces.payload(run.trace, number))
-  lines.push('\n')
-
-  @last_turn = delivery.turn
-  inbox.note_sent(number, request.duration() + run.settings.tolerance)
-  true
-}
-
-// No turn is ever skipped, since a request can't be acknowledged before it's sent.
-fn Sent.next_move(self, state: State, seat: Seat) -> Name? {
-  state.crew.move_at(seat.id, @last_turn + 1)
-}
-
-fn Sent.take_finish(edit self, state: State, seat: Seat) -> Number? {
-  if @overlaps is :free { return none }
-
-  driver = try state.crew.driver(seat.run, seat.id)
-  if @last_finish == driver.finishes { return none }
-
-  (number, turn) = state.crew.finish_after(seat.run, seat.id, @last_finish) else {
-    @last_finish = driver.finishes  // The rest were acknowledged first.
-    return none
-  }
-
-  @last_finish = turn
-  number
 }
 
 // Answers a batch of the driver's lines, and then any more batches that fit in `quota` lines.
 fn answer(
   edit connection: listener.Connection,
   seat: Seat,
-  sent: Sent,
+  feed: Feed,
   edit inbox: Inbox,
   quota: Int,
 ) {
@@ -232,7 +160,7 @@ fn answer(
     steps = inbox.take_batch()
     count += steps.size
     replies = if steps.any(step => step.has_effect()) {
-      cause: Cause = :steps(seat.run, seat.id, steps, sent.last_finish)
+      cause: Cause = :steps(seat.run, seat.id, steps, feed.last_finish)
       inbox.read_during(edit connection, () => causes.act_on(cause))
     } else {
       inbox.read_now(edit connection)
