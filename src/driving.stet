@@ -152,12 +152,12 @@ fn answer(
     cause is :steps(run, id, asked, _)
       and run == seat.run
       and id == seat.id
-      and any Inbox.take_batch(_) returned batch { asked == batch }
+      and any Inbox.next_steps(_) returned batch { asked == batch }
   }
 
   var count = 0
   while not inbox.is_empty() and not Outbox.is_full() {
-    steps = inbox.take_batch()
+    steps = inbox.next_steps()
     count += steps.size
     replies = if steps.any(step => step.has_effect()) {
       cause: Cause = :steps(seat.run, seat.id, steps, feed.last_finish)

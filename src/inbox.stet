@@ -7,7 +7,7 @@ import server/listener
 import ./protocol { Acknowledgment, DriverMessage }
 import ./report { Observation, Observed }
 import ./runs { Overlaps }
-import ./steps { Step }
+import ./steps { batch_size, Step }
 import ./stopwatch { Arrival, Stopwatch }
 import ./terms { Number, Rejection }
 import ./wire
@@ -21,7 +21,7 @@ data Piece { lines: List<u8>, arrival: Arrival, parsed: Size = 0 }
 pub type Inbox {
   overlaps: Overlaps,
   stopwatch: Stopwatch = Stopwatch(),
-  steps: Deque<Step> = Deque(),  // These come before the pieces.
+  steps: List<Step> = [],  // These come before the pieces.
   pieces: Deque<Piece> = Deque(),
   unparsed_size: Int = 0,
   // Why there will be no more lines. Those that came before still count.
@@ -40,24 +40,12 @@ pub fn Inbox.note_sent(edit self, number: Number, allowed: Int) {
 
 // ## Parsing
 
-// Takes the lines to answer next, which can all be saved in one change. One that has no effect only
-// waits for that change if it's among those that do. Otherwise it's answered before the change, or
-// after what that frees has been sent.
-pub fn Inbox.take_batch(edit self) -> List<Step> {
+// Takes the batch of steps to answer next.
+pub fn Inbox.next_steps(edit self) -> List<Step> {
   while @steps.size < wire.max_batch_size and not @pieces.is_empty() { @parse_next() }
 
-  var size = 0
-  while size < @steps.size and not @steps[size].has_effect() { size += 1 }
-
-  if size == 0 {
-    for at in 0..@steps.size {
-      if @steps[at].has_effect() or (at == size and @steps[at].is_like(@steps[at - 1])) {
-        size = at + 1
-      }
-    }
-  }
-
-  List.filled_by(size, _ => @steps.pop_front() else panic("it has that many"))
+  later = @steps.split_off(batch_size(@steps))
+  replace(edit @steps, later)
 }
 
 fn Inbox.parse_next(edit self) {
@@ -70,7 +58,7 @@ fn Inbox.parse_next(edit self) {
   }
 
   step = @parse(line, piece.arrival)
-  @steps.push_back(step)
+  @steps.push(step)
   piece.parsed += raw.size + 1
   if piece.parsed < piece.lines.size { return @pieces.push_front(piece) }
   @unparsed_size -= piece.lines.size + piece_overhead

@@ -15,11 +15,6 @@ pub type Step = begin(Number?) | acknowledge(Observed) | reply(Text)
 
 pub fn Step.has_effect(self) -> Bool { self is :begin(some(_)) | :acknowledge(some(_)) }
 
-pub fn Step.is_like(self, other: Step) -> Bool {
-  (self is :begin(_) and other is :begin(_))
-    or (self is :acknowledge(_) and other is :acknowledge(_))
-}
-
 // Returns what the driver is told, unless the step has an effect and that's rejected.
 pub fn Step.answer(self) -> Text {
   match self {
@@ -28,6 +23,32 @@ pub fn Step.answer(self) -> Text {
     :reply(text) => text
   }
 }
+
+// ## Batches
+
+// Returns how many of the first steps are answered together. Those share one change, and whatever
+// that frees is sent after their replies.
+pub fn batch_size(steps: [Step]) -> Size {
+  // Steps that come before any with an effect needn't wait for the disk.
+  first = steps.find_where(step => step.has_effect()) else return steps.size
+  if first > 0 { return first }
+
+  // Otherwise the batch has every step with an effect, and all that are between them.
+  last = steps.find_last_where(step => step.has_effect()) else panic("the first has one")
+
+  // It doesn't end partway through a series of ACKs, or of BEGUNs, even if the rest are unsent.
+  var size: Size = last + 1
+  while size < steps.size and steps[size].has_same_verb_as(steps[last]) { size += 1 }
+
+  size
+}
+
+fn Step.has_same_verb_as(self, other: Step) -> Bool {
+  (self is :begin(_) and other is :begin(_))
+    or (self is :acknowledge(_) and other is :acknowledge(_))
+}
+
+// ## Taking a batch
 
 // Returns a line for each, since some may be rejected and others not. Without an ACK it saves
 // nothing, and so works on a full disk.
