@@ -8,6 +8,7 @@ import ./crew { DriverId }
 import ./feed { Feed }
 import ./inbox { Inbox }
 import ./outbox { Backlog, Outbox }
+import ./reading
 import ./replay
 import ./state { change_even_if_full, database }
 import ./terms { Name }
@@ -103,7 +104,12 @@ fn wait_for_work(edit connection: listener.Connection, seat: Seat, feed: Feed, e
 
   if is_behind { Outbox.wake_once_empty(news.key) }
   connection.mark_idle()
-  inbox.read_or(edit connection, news.key, () => news.is_due() or (is_behind and Outbox.is_empty()))
+  reading.read_or(
+    edit connection,
+    edit inbox,
+    news.key,
+    () => news.is_due() or (is_behind and Outbox.is_empty()),
+  )
 }
 
 fn forget_sent_moves(
@@ -113,8 +119,9 @@ fn forget_sent_moves(
   edit inbox: Inbox,
 ) {
   count = feed.take_sent_moves()
-  _ = inbox.read_during(
+  _ = reading.read_during(
     edit connection,
+    edit inbox,
     () => change_even_if_full((state, _) => state.crew.forget_moves(id, count)),
   )
 }
@@ -161,9 +168,9 @@ fn answer(
     count += steps.size
     replies = if steps.any(step => step.has_effect()) {
       cause: Cause = :steps(seat.run, seat.id, steps, feed.last_finish)
-      inbox.read_during(edit connection, () => causes.act_on(cause))
+      reading.read_during(edit connection, edit inbox, () => causes.act_on(cause))
     } else {
-      inbox.read_now(edit connection)
+      reading.read_now(edit connection, edit inbox)
       steps.map(step => step.answer()).join("\n")
     }
 

@@ -1,15 +1,13 @@
-// What a driver has sent and hasn't yet been answered. Its lines are read whenever the server
-// waits, and parsed only when their turn comes, so that the work for one doesn't make the next look
-// late.
-import error
-import tasks
+// What a driver has sent and hasn't yet been answered. Its lines are added as soon as they're read
+// (see src/reading.stet), and parsed only when their turn comes, so that the work for one doesn't
+// make the next look late. Nothing here waits.
 import server/listener
 import ./protocol { Acknowledgment, DriverMessage }
 import ./report { Observation, Observed }
 import ./runs { Overlaps }
 import ./steps { batch_size, Step }
 import ./stopwatch { Arrival, Stopwatch }
-import ./terms { Number, Rejection }
+import ./terms { Number }
 import ./wire
 
 const max_unparsed_size = 4 << 20  // Any more is left in the connection for now.
@@ -37,6 +35,29 @@ pub fn Inbox.is_empty(self) -> Bool { @steps.is_empty() and @pieces.is_empty() }
 pub fn Inbox.note_sent(edit self, number: Number, allowed: Int) {
   @stopwatch.start(number, if @overlaps is :hold { none } else { allowed }, Clock.monotonic())
 }
+
+// ## Filling
+
+pub fn Inbox.is_full(self) -> Bool { @unparsed_size >= max_unparsed_size }
+
+// Adds whole lines that have just been read, with their endings.
+pub fn Inbox.add_lines(edit self, take lines: List<u8>) {
+  arrival = @stopwatch.note_input(lines.size, Clock.monotonic())
+  @unparsed_size += lines.size + piece_overhead
+  @pieces.push_back(Piece { lines, arrival })
+}
+
+// Adds a line whose ending has been removed. Parsing removes an LF and one CR, so both are put
+// back. With LF alone, a line that was sent with two CRs would lose them both.
+pub fn Inbox.add_bare_line(edit self, line: [u8]) { @add_lines(concat([line, "\r\n"])) }
+
+// Notes that every line that had arrived by `time` has been added.
+pub fn Inbox.note_quiet(edit self, time: MonotonicTime) { @stopwatch.note_quiet(time) }
+
+pub fn Inbox.note_end(edit self, reason: listener.EndReason) { @end = reason }
+
+// Returns when the connection next has to be looked at, even if nothing comes.
+pub fn Inbox.next_look(edit self) -> MonotonicTime? { @stopwatch.next_look() }
 
 // ## Parsing
 
@@ -96,105 +117,4 @@ fn Inbox.observe(edit self, acknowledgment: Acknowledgment, arrival: Arrival) ->
   if not @stopwatch.was_out(number, arrival) { return none }
   measured = @stopwatch.stop(number, arrival)
   (number, Observation { outcome, took: took else measured })
-}
-
-// ## Reading
-
-// Waits for a line, unless `test` is true first, and reads all that have come. It may return early.
-pub fn Inbox.read_or(
-  edit self,
-  edit connection: listener.Connection,
-  key: tasks.Notify,
-  test: concurrent nonblocking fn() -> Bool,
-) {
-  if @end is not none or @unparsed_size >= max_unparsed_size {
-    if not key.wait_until(forever, test) { fail listener.EndReason.aborted }
-    return
-  }
-
-  {
-    look = @stopwatch.next_look()
-    if read_line_by(edit connection, look, key, test) is some(line) { @add(concat([line, "\r\n"])) }
-    @read_the_rest(edit connection)
-  } catch reason {
-    @end = reason
-  }
-}
-
-// Lets other tasks have a turn, and then reads the lines that have come.
-pub fn Inbox.read_now(edit self, edit connection: listener.Connection) {
-  _ = tasks.yield_now()
-  @read_or(edit connection, tasks.Notify.new(), () => true)
-}
-
-// The same as `read_line_or`, but it also returns none at that time.
-fn read_line_by(
-  edit connection: listener.Connection,
-  time: MonotonicTime?,
-  key: tasks.Notify,
-  test: concurrent nonblocking fn() -> Bool,
-) -> List<u8>? {
-  at = time else return connection.read_line_or(wire.max_line_size, key, test)
-  tasks.cancel_when(
-    () => connection.read_line_or(wire.max_line_size, key, () => test() or Clock.monotonic() >= at),
-    () => {
-      while tasks.sleep(max(at - Clock.monotonic(), 1ms)) is :woke { key.wake_all() }
-    },
-  )
-}
-
-// It doesn't wait for the driver.
-fn Inbox.read_the_rest(edit self, edit connection: listener.Connection) {
-  loop {
-    if connection.buffered().find_last('\n') is some(end) {
-      @add(connection.buffered()[..end + 1])
-      connection.skip(end + 1)
-    }
-
-    now = Clock.monotonic()
-    if Net.peek(connection.socket) is :quiet { return @stopwatch.note_quiet(now) }
-    if @unparsed_size >= max_unparsed_size or connection.buffered_size() > wire.max_line_size {
-      return
-    }
-
-    connection.fill_buffer()
-  }
-}
-
-fn Inbox.add(edit self, take lines: List<u8>) {
-  arrival = @stopwatch.note_input(lines.size, Clock.monotonic())
-  @unparsed_size += lines.size + piece_overhead
-  @pieces.push_back(Piece { lines, arrival })
-}
-
-shared port Saving = Progress { finish, is_finished }
-data Progress { has_ended: Bool = false }
-
-fn Progress.finish(edit self) { @has_ended = true }
-fn Progress.is_finished(self) -> Bool { @has_ended }
-
-// Returns the outcome of `save`, and goes on reading until that's ready.
-pub fn Inbox.read_during<T: Copy + Owned>(
-  edit self,
-  edit connection: listener.Connection,
-  save: concurrent fn() -> T fails Rejection | error.Error,
-) -> T {
-  saved = tasks.Notify.new()
-  with Saving = Progress {} {
-    (_, outcome) = tasks.all(
-      () => @read_until_saved(edit connection, saved),
-      () => {
-        value = save()
-        Saving.finish()
-        saved.wake_all()
-        value
-      },
-    )
-
-    outcome
-  }
-}
-
-fn Inbox.read_until_saved(edit self, edit connection: listener.Connection, saved: tasks.Notify) {
-  while not Saving.is_finished() { @read_or(edit connection, saved, () => Saving.is_finished()) }
 }
