@@ -26,7 +26,7 @@ pub type Backlog {
   change: tasks.Notify,
   bytes: List<u8> = [],
   watcher: tasks.Notify? = none,
-  has_patience: Bool = false,  // Whether the driver may take as long as it likes to read.
+  has_patience: Bool = false,
 }
 
 pub fn Backlog.new() -> Backlog { Backlog { change: tasks.Notify.new() } }
@@ -69,7 +69,8 @@ pub fn flush() {
   }
 }
 
-// Returns if the connection breaks, or the driver has stopped reading.
+// Returns if the connection breaks, or the driver has stopped reading. While it's patient, a driver
+// may take as long as it likes to read (see `wait_patiently`).
 pub fn keep_writing(socket: net.ConnId) {
   while Outbox.changed().wait_until(forever, () => not Outbox.is_empty()) {
     (outcome, size) = net.write_counted(socket, Outbox.first_piece(), wire.timeout)
@@ -87,17 +88,26 @@ pub fn close_after(socket: net.ConnId, send_last: fn() fails Rejection | listene
       flush()
       Net.shutdown(socket)
     },
-    () => serving.limit_idle_waits(forever, () => discard_input(socket)),  // A shutdown ends it.
+    () => wait_patiently(socket),
   )
+}
+
+// Waits for a driver whose run is over to go. No write times out meanwhile.
+fn wait_patiently(socket: net.ConnId) {
+  // Until now, a driver that didn't read was stalling its run, and had to lose its sessions. Now it
+  // stalls nobody, and is owed its last lines however slowly it reads.
+  Outbox.set_patient(true)
+  serving.limit_idle_waits(forever, () => discard_input(socket))  // A shutdown ends it.
+
+  // Its input no longer shows that it's there. So a write has to time out again, or a driver that
+  // never reads would keep its connection for ever.
+  Outbox.set_patient(false)
 }
 
 // Returns when the driver closes its side, or has stopped both sending and reading.
 fn discard_input(socket: net.ConnId) {
-  Outbox.set_patient(true)
   var input = List<u8>()
   while net.read_or_idle(socket, edit input, max_piece_size, wire.timeout) is :ok(_) {
     input.clear()
   }
-
-  Outbox.set_patient(false)
 }
