@@ -9,14 +9,16 @@ import ./traces { Traces }
 // means nothing, and leaving doesn't have to remove any at once.
 pub type DriverId = Int
 
+// A driver has two *queues* of lines to be sent, one of requests and MOVED lines and one of FINISH
+// lines. A *turn* is a place in one of those, counting from 1.
 pub data Driver {
-  sessions: Int = 0,  // how many it has been dealt since the last SPREAD
-  turns: Int = 0,     // how many requests and MOVED lines it has been given
-  finishes: Int = 0,  // how many requests it has been told to finish
-  spreads: Size = 0,  // how many SPREADs there have been since it joined
+  sessions: Int = 0,      // how many it has been dealt since the last SPREAD
+  turns: Int = 0,         // how many requests and MOVED lines it has been given
+  finish_turns: Int = 0,  // how many FINISH lines it has been given
+  spreads: Size = 0,      // how many SPREADs there have been since it joined
 }
 
-// An open request, which has that turn in its driver's line.
+// An open request, which has that turn in its driver's queue.
 pub data Delivery {
   driver: DriverId,
   turn: Int,
@@ -28,10 +30,10 @@ pub data Delivery {
 // Only a holding run's requests get past the first of these.
 pub type Stage =
   | sent
-  | held(finish: Micros)  // It has begun. That's its finish in the trace.
-  | finishing(turn: Int)  // Its FINISH is its driver's `turn`th.
+  | held(finish: Micros)  // It has begun, and is kept open. That's its finish in the trace.
+  | finishing(turn: Int)  // Its FINISH has that turn.
 
-data Finisher {}
+data OwedDone {}
 
 data DriverIndexes { sessions: store.Index<(Name, Int)> }
 
@@ -57,7 +59,7 @@ DeliveryIndexes is store.Indexes<(Name, Number), Delivery> {
   }
 }
 
-// Each key begins with the name of a run, except in `moves` and `finishers`.
+// Each key begins with the name of a run, except in `moves` and `owed_done`.
 pub type Crew {
   drivers: store.Table<(Name, DriverId), Driver, store.Unsaved, DriverIndexes> = store.Table(),
   pub readonly owners: Owners = Owners(),
@@ -69,7 +71,7 @@ pub type Crew {
   moves: store.Table<(DriverId, Int), Name, store.Unsaved> = store.Table(),
   // The drivers that were in a run when it finished. By the time that one is told, the run may have
   // been dropped and its name used again, so these are kept until the connection ends.
-  finishers: store.Table<DriverId, Finisher, store.Unsaved> = store.Table(),
+  owed_done: store.Table<DriverId, OwedDone, store.Unsaved> = store.Table(),
 }
 
 pub Crew is store.Tables
@@ -78,7 +80,7 @@ pub fn Crew.new() -> Crew { Crew {} }
 
 // ## What's always true
 
-// Each of a connected driver's requests has its own place in that driver's line.
+// Each of a connected driver's requests has its own place in that driver's queue.
 pub spec fn Crew.is_valid(self) -> Bool {
   (every run: Name, number: Number {
     if @delivery(run, number) is some(delivery) { delivery.turn <= @turns(run, delivery.driver) }
@@ -149,7 +151,7 @@ pub spec fn Crew.has_no_more_due_than(self, before: Crew) -> Bool {
   }
 }
 
-// The request's place in a connected driver's line.
+// The request's place in a connected driver's queue.
 pub spec fn Crew.delivery(self, run: Name, number: Number) -> Delivery? {
   delivery = try @deliveries.row((run, number))
   if @is_connected(run, delivery.driver) { delivery } else { none }
@@ -172,8 +174,8 @@ pub spec fn Crew.has_same_stages_as(self, before: Crew) -> Bool {
   every run: Name, number: Number { @stage_of(run, number) == before.stage_of(run, number) }
 }
 
-// Whether each driver has the same lines waiting for it, however those are indexed.
-pub spec fn Crew.has_same_lines_as(self, before: Crew) -> Bool {
+// Whether each driver has the same queue, however that's indexed.
+pub spec fn Crew.has_same_queues_as(self, before: Crew) -> Bool {
   identical(@moves, before.moves)
     and (every run: Name, id: DriverId {
       @is_connected(run, id) == before.is_connected(run, id)
@@ -188,7 +190,7 @@ pub spec fn Crew.has_same_lines_as(self, before: Crew) -> Bool {
     }
 }
 
-// Whether it has the same place in the same driver's line, and has gone back no stage.
+// Whether it has the same place in the same driver's queue, and has gone back no stage.
 pub spec fn Delivery.follows(self, before: Delivery) -> Bool {
   @driver == before.driver
     and @turn == before.turn
@@ -238,31 +240,31 @@ pub fn Crew.dismiss_all(edit self, run: Name) {
 }
 
 // Notes that the run's drivers are owed a DONE.
-pub fn Crew.note_finished(edit self, run: Name) {
-  claim identical(self, Crew { ..old self, finishers: @finishers })
+pub fn Crew.owe_done(edit self, run: Name) {
+  claim identical(self, Crew { ..old self, owed_done: @owed_done })
   claim every id: DriverId {
-    @has_finished(id) == ((old self).has_finished(id) or @is_connected(run, id))
+    @is_owed_done(id) == ((old self).is_owed_done(id) or @is_connected(run, id))
   }
 
   keys = @drivers.keys_in(:under(run))
   for at, key in keys {
     invariant every id: DriverId {
-      @has_finished(id) == ((old self).has_finished(id) or keys[..at].has((run, id)))
+      @is_owed_done(id) == ((old self).is_owed_done(id) or keys[..at].has((run, id)))
     }
 
-    @finishers.put(key.1, Finisher {})
+    @owed_done.put(key.1, OwedDone {})
   }
 }
 
-pub fn Crew.has_finished(self, id: DriverId) -> Bool { @finishers.has(id) }
+pub fn Crew.is_owed_done(self, id: DriverId) -> Bool { @owed_done.has(id) }
 
-pub fn Crew.forget_finisher(edit self, id: DriverId) { @finishers.remove(id) }
+pub fn Crew.forget_owed_done(edit self, id: DriverId) { @owed_done.remove(id) }
 
 pub fn Crew.driver(self, run: Name, id: DriverId) -> Driver? { @drivers.get((run, id)) }
 
 pub fn Crew.size(self, run: Name) -> Int { @drivers.count_under(run) }
 
-// Returns a new place at the back of the driver's line.
+// Returns a new place at the back of the driver's queue.
 fn Crew.take_turn(edit self, run: Name, id: DriverId) -> Int {
   driver = @driver(run, id) else panic("an owner is connected")
   turn = driver.turns + 1
@@ -307,7 +309,7 @@ spec fn Crew.is_spread_if(self, is_spread: Bool, before: Crew, key: (Name, Drive
       and driver.sessions == 0
       and driver.spreads == was.spreads + 1
       and driver.turns == was.turns
-      and driver.finishes == was.finishes
+      and driver.finish_turns == was.finish_turns
   } else {
     @drivers.row(key) == before.drivers.row(key)
   }
@@ -382,7 +384,7 @@ pub fn Crew.forget_moves(edit self, id: DriverId, limit: Int) -> Bool {
 
 // ## Requests
 
-// Puts a request in line for its session's driver. The run has to have a driver.
+// Queues a request for its session's driver. The run has to have a driver.
 pub fn Crew.assign(
   edit self,
   run: Name,
@@ -421,7 +423,7 @@ pub fn Crew.assign(
 
   claim @has_no_more_due_than(old self)
 
-  // **Moving.** That driver is given a MOVED at the back of its line, and no other is given one.
+  // **Moving.** That driver is given a MOVED at the back of its queue, and no other is given one.
   claim not can_find
     or if (old self).owners.row((run, session))?.driver is some(id)
         and (old self).is_connected(run, id)
@@ -461,9 +463,11 @@ pub fn Crew.find(self, run: Name, number: Number) -> Delivery? {
   if @drivers.has((run, delivery.driver)) { delivery } else { none }
 }
 
-pub fn Crew.holder(self, run: Name, number: Number) -> DriverId? { @find(run, number)?.driver }
+pub fn Crew.driver_of(self, run: Name, number: Number) -> DriverId? { @find(run, number)?.driver }
 
-pub fn Crew.finish(edit self, run: Name, number: Number) { @deliveries.remove((run, number)) }
+pub fn Crew.forget_delivery(edit self, run: Name, number: Number) {
+  @deliveries.remove((run, number))
+}
 
 // Returns the driver's first open request after that turn, if it's still connected.
 pub fn Crew.delivery_after(self, run: Name, id: DriverId, turn: Int) -> (Number, Delivery)? {
@@ -537,17 +541,17 @@ pub fn Crew.first_held(self, run: Name, time: Micros) -> Number? {
   number
 }
 
-// Puts a held request's FINISH in line for its driver.
+// Queues a held request's FINISH for its driver.
 pub fn Crew.tell_to_finish(edit self, run: Name, number: Number) {
   delivery = @deliveries.get((run, number)) else panic("a held request was delivered")
   driver = @driver(run, delivery.driver) else panic("a held request has its driver")
-  turn = driver.finishes + 1
-  @drivers.put((run, delivery.driver), Driver { ..driver, finishes: turn })
+  turn = driver.finish_turns + 1
+  @drivers.put((run, delivery.driver), Driver { ..driver, finish_turns: turn })
   @deliveries.put((run, number), Delivery { ..delivery, stage: :finishing(turn) })
 }
 
 // Returns the request and the turn of the driver's first FINISH after that turn. One whose request
-// has been acknowledged is no longer in line.
+// has been acknowledged is no longer queued.
 pub fn Crew.finish_after(self, run: Name, id: DriverId, turn: Int) -> (Number, Int)? {
   claim if @is_connected(run, id) and result is some((number, its_turn)) {
     @delivery(run, number)?.driver == id

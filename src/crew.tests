@@ -27,7 +27,7 @@ fn Crew.owner(self, traces: Traces, run: Name, session: Name) -> DriverId? {
 }
 
 // Returns the numbers of a driver's requests, in the order that it gets them.
-fn Crew.line_of(self, id: DriverId, run: Name = "r") -> List<Int> {
+fn Crew.queue_of(self, id: DriverId, run: Name = "r") -> List<Int> {
   var numbers = List<Int>(), turn = 0
   while @delivery_after(run, id, turn) is some((number, delivery)) {
     numbers.push(number)
@@ -42,42 +42,42 @@ test "sessions are shared out evenly, and each stays with its driver" {
   var crew = crew_of(2)
   for number in 1..=5 { crew.give(traces, number) }
 
-  expect crew.line_of(1) == [1, 2, 4] and crew.line_of(2) == [3, 5]
+  expect crew.queue_of(1) == [1, 2, 4] and crew.queue_of(2) == [3, 5]
 
   crew.join("r", 3)
-  crew.finish("r", 4)
+  crew.forget_delivery("r", 4)
   crew.give(traces, 6)
   crew.give(traces, 7)
-  expect crew.line_of(1) == [1, 2, 6] and crew.line_of(3) == [7]
+  expect crew.queue_of(1) == [1, 2, 6] and crew.queue_of(3) == [7]
 }
 
 test "a driver that leaves has no sessions and no requests" {
   traces = trace_of(["ann"])
   var crew = crew_of(2)
   crew.give(traces, 1)
-  expect crew.owner(traces, "r", "ann") == 1 and crew.holder("r", 1) == 1
+  expect crew.owner(traces, "r", "ann") == 1 and crew.driver_of("r", 1) == 1
 
   crew.leave("r", 1)
-  expect crew.owner(traces, "r", "ann") is none and crew.holder("r", 1) is none
+  expect crew.owner(traces, "r", "ann") is none and crew.driver_of("r", 1) is none
 
   crew.give(traces, 1, is_repeat: true)
-  expect crew.owner(traces, "r", "ann") == 2 and crew.holder("r", 1) == 2
+  expect crew.owner(traces, "r", "ann") == 2 and crew.driver_of("r", 1) == 2
 }
 
 // Returns the requests of a driver that joins after driver 1 has left with one open.
-fn line_of_newcomer(id: DriverId) -> List<Int> {
+fn queue_of_newcomer(id: DriverId) -> List<Int> {
   traces = trace_of(["ann"])
   var crew = crew_of(1)
   crew.give(traces, 1)
   crew.leave("r", 1)
   crew.join("r", id)
-  crew.line_of(id)
+  crew.queue_of(id)
 }
 
 test "a driver can't join under an id that would give it another's requests" {
-  expect line_of_newcomer(2) == []
+  expect queue_of_newcomer(2) == []
   sim.allow_panics(1)
-  expect tasks.isolated(() => line_of_newcomer(1)) fails tasks.StopReport { .. }
+  expect tasks.isolated(() => queue_of_newcomer(1)) fails tasks.StopReport { .. }
 }
 
 test "a driver gets only its own run's requests" {
@@ -87,8 +87,8 @@ test "a driver gets only its own run's requests" {
   crew.give(traces, 1)
   crew.give(traces, 2)
   crew.give(traces, 3, "r2")
-  expect crew.line_of(1) == [1, 2] and crew.line_of(2, "r2") == [3]
-  expect crew.line_of(2) == []
+  expect crew.queue_of(1) == [1, 2] and crew.queue_of(2, "r2") == [3]
+  expect crew.queue_of(2) == []
 
   crew.dismiss_all("r")
   expect crew.size("r") == 0 and crew.size("r2") == 1
@@ -97,8 +97,8 @@ test "a driver gets only its own run's requests" {
 // Returns the driver that gets the request, which acknowledges it at once.
 fn Crew.play(edit self, traces: Traces, number: Number, run: Name = "r") -> DriverId? {
   @give(traces, number, run)
-  id = @holder(run, number)
-  @finish(run, number)
+  id = @driver_of(run, number)
+  @forget_delivery(run, number)
   id
 }
 
@@ -110,14 +110,14 @@ test "a spread session is dealt at its first request that finds no other open, a
 
   crew.join("r", 2)
   crew.spread("r")
-  crew.finish("r", each(1, 2))
+  crew.forget_delivery("r", each(1, 2))
   expect crew.play(traces, 3) == 1
 
   // That added to no count, so driver 1 is still the first choice.
   crew.give(traces, 4)
-  expect crew.holder("r", 4) == 1
+  expect crew.driver_of("r", 4) == 1
 
-  for number in [1, 2] { crew.finish("r", number) }
+  for number in [1, 2] { crew.forget_delivery("r", number) }
 
   expect crew.play(traces, 5) == 2
   crew.join("r", 3)

@@ -38,7 +38,7 @@ fn leave(run: Name, id: DriverId) {
   loop {
     has_more = change_even_if_full((state, now) => {
       replay.leave(edit state, run, id, now)
-      state.crew.forget_finisher(id)
+      state.crew.forget_owed_done(id)
       state.crew.forget_moves(id, moves_per_sweep)
     }) catch e {
       Log.line("can't remove a driver yet: {e}")
@@ -98,7 +98,7 @@ fn wait_for_work(edit connection: listener.Connection, seat: Seat, feed: Feed, e
   is_behind = not Outbox.is_empty()
   turns = (feed.last_turn, feed.last_finish)
   news = database.watch(state => match state.crew.driver(seat.run, seat.id) {
-    some(driver) => not is_behind and (driver.turns, driver.finishes) != turns
+    some(driver) => not is_behind and (driver.turns, driver.finish_turns) != turns
     none => true
   })
 
@@ -127,7 +127,7 @@ fn forget_sent_moves(
 }
 
 fn send_ending(socket: net.ConnId, seat: Seat, edit feed: Feed, edit inbox: Inbox) {
-  if not database.state().crew.has_finished(seat.id) { return outbox.send(socket, "DROPPED\n") }
+  if not database.state().crew.is_owed_done(seat.id) { return outbox.send(socket, "DROPPED\n") }
 
   // The other drivers can finish the run while this one is still owed MOVED lines.
   while feed.next_move(database.state()) is not none {

@@ -71,10 +71,10 @@ fn Feed.take_finish(edit self, state: State) -> Number? {
   if @overlaps is :free { return none }
 
   driver = try state.crew.driver(@run, @id)
-  if @last_finish == driver.finishes { return none }
+  if @last_finish == driver.finish_turns { return none }
 
   (number, turn) = state.crew.finish_after(@run, @id, @last_finish) else {
-    @last_finish = driver.finishes  // The rest were acknowledged first.
+    @last_finish = driver.finish_turns  // The rest were acknowledged first.
     return none
   }
 

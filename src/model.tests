@@ -61,9 +61,9 @@ data Entry {
   allowed_at_release: Int = 0,
   was_sent: Bool = false,
   bound_for: Int? = none,  // the driver that should get it, until that has read it
-  holder: Int? = none,
-  is_running: Bool = false,  // Its holder has said BEGUN.
-  is_told: Bool = false,     // Its holder should have had its FINISH.
+  sent_to: Int? = none,
+  is_running: Bool = false,  // That driver has said BEGUN.
+  is_told: Bool = false,     // That driver should have had its FINISH.
   is_acknowledged: Bool = false,
   missed: Int? = none,  // the first overlap that it lost
 }
@@ -147,7 +147,7 @@ fn Model.pass(edit self, ms: Int) {
 fn Model.send_out(edit self, index: Int) {
   session = @entries[index].session
   was = @owners.get(session)
-  is_out = @entries.any(it => it.session == session and (it.holder else it.bound_for) is not none)
+  is_out = @entries.any(it => it.session == session and (it.sent_to else it.bound_for) is not none)
   if was is none or (@to_deal.has(session) and not is_out) {
     driver = @counts.entry_list().min_by(it => it.value)?.key else panic("it has its drivers")
     @counts.increment(driver)
@@ -163,8 +163,8 @@ fn Model.send_out(edit self, index: Int) {
 fn Model.release(edit self) {
   if not @has_its_drivers() { return }
   for index in 0..@released {
-    Entry { holder, bound_for, is_acknowledged, .. } = @entries[index]
-    if not is_acknowledged and holder is none and bound_for is none { @send_out(index) }
+    Entry { sent_to, bound_for, is_acknowledged, .. } = @entries[index]
+    if not is_acknowledged and sent_to is none and bound_for is none { @send_out(index) }
   }
 
   @gap_left = @gap_left else @next_gap()
@@ -245,7 +245,7 @@ fn Model.pending(self) -> Text {
 }
 
 fn Model.standing(self, entry: Entry) -> Text {
-  if entry.holder is none { return "unassigned" }
+  if entry.sent_to is none { return "unassigned" }
   if entry.is_told { return "finishing" }
   if not entry.is_running { return "sent" }
   "held waits={@waits_for(entry) else panic("it would have been told")}"
@@ -262,7 +262,7 @@ fn Model.deliver(edit self, driver: Int, lines: [Str]) {
       continue
     }
 
-    if @freed.find_where(number => @entries[number - 1].holder == driver) is some(at) {
+    if @freed.find_where(number => @entries[number - 1].sent_to == driver) is some(at) {
       expect line == "FINISH {@freed.remove(at)}"
       continue
     }
@@ -277,14 +277,14 @@ fn Model.deliver(edit self, driver: Int, lines: [Str]) {
     expect line
       == "{if entry.was_sent { "REPEAT" } else { "REQUEST" }} {index + 1} s{entry.session} p"
     expect @has_its_drivers() and index < @released
-    expect @may_go_out(index) and not entry.is_acknowledged and entry.holder is none
+    expect @may_go_out(index) and not entry.is_acknowledged and entry.sent_to is none
     expect entry.bound_for == driver and @owners.get(entry.session) == driver
     expect not @moved.has((driver, entry.session))
     expect @entries[..index].all(earlier => {
-      earlier.session != entry.session or earlier.is_acknowledged or earlier.holder == driver
+      earlier.session != entry.session or earlier.is_acknowledged or earlier.sent_to == driver
     })
 
-    @entries[index] = Entry { ..entry, was_sent: true, bound_for: none, holder: driver }
+    @entries[index] = Entry { ..entry, was_sent: true, bound_for: none, sent_to: driver }
   }
 }
 
@@ -294,8 +294,8 @@ fn Model.disconnect(edit self, driver: Int) {
   @counts.retain((other, _) => other != driver)
   @owners.retain((_, owner) => owner != driver)
   for edit entry in @entries {
-    if entry.holder == driver {
-      entry = Entry { ..entry, holder: none, is_running: false, is_told: false }
+    if entry.sent_to == driver {
+      entry = Entry { ..entry, sent_to: none, is_running: false, is_told: false }
     }
   }
 }
@@ -332,7 +332,7 @@ fn Model.look(edit self) {
   expect @freed == [] and @moved == []
   if @is_done() { expect @drivers.is_empty() }
   if @has_its_drivers() {
-    expect @entries[..@released].all(entry => entry.is_acknowledged or entry.holder is not none)
+    expect @entries[..@released].all(entry => entry.is_acknowledged or entry.sent_to is not none)
   }
 }
 
@@ -365,7 +365,7 @@ fn try_command(line: Str, is_allowed: Bool, refusal: Str) {
 }
 
 fn Model.begin(edit self, number: Int) {
-  driver = @entries[number - 1].holder else panic("it's held")
+  driver = @entries[number - 1].sent_to else panic("it's out")
   @entries[number - 1].is_running = @holds
   @ask(driver, "BEGUN {number}", if @holds { "OK {number}" } else { "ERR unknown" })
 }
@@ -373,21 +373,21 @@ fn Model.begin(edit self, number: Int) {
 fn Model.acknowledge(edit self, number: Int) {
   entry = copy @entries[number - 1]
   missed = if entry.is_told { none } else { @waits_for(entry) }
-  @entries[number - 1] = Entry { ..entry, holder: none, is_acknowledged: true, missed }
-  driver = entry.holder else panic("it's held")
+  @entries[number - 1] = Entry { ..entry, sent_to: none, is_acknowledged: true, missed }
+  driver = entry.sent_to else panic("it's out")
   @ask(driver, "ACK {number} {entry.outcome} {entry.took}", "OK {number}")
 }
 
 // Plays drivers that begin all that they're sent, and acknowledge only when they're told to.
 fn Model.obey(edit self) {
-  while @entries.first_where(it => it.holder is not none and not it.is_running)?.number
+  while @entries.first_where(it => it.sent_to is not none and not it.is_running)?.number
       is some(number) {
     @wait(0)
     @begin(number)
     @look()
   }
 
-  number = @entries.last_where(it => it.holder is not none and it.is_told)?.number else return
+  number = @entries.last_where(it => it.sent_to is not none and it.is_told)?.number else return
   @wait(0)
   @acknowledge(number)
   @look()
@@ -406,25 +406,25 @@ fn Model.play(edit self, event: Event) {
       @ask(driver, "DRIVE r", if @holds { "OK hold" } else { "OK" })
     }
     :begin(pick) => {
-      held = @entries.filter(entry => entry.holder is not none)
-      if held.is_empty() { return }
-      @begin(held[pick % held.size].number)
+      out = @entries.filter(entry => entry.sent_to is not none)
+      if out.is_empty() { return }
+      @begin(out[pick % out.size].number)
     }
     :obey => {
       if @holds { @obey() }
       return
     }
     :begin_wrongly(driver, pick) => {
-      if not @drivers.has(driver) or @entries.get(pick)?.holder == driver { return }
+      if not @drivers.has(driver) or @entries.get(pick)?.sent_to == driver { return }
       @ask(driver, "BEGUN {pick + 1}", if @holds { "ERR unsent" } else { "ERR unknown" })
     }
     :acknowledge(pick) => {
-      held = @entries.filter(entry => entry.holder is not none)
-      if held.is_empty() { return }
-      @acknowledge(held[pick % held.size].number)
+      out = @entries.filter(entry => entry.sent_to is not none)
+      if out.is_empty() { return }
+      @acknowledge(out[pick % out.size].number)
     }
     :acknowledge_wrongly(driver, pick) => {
-      if not @drivers.has(driver) or @entries.get(pick)?.holder == driver { return }
+      if not @drivers.has(driver) or @entries.get(pick)?.sent_to == driver { return }
       @ask(driver, "ACK {pick + 1} wrong", "ERR unsent")
     }
     :set_breakpoint(pick) => {

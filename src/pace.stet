@@ -56,7 +56,7 @@ pub fn TraceClock.due(self, speed: Speed, start: Micros) -> MonotonicTime {
   @since + ((start - @reading) * 100).ceil_div(percent) * 1us
 }
 
-// The clock doesn't run on past a request that's held back. If it did, all that fell due in the
+// The clock doesn't run on past a request that's blocked. If it did, all that fell due in the
 // meantime would go out in one burst, which the trace never had.
 pub fn TraceClock.stopped_at(self, speed: Speed, start: Micros, now: MonotonicTime) -> TraceClock {
   claim result.never_beats(self, speed)
@@ -65,7 +65,7 @@ pub fn TraceClock.stopped_at(self, speed: Speed, start: Micros, now: MonotonicTi
   if @read(speed, now) > start { TraceClock { reading: start, since: now } } else { self }
 }
 
-// The server itself can hold a request back too, as when its disk is full. The clock then stays
+// The server itself can delay a request too, as when its disk is full. The clock then stays
 // just ahead of that request's start, so that the rest of the delay shifts the run.
 pub fn TraceClock.kept_near(self, speed: Speed, start: Micros, now: MonotonicTime) -> TraceClock {
   claim result.never_beats(self, speed)

@@ -96,7 +96,7 @@ pub fn begin(edit state: State, name: Name, id: DriverId, number: Number) {
   claim if (old state).is_valid() { state.goes_on_from(old state) }
   claim identical(state, State { ..old state, crew: state.crew })
 
-  if state.crew.holder(name, number) != id { fail Rejection.unsent }
+  if state.crew.driver_of(name, number) != id { fail Rejection.unsent }
   state.crew.begin(name, number, state.traces.request(state.runs.run(name).trace, number).finish)
 }
 
@@ -160,7 +160,7 @@ pub fn acknowledge(
   prove if state.is_valid() { holding.overlaps_all_open(state, name, number) }
   was_told = delivery.stage is :finishing(turn) and turn <= last_finish
   state.runs.acknowledge(state.traces, name, number, seen)
-  state.crew.finish(name, number)
+  state.crew.forget_delivery(name, number)
   prove if (old state).is_valid() { state.goes_on_from(old state) }
   prove if (old state).is_valid() {
     holding.overlaps_all_open(state, name, number) and every other: Number {
@@ -216,7 +216,7 @@ pub fn note_saved(edit state: State, name: Name, saved: Count, now: MonotonicTim
   state.playbacks.put(name, playback)
 }
 
-// A request goes out only once its release is saved, so a slow disk holds the clock back with it.
+// A request goes out only once its release is saved, so a slow disk delays the clock with it.
 fn clock_allowing_for_disk(
   state: State,
   name: Name,
@@ -236,7 +236,7 @@ fn release_after(state: State, name: Name, count: Count) -> Number? {
 }
 
 // Hands out what may go out by now, and sets the run's alarm if more will without anyone's help.
-// Call it after anything that could free a request or hold one back.
+// Call it after anything that could free a request, or block or unblock one.
 pub fn advance(edit state: State, name: Name, now: MonotonicTime) {
   claim if succeeds and (old state).is_valid() { state.goes_on_from(old state) }
   claim if succeeds and (old state).is_valid() { holding.only_frees(old state, state) }
@@ -347,7 +347,7 @@ fn tidy_up(edit state: State, name: Name, now: MonotonicTime) {
     state.crew.has_same_stages_as(old state.crew)
   }
 
-  state.crew.note_finished(name)
+  state.crew.owe_done(name)
   prove if (old state).is_valid() { state.goes_on_from(old state) }
   stop(edit state, name)
   prove if (old state).is_valid() { state.goes_on_from(old state) }
@@ -400,7 +400,7 @@ fn hand_out(
 
   settings = state.runs.run(name).settings
   if state.crew.size(name) < settings.drivers {
-    playback.is_held = true
+    playback.is_blocked = true
     return none
   }
 
@@ -432,16 +432,16 @@ fn hand_out(
 
     start = try state.runs.next_start(state.traces, name)
     var clock = playback.clock else start_clock(state, name, now)
-    if playback.is_held { clock = clock.stopped_at(settings.speed, start, now) }
+    if playback.is_blocked { clock = clock.stopped_at(settings.speed, start, now) }
     clock = clock.kept_near(settings.speed, start, now)
     playback.clock = clock
 
     release = release_next(edit state, name, clock.read(settings.speed, now))
-    playback.is_held = release is :held
+    playback.is_blocked = release is :blocked
     match release {
       :released(_, _) => {}
       :early => return clock.due(settings.speed, start)
-      :held | :none_left => return none
+      :blocked | :none_left => return none
     }
   }
 
@@ -457,7 +457,7 @@ fn release_next(edit state: State, name: Name, time: Micros) -> Release {
   }
 
   claim state.only_released_since(old state)
-  claim if succeeds and (old state).is_valid() and result is :held | :none_left {
+  claim if succeeds and (old state).is_valid() and result is :blocked | :none_left {
     state.runs.has_to_wait(state.traces, name)
   }
 
@@ -492,7 +492,7 @@ fn resend_if_orphaned(edit state: State, name: Name, number: Number) {
   claim identical(state, State { ..old state, crew: state.crew })
   claim state.crew.has_same_stages_as(old state.crew)
 
-  if state.crew.holder(name, number) is not none { return }
+  if state.crew.driver_of(name, number) is not none { return }
   trace = state.runs.run(name).trace
   request = state.traces.request(trace, number)
   state.crew.assign(name, number, request.session, state.traces, trace, is_repeat: true)

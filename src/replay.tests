@@ -12,7 +12,7 @@ fn started(settings: Settings) -> State {
 }
 
 // Returns a driver's requests in the order that it gets them, with a star after each repeat.
-fn line_of(state: State, id: DriverId) -> Text {
+fn queue_of(state: State, id: DriverId) -> Text {
   var words = List<Text>(), turn = 0
   while next_to_send(state, "r", id, turn) is some((number, delivery)) {
     words.push(if delivery.is_repeat { "{number}*" } else { "{number}" })
@@ -25,10 +25,10 @@ fn line_of(state: State, id: DriverId) -> Text {
 test "nothing goes out until the run has as many drivers as it asked for" {
   var state = started(Settings { speed: :max, drivers: 2 })
   join(edit state, "r", 1, now())
-  expect line_of(state, 1) == ""
+  expect queue_of(state, 1) == ""
 
   join(edit state, "r", 2, now())
-  expect line_of(state, 1) == "1 3 5" and line_of(state, 2) == "2 4"
+  expect queue_of(state, 1) == "1 3 5" and queue_of(state, 2) == "2 4"
 }
 
 test "a driver's open requests pass to the others when it leaves, ahead of new ones" {
@@ -40,10 +40,10 @@ test "a driver's open requests pass to the others when it leaves, ahead of new o
   leave(edit state, "r", 1, now())
   state.runs.continue_from("r", 5)
   advance(edit state, "r", now())
-  expect line_of(state, 2) == "2 4"
+  expect queue_of(state, 2) == "2 4"
 
   join(edit state, "r", 3, now())
-  expect line_of(state, 3) == "3* 5" and line_of(state, 2) == "2 4"
+  expect queue_of(state, 3) == "3* 5" and queue_of(state, 2) == "2 4"
 }
 
 test "only the driver that has a request can acknowledge it" {
@@ -79,7 +79,7 @@ test "a slow save after a change of speed doesn't replay a gap that has already 
 
   state.runs.continue_from("r", 3)
   advance(edit state, "r", began + 5s)
-  expect line_of(state, 1) == "1 2 3"
+  expect queue_of(state, 1) == "1 2 3"
 }
 
 // Starts a holding run of requests that all overlap, and have these finishes. Drivers 1 and 2 take

@@ -1,6 +1,6 @@
 // How far each replay has got, and which request may go out next.
 //
-// A run releases its trace's requests strictly by number. That holds nothing up needlessly, since a
+// A run releases its trace's requests strictly by number. That delays nothing needlessly, since a
 // request that one has to wait for also finished before all the later ones started. So a run's
 // progress is just how many it has released, and which of those are *open*, or not yet
 // acknowledged.
@@ -41,7 +41,7 @@ OpenIndexes is store.Indexes<(Name, Number), Open> {
   fn add_keys(edit self, key: (Name, Number), open: Open) { @finish.add((key.0, open.finish)) }
 }
 
-// It holds back the request that it's keyed by, and so all the later ones.
+// It blocks the request that it's keyed by, and so all the later ones.
 data Breakpoint {}
 
 pub type Runs {
@@ -275,9 +275,10 @@ pub fn Runs.next_start(self, traces: Traces, name: Name) -> Micros? {
   traces.request(run.trace, run.released + 1).start
 }
 
-pub type Release = released(Number, Request) | held | early | none_left
+// A request is *blocked* by a breakpoint, or by an open request that finished before it.
+pub type Release = released(Number, Request) | blocked | early | none_left
 
-// Releases the run's next request, unless something holds it back or it starts after `time`.
+// Releases the run's next request, unless it's blocked or it starts after `time`.
 pub fn Runs.release_next(edit self, traces: Traces, name: Name, time: Micros) -> Release {
   claim if (old self).is_valid(traces) { @is_valid(traces) }
 
@@ -301,11 +302,11 @@ pub fn Runs.release_next(edit self, traces: Traces, name: Name, time: Micros) ->
   // Releasing a request doesn't acknowledge one, or remove a breakpoint.
   claim @only_released_since(old self)
 
-  // Nothing else holds it back.
+  // Nothing else blocks it.
   claim if succeeds and (old self).is_valid(traces) {
     match result {
       :released(_, _) => true
-      :held | :none_left => @has_to_wait(traces, name)
+      :blocked | :none_left => @has_to_wait(traces, name)
       :early => @runs.row(name) is some(run)
         and traces.requests.row((run.trace, run.released + 1)) is some(next)
         and next.start > time
@@ -317,7 +318,9 @@ pub fn Runs.release_next(edit self, traces: Traces, name: Name, time: Micros) ->
 
   number: Number = run.released + 1
   request = traces.request(run.trace, number)
-  if @breakpoints.has((name, number)) or @has_open_finished_by(name, request.start) { return :held }
+  if @breakpoints.has((name, number)) or @has_open_finished_by(name, request.start) {
+    return :blocked
+  }
 
   if request.start > time { return :early }
 

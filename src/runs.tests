@@ -59,12 +59,12 @@ test "two runs of one trace don't wait for each other" {
   expect it.runs.release_next(it.traces, "r2", max_micros) is :released(1, _)
   expect it.release() == [1]
   expect it.acknowledge(1) == [2]
-  expect it.runs.release_next(it.traces, "r2", max_micros) is :held
+  expect it.runs.release_next(it.traces, "r2", max_micros) is :blocked
 }
 
 test "a run of an empty trace is done at once" { expect fixture([]).runs.is_done("r") }
 
-test "a breakpoint holds back its request and the later ones, even if they all overlap" {
+test "a breakpoint blocks its request and the later ones, even if they all overlap" {
   var it = fixture([(0, 9), (0, 9), (0, 9), (0, 9)])
   for number in [2, 4] { it.runs.set_breakpoint("r", number) }
   expect it.runs.continue_from("r", 2) fails :running

@@ -41,7 +41,7 @@ spec fn requests_are_with_their_sessions(state: State) -> Bool {
 }
 
 // **In order.** If a driver has a request, each earlier open one of that session is ahead of it in
-// the same driver's line.
+// the same driver's queue.
 spec fn requests_are_in_order(state: State) -> Bool {
   every name: Name, earlier: Number, later: Number {
     if state.crew.delivery(name, later) is some(second)
@@ -84,8 +84,8 @@ pub spec fn session_of(state: State, name: Name, number: Number) -> Name? {
 // ## What no change does
 
 // **Staying.** While a driver is connected it keeps each session that isn't due to be dealt again,
-// and each of its requests keeps its place in line until it's acknowledged. A session that has just
-// changed drivers isn't due.
+// and each of its requests keeps its place in the queue until it's acknowledged. A session that has
+// just changed drivers isn't due.
 pub spec fn stay(before: State, after: State) -> Bool {
   (every name: Name, id: Int, session: Name {
     if before.crew.has_session(name, id, session) and after.crew.is_connected(name, id) {
@@ -102,12 +102,12 @@ pub spec fn stay(before: State, after: State) -> Bool {
           or after.runs.is_acknowledged(name, number)
       }
     })
-    and lines_grow_at_the_back(before, after)
+    and queues_grow_at_the_back(before, after)
 }
 
-// A request joins a line behind all that the driver has been given. It's marked as a repeat if it
+// A request joins a queue behind all that the driver has been given. It's marked as a repeat if it
 // had been released already.
-spec fn lines_grow_at_the_back(before: State, after: State) -> Bool {
+spec fn queues_grow_at_the_back(before: State, after: State) -> Bool {
   (every name: Name, id: Int {
     if before.crew.is_connected(name, id) and after.crew.is_connected(name, id) {
       after.crew.turns(name, id) >= before.crew.turns(name, id)

@@ -33,7 +33,7 @@ pub fn spread(edit state: State, name: Name) {
 // Only the crew has changed, and each request is with the same driver, at the same place and stage.
 spec fn leaves_requests_alone(before: State, after: State) -> Bool {
   identical(after, State { ..before, crew: after.crew })
-    and after.crew.has_same_lines_as(before.crew)
+    and after.crew.has_same_queues_as(before.crew)
 }
 
 // Returns whether there may be more to index.

@@ -332,7 +332,7 @@ test "a session that's open in a run too wide for one batch stays with its drive
   spread(edit state, "r")
   state.runs.continue_from("r", size + 1)
   release_all(edit state)
-  for number in 1..=2 * size { expect state.crew.holder("r", number) == owner }
+  for number in 1..=2 * size { expect state.crew.driver_of("r", number) == owner }
 }
 
 fn release_all(edit state: State) {

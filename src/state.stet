@@ -17,7 +17,7 @@ pub data Playback {
   resending_after: Count? = 0,
   clock: TraceClock? = none,  // It starts once the run has its drivers.
   // Whether the next request was last waiting for something other than time.
-  is_held: Bool = false,
+  is_blocked: Bool = false,
   // The first release that isn't yet known to be on disk, and so may not have gone out.
   saving: Number? = none,
   // This many of a holding run's first requests are known to have begun.

@@ -5,8 +5,8 @@
 // the connection as each request becomes late, and an ACK counts as late only if it wasn't there.
 import ./terms { Micros, Number }
 
-// This much input at once may have filled the connection, and held more back at the driver's end.
-// So quiet means nothing until that has had time to come.
+// This much input at once may have filled the connection, and left more waiting at the driver's
+// end. So quiet means nothing until that has had time to come.
 const burst_size = 32 << 10
 const time_to_settle = 50ms
 
