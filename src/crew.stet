@@ -3,7 +3,7 @@
 import server/store
 import ./owners { Owner, Owners }
 import ./terms { max_count, Count, Micros, Name, Number }
-import ./traces { Traces }
+import ./traces { TraceView }
 
 // It stands for one connection, and is never used again. So a row that names a driver who has left
 // means nothing, and leaving doesn't have to remove any at once.
@@ -322,21 +322,21 @@ fn Crew.driver_for(
   run: Name,
   number: Number,
   session: Name,
-  traces: Traces,
-  trace: Name,
+  trace: TraceView,
 ) -> DriverId {
-  owner =
-    @owners.get(run, session, traces, trace) else return @deal(run, number, session, traces, trace)
-  driver = @driver(run, owner.driver) else return @deal(run, number, session, traces, trace)
-  if owner.spreads >= driver.spreads or @has_open(owner.driver, session) { return owner.driver }
+  current = @current_driver(run, session, trace)
+  if current is some((id, is_due)) and (not is_due or @has_open(id, session)) { return id }
 
-  id = @deal(run, number, session, traces, trace)
-  if id != owner.driver {
-    turn = @take_turn(run, owner.driver)
-    @moves.put((owner.driver, turn), session)
-  }
+  dealt = @deal(run, number, session, trace)
+  if current is some((id, _)) and id != dealt { @queue_move(run, id, session) }
+  dealt
+}
 
-  id
+// Returns the connected driver that has the session, and whether that's due to be dealt again.
+fn Crew.current_driver(self, run: Name, session: Name, trace: TraceView) -> (DriverId, Bool)? {
+  owner = try @owners.get(run, session, trace)
+  driver = try @driver(run, owner.driver)
+  (owner.driver, owner.spreads < driver.spreads)
 }
 
 fn Crew.has_open(self, id: DriverId, session: Name) -> Bool {
@@ -352,26 +352,18 @@ fn Crew.has_open(self, id: DriverId, session: Name) -> Bool {
 }
 
 // Gives the session to the driver with the fewest, or the one of those that joined first.
-fn Crew.deal(
-  edit self,
-  run: Name,
-  number: Number,
-  session: Name,
-  traces: Traces,
-  trace: Name,
-) -> DriverId {
+fn Crew.deal(edit self, run: Name, number: Number, session: Name, trace: TraceView) -> DriverId {
   (_, id) = @drivers.all_by(it => it.sessions).under(run).limit(1).keys().first()
     else panic("a run without drivers hands nothing out")
   driver = @driver(run, id) else panic("an owner is connected")
   @drivers.put((run, id), Driver { ..driver, sessions: driver.sessions + 1 })
-  @owners.put(
-    run,
-    session,
-    Owner { request: number, driver: id, spreads: driver.spreads },
-    traces,
-    trace,
-  )
+  @owners.put(run, session, Owner { request: number, driver: id, spreads: driver.spreads }, trace)
   id
+}
+
+fn Crew.queue_move(edit self, run: Name, id: DriverId, session: Name) {
+  turn = @take_turn(run, id)
+  @moves.put((id, turn), session)
 }
 
 // Returns the session that has left the driver, if that turn is a MOVED line's.
@@ -390,11 +382,10 @@ pub fn Crew.assign(
   run: Name,
   number: Number,
   session: Name,
-  traces: Traces,
-  trace: Name,
+  trace: TraceView,
   is_repeat: Bool,
 ) {
-  spec can_find = (old @owners).is_valid() and (old @owners).agree_with(run, traces, trace)
+  spec can_find = (old @owners).is_valid() and (old @owners).agree_with(run, trace)
 
   // **Sessions.** The request goes to its session's driver, and takes that driver's next turn.
   claim @delivery(run, number) is some(added)
@@ -451,7 +442,7 @@ pub fn Crew.assign(
       or (key == (run, session) and @owners.row(key)?.request == number)
   }
 
-  id = @driver_for(run, number, session, traces, trace)
+  id = @driver_for(run, number, session, trace)
   turn = @take_turn(run, id)
   indexed: Name? = if number <= @indexed_count(run) { session } else { none }
   @deliveries.put((run, number), Delivery { driver: id, turn, is_repeat, session: indexed })

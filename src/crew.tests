@@ -1,6 +1,7 @@
 import sim
 import tasks
 import ./fixtures { add_trace, request_of }
+import ./traces { Traces }
 
 fn crew_of(size: Int) -> Crew {
   var crew = Crew()
@@ -17,12 +18,18 @@ fn trace_of(sessions: [Name]) -> Traces {
 }
 
 fn Crew.give(edit self, traces: Traces, number: Number, run: Name = "r", is_repeat: Bool = false) {
-  @assign(run, number, traces.request("t", number).session, traces, "t", is_repeat)
+  @assign(
+    run,
+    number,
+    traces.request("t", number).session,
+    TraceView { traces, name: "t" },
+    is_repeat,
+  )
 }
 
 // Returns the connected driver that has the session.
 fn Crew.owner(self, traces: Traces, run: Name, session: Name) -> DriverId? {
-  id = try @owners.get(run, session, traces, "t")?.driver
+  id = try @owners.get(run, session, TraceView { traces, name: "t" })?.driver
   if @drivers.has((run, id)) { id } else { none }
 }
 

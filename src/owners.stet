@@ -5,8 +5,8 @@
 import crc
 import server/store
 import ./crew { DriverId }
-import ./terms { Name, Number }
-import ./traces { Trace, Traces }
+import ./terms { Count, Name, Number }
+import ./traces { TraceView }
 
 // The most memory that a run's sessions take for each request of its trace. With a session for each
 // request and the longest name for the run, it was measured at 11. Larger numbers take a little
@@ -77,10 +77,10 @@ spec fn Owners.stands_for_its_names(self, run: Name) -> Bool {
 }
 
 // Whether each of the run's owners has a request of its own session.
-pub spec fn Owners.agree_with(self, run: Name, traces: Traces, trace: Name) -> Bool {
+pub spec fn Owners.agree_with(self, run: Name, trace: TraceView) -> Bool {
   every session: Name {
     if @row((run, session)) is some(owner) {
-      traces.requests.row((trace, owner.request))?.session == session
+      trace.traces.requests.row((trace.name, owner.request))?.session == session
     }
   }
 }
@@ -91,30 +91,29 @@ pub spec fn Owners.has_forgotten(self, run: Name) -> Bool {
 
 // ## Finding and changing
 
-fn Entry.is_of(self, session: Name, mark: u8, traces: Traces, trace: Name) -> Bool {
-  @mark == mark and traces.requests.get((trace, @owner.request))?.session == session
+fn Entry.is_of(self, session: Name, mark: u8, trace: TraceView) -> Bool {
+  @mark == mark and trace.is_of_session(@owner.request, session)
 }
 
-pub fn Owners.get(self, run: Name, session: Name, traces: Traces, trace: Name) -> Owner? {
-  claim if @is_valid() and @agree_with(run, traces, trace) { result == @row((run, session)) }
+pub fn Owners.get(self, run: Name, session: Name, trace: TraceView) -> Owner? {
+  claim if @is_valid() and @agree_with(run, trace) { result == @row((run, session)) }
 
   (bucket, mark) = place(session, try @directories.get(run)?.buckets)
   entries = try @buckets.get((run, bucket))
-  entries[try entries.find_where(entry => entry.is_of(session, mark, traces, trace))].owner
+  entries[try entries.find_where(entry => entry.is_of(session, mark, trace))].owner
 }
 
-pub fn Owners.put(edit self, run: Name, session: Name, owner: Owner, traces: Traces, trace: Name) {
+pub fn Owners.put(edit self, run: Name, session: Name, owner: Owner, trace: TraceView) {
   claim every key: (Name, Name) {
     @row(key) == if key == (run, session) { some(owner) } else { (old self).row(key) }
   }
 
-  claim if (old self).is_valid() and (old self).agree_with(run, traces, trace) { @is_valid() }
+  claim if (old self).is_valid() and (old self).agree_with(run, trace) { @is_valid() }
 
-  directory = @directories.get(run)
-    else @start(run, traces.traces.get(trace) else panic("a run has its trace"))
+  directory = @directories.get(run) else @start(run, trace.size())
   (bucket, mark) = place(session, directory.buckets)
   var entries = @buckets.get((run, bucket)) else []
-  entries.retain(entry => not entry.is_of(session, mark, traces, trace))
+  entries.retain(entry => not entry.is_of(session, mark, trace))
   entries.push(Entry { mark, owner })
   @buckets.put((run, bucket), entries)
   @directories.put(run, Directory {
@@ -123,10 +122,10 @@ pub fn Owners.put(edit self, run: Name, session: Name, owner: Owner, traces: Tra
   })
 }
 
-fn Owners.start(edit self, run: Name, trace: Trace) -> Directory {
+fn Owners.start(edit self, run: Name, requests: Count) -> Directory {
   if @buckets.count_under(run) > 0 { panic("a run's name is used again only once it's swept") }
   directory = Directory {
-    buckets: trace.size / requests_per_bucket + 1,
+    buckets: requests / requests_per_bucket + 1,
     by_name: proof_only(SpecMap<Name, Owner>()),
   }
 

@@ -8,6 +8,7 @@ import ./runs { Release }
 import ./sessions
 import ./state { Playback, State }
 import ./terms { max_micros, Count, Micros, Name, Number, Rejection }
+import ./traces { TraceView }
 
 // Other writers wait for a change, so a larger burst is left for the timer to finish.
 const max_steps_per_change = 1_000
@@ -471,8 +472,9 @@ fn release_next(edit state: State, name: Name, time: Micros) -> Release {
 
   release = state.runs.release_next(state.traces, name, time)
   if release is :released(number, request) {
-    trace = state.runs.run(name).trace
-    state.crew.assign(name, number, request.session, state.traces, trace, is_repeat: false)
+    run = state.runs.run(name)
+    trace = TraceView { traces: state.traces, name: run.trace }
+    state.crew.assign(name, number, request.session, trace, is_repeat: false)
   }
 
   release
@@ -493,7 +495,8 @@ fn resend_if_orphaned(edit state: State, name: Name, number: Number) {
   claim state.crew.has_same_stages_as(old state.crew)
 
   if state.crew.driver_of(name, number) is not none { return }
-  trace = state.runs.run(name).trace
-  request = state.traces.request(trace, number)
-  state.crew.assign(name, number, request.session, state.traces, trace, is_repeat: true)
+  run = state.runs.run(name)
+  trace = TraceView { traces: state.traces, name: run.trace }
+  request = state.traces.request(run.trace, number)
+  state.crew.assign(name, number, request.session, trace, is_repeat: true)
 }

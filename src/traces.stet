@@ -98,6 +98,17 @@ pub fn Traces.payload(self, name: Name, number: Number) -> Payload {
   @payloads.get((name, number)) else panic("every request has a payload")
 }
 
+// One trace, for code that looks up its requests' sessions.
+pub data TraceView { traces: read Traces, name: read Name }
+
+pub fn TraceView.size(self) -> Count {
+  @traces.traces.get(@name)?.size else panic("a run has its trace")
+}
+
+pub fn TraceView.is_of_session(self, number: Number, session: Name) -> Bool {
+  @traces.requests.get((@name, number))?.session == session
+}
+
 pub fn Traces.create(edit self, name: Name) {
   if @traces.has(name) { fail Rejection.exists }
   if @traces.size() >= max_traces { fail Rejection.full }
