@@ -114,6 +114,18 @@ pub fn Owners.put(edit self, run: Name, session: Name, owner: Owner, trace: Trac
   (bucket, mark) = place(session, directory.buckets)
   var entries = @buckets.get((run, bucket)) else []
   entries.retain(entry => not entry.is_of(session, mark, trace))
+
+  // The entries that are left are of other sessions, so the new owner takes none of theirs.
+  prove if (old self).is_valid() and (old self).agree_with(run, trace) {
+    every entry in entries {
+      any other: Name {
+        other != session
+          and directory.by_name.get(other) == entry.owner
+          and place(other, directory.buckets) == (bucket, entry.mark)
+      }
+    }
+  }
+
   entries.push(Entry { mark, owner })
   @buckets.put((run, bucket), entries)
   @directories.put(run, Directory {
