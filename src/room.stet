@@ -1,5 +1,5 @@
 // Keeps enough of the memory free that a run with few requests open can get to its end. The amounts
-// were measured, and test/load.py checks them.
+// were measured, and test/memory.py checks them.
 import runtime
 import server/config
 import ./owners

@@ -1,99 +1,19 @@
 #!/usr/bin/env python3
-"""Runs the built server on real sockets, a real disk and a real clock, with large traces.
-
-PROGRAM and PORT have to be set. REQUESTS sets the size of the large traces.
-"""
+"""Runs the built server on real sockets, a real disk and a real clock, with large traces."""
 import itertools
-import os
 import random
-import shutil
 import signal
 import socket
-import subprocess
+import sys
 import threading
 import time
 from concurrent.futures import ThreadPoolExecutor
 
-PORT = int(os.environ["PORT"])
-REQUESTS = int(os.environ.get("REQUESTS", 50_000))
-IS_SLOW = REQUESTS >= 1_000_000
-
-
-class Server:
-    def start(self, **settings):
-        command = [os.environ["PROGRAM"], "--listen", f"127.0.0.1:{PORT}", "--data", "data"]
-        self.process = subprocess.Popen(command, stdout=subprocess.PIPE, env=os.environ | settings)
-        assert self.process.stdout.readline().startswith(b"listening")
-
-    def kill(self):
-        self.process.kill()
-        self.process.wait()
-
-    def start_afresh(self, **settings):
-        self.kill()
-        shutil.rmtree("data")
-        self.start(**settings)
-
-
-class Client:
-    def __init__(self):
-        self.socket = socket.create_connection(("127.0.0.1", PORT), timeout=60)
-        self.socket.setsockopt(socket.IPPROTO_TCP, socket.TCP_NODELAY, 1)
-        self.lines = self.socket.makefile("rb")
-
-    def ask(self, line):
-        self.socket.sendall(line.encode() + b"\n")
-        return self.lines.readline().decode().strip()
-
-    def listing(self, line):
-        size = int(self.ask(line).removeprefix("OK "))
-        return [self.lines.readline().decode().strip() for _ in range(size)]
-
-    def close(self):
-        self.lines.close()
-        self.socket.close()
-
-
-def create_run(name, trace, settings):
-    """Each request is (session, start, finish, payload). The trace and the run share the name."""
-    lines = [f"TRACE {name}".encode()]
-    for number, (session, start, finish, payload) in enumerate(trace, 1):
-        lines.append(f"ADD {name} {number} {session} {start} {finish} ok ".encode() + payload)
-    lines += [f"SEAL {name} {len(trace)}".encode(), f"REPLAY {name} {name} {settings}".encode()]
-    lines.append(f"CONTINUE {name} 1".encode())
-
-    engineer = Client()
-    with ThreadPoolExecutor(1) as writer:
-        writer.submit(engineer.socket.sendall, b"\n".join(lines) + b"\n")
-        for _ in lines:
-            reply = engineer.lines.readline()
-            assert reply == b"OK\n", reply
-    engineer.close()
-
-
-def drive(name, on_request, on_confirmed=lambda number: None):
-    """Acknowledges each request after `on_request`, and returns whether the run got to its end."""
-    driver = Client()
-    assert driver.ask(f"DRIVE {name}") == "OK"
-    try:
-        for line in driver.lines:
-            if not line.endswith(b"\n"):
-                break  # The server was killed partway through it.
-            match line[:-1].split(b" ", 3):
-                case [b"DONE"]:
-                    return True
-                case [b"OK", number]:
-                    on_confirmed(int(number))
-                case [b"REQUEST" | b"REPEAT" as kind, number, session, payload]:
-                    on_request(kind, int(number), session, payload)
-                    driver.socket.sendall(b"ACK %s ok 0\n" % number)
-                case _:
-                    raise AssertionError(line)
-    except ConnectionError:
-        pass
-    finally:
-        driver.close()
-    return False
+sys.dont_write_bytecode = True
+from harness import (
+    IS_SLOW, REQUESTS, Client, check_shares, create_run, drive, drop, follow, hold, join,
+    left_behind, pooled_trace, run_checks, spread_after, timings_after,
+)
 
 
 def busy_trace_with_a_kill(server):
@@ -164,27 +84,13 @@ def never_early(_server):
     print(f"median delay {delays[50] * 1000:.1f} ms, and longest {delays[-1] * 1000:.1f} ms")
 
 
-def timings_after(name, driver, took=None):
-    """Reads to the run's end, giving that time for each further request. Then drops the run."""
-    while (line := driver.lines.readline()) != b"DONE\n":
-        assert line.startswith((b"REQUEST ", b"OK ", b"PONG")), line
-        if line.startswith(b"REQUEST "):
-            number = int(line.split(b" ", 2)[1])
-            driver.socket.sendall(b"ACK %d ok %d\n" % (number, took(number)))
-    driver.close()
-    timings = Client().listing(f"REPORT {name}")[2]
-    drop(name)
-    return timings
-
-
-def replayed_by_first(timings):
-    assert timings.startswith("timings departed=1 first=1 "), timings
-    return int(timings.rpartition("=")[2])
-
-
 def timed_with_requests_unread(_server):
     large = [(f"s{i}", 0, 10_000_000, b"x" * (1 << 20)) for i in range(20)]
     trace = [("a", 0, 100_000, b""), *large, ("a", 100_000, 100_001, b"")]
+
+    def replayed_by_first(timings):
+        assert timings.startswith("timings departed=1 first=1 "), timings
+        return int(timings.rpartition("=")[2])
 
     def replay(delay):
         create_run("unread", trace, "speed=100% tolerance=50000")
@@ -227,27 +133,6 @@ def timed_while_the_server_stalls(server):
         assert timings.startswith(f"timings departed={1 if delay else 0}"), (pings, timings)
 
 
-def hold(name, on_request, on_finish, result=b"ok"):
-    """Begins the requests that `on_request` returns, and acknowledges each when it's told to."""
-    driver = Client()
-    assert driver.ask(f"DRIVE {name}") == "OK hold"
-    for line in driver.lines:
-        match line.split():
-            case [b"DONE"]:
-                return driver.close()
-            case [b"OK", _]:
-                pass
-            case [b"REQUEST", number, _]:
-                for begun in on_request(int(number)):
-                    driver.socket.sendall(b"BEGUN %d\n" % begun)
-            case [b"FINISH", number]:
-                on_finish(int(number))
-                driver.socket.sendall(b"ACK %s %s\n" % (number, result))
-            case _:
-                raise AssertionError(line)
-    raise AssertionError("the connection closed before the run was done")
-
-
 def four_drivers_hold(_server):
     size = 5_000
     create_run("held", pooled_trace(size), "speed=max tolerance=500 overlaps=hold drivers=4")
@@ -287,83 +172,27 @@ def everything_is_held_at_once(_server):
     assert Client().listing("REPORT all")[3] == "overlaps departed=0"
 
 
-def fail_at_once(payload, outcome):
-    """The driver has one thread, and so reads nothing while its answers can't be sent."""
-    trace = [(f"s{i % 100}", 0, 100, payload) for i in range(REQUESTS)]
-    create_run("hasty", trace, "speed=max overlaps=hold")
-    driver, replies = Client(), 0
-    assert driver.ask("DRIVE hasty") == "OK hold"
-    while (line := driver.lines.readline()) != b"DONE\n":
-        match line.split():
-            case [b"REQUEST", number, *_]:
-                driver.socket.sendall(b"BEGUN %s\nACK %s %s 100\n" % (number, number, outcome))
-            case [b"OK", number]:
-                assert int(number) == replies // 2 + 1
-                replies += 1
-            case words:
-                assert words[0] == b"FINISH", line
-    assert replies == 2 * REQUESTS
-    drop("hasty")
-
-
 def every_statement_fails_at_once(_server):
+    def fail_at_once(payload, outcome):
+        """The driver has one thread, and so reads nothing while its answers can't be sent."""
+        trace = [(f"s{i % 100}", 0, 100, payload) for i in range(REQUESTS)]
+        create_run("hasty", trace, "speed=max overlaps=hold")
+        driver, replies = Client(), 0
+        assert driver.ask("DRIVE hasty") == "OK hold"
+        while (line := driver.lines.readline()) != b"DONE\n":
+            match line.split():
+                case [b"REQUEST", number, *_]:
+                    driver.socket.sendall(b"BEGUN %s\nACK %s %s 100\n" % (number, number, outcome))
+                case [b"OK", number]:
+                    assert int(number) == replies // 2 + 1
+                    replies += 1
+                case words:
+                    assert words[0] == b"FINISH", line
+        assert replies == 2 * REQUESTS
+        drop("hasty")
+
     fail_at_once(b"x" * 100, b"ok")
     fail_at_once(b"", b"e" * 255)  # the most that a driver can have to send for what it reads
-
-
-def follow(driver, answers=None):
-    """Acknowledges each request at once, until the run is done or that many have been confirmed.
-
-    Returns the driver's REQUEST and MOVED lines as (session, number), with no number for MOVED.
-    """
-    lines, confirmed = [], 0
-    while confirmed != answers:
-        match driver.lines.readline().split():
-            case [b"DONE"]:
-                driver.close()
-                break
-            case [b"OK", _]:
-                confirmed += 1
-            case [b"MOVED", session]:
-                lines.append((int(session), None))
-            case [b"REQUEST", number, session]:
-                lines.append((int(session), int(number)))
-                driver.socket.sendall(b"ACK %s ok 2000\n" % number)
-            case line:
-                raise AssertionError(line)
-    return lines
-
-
-def join(name, count):
-    drivers = [Client() for _ in range(count)]
-    for driver in drivers:
-        assert driver.ask(f"DRIVE {name}") == "OK"
-    return drivers
-
-
-def pooled_trace(size):
-    return [(n % 100, 100 * n, 100 * n + 2_000, b"") for n in range(1, size + 1)]
-
-
-def spread_after(name, first_part, newcomers):
-    """One driver replays the first part. Returns every driver's lines from after the SPREAD."""
-    assert Client().ask(f"BREAK {name} {first_part + 1}") == "OK"
-    drivers = join(name, 1)
-    assert [number for _, number in follow(drivers[0], first_part)] == [*range(1, first_part + 1)]
-
-    drivers += join(name, newcomers)
-    engineer = Client()
-    assert engineer.ask(f"SPREAD {name}") == "OK"
-    assert engineer.ask(f"CONTINUE {name} {first_part + 1}") == "OK"
-    with ThreadPoolExecutor(len(drivers)) as pool:
-        return list(pool.map(follow, drivers))
-
-
-def check_shares(received, requests_each, sessions_each):
-    shares = [[session for session, number in lines if number] for lines in received]
-    assert all(len(it) == requests_each and len(set(it)) == sessions_each for it in shares)
-    moved = [sorted(session for session, number in lines if not number) for lines in received]
-    assert moved[0] == sorted(set().union(*shares[1:])) and not any(moved[1:])
 
 
 def late_drivers_get_their_share(_server):
@@ -426,30 +255,6 @@ def spreading_all_the_time(_server):
     assert actual == expected and 0 < max(moves) <= spreads
 
 
-def drop(name):
-    engineer = Client()
-    assert engineer.ask(f"DROP RUN {name}") == "OK" and engineer.ask(f"DROP TRACE {name}") == "OK"
-
-
-def left_behind(name, moves, width=36):
-    """Finishes a run, and returns a driver that has yet to read that many MOVED lines."""
-    trace = [(f"{i:0{width}}", start, start + 1, b"") for start in [0, 1] for i in range(2 * moves)]
-    create_run(name, trace, "speed=max")
-    engineer = Client()
-    for number in [2 * moves + 1, 3 * moves + 1]:
-        assert engineer.ask(f"BREAK {name} {number}") == "OK"
-
-    [first] = join(name, 1)
-    follow(first, 2 * moves)
-    assert engineer.ask(f"SPREAD {name}") == "OK"
-    assert engineer.ask(f"CONTINUE {name} {2 * moves + 1}") == "OK"
-    follow(first, moves)
-    [late] = join(name, 1)
-    assert engineer.ask(f"CONTINUE {name} {3 * moves + 1}") == "OK"
-    assert len(follow(late)) == moves
-    return first
-
-
 def pinging_while_behind(_server):
     # The gate waits a third as long between PINGs as slow/million.sh does, and only for two.
     delay, slow_lines = (0.01, 5_000) if IS_SLOW else (0.003, 2_000)
@@ -505,41 +310,6 @@ def saying_anything_while_behind(_server):
             reader.result()
 
 
-def drop_everything(_server):
-    for name in ["busy", "wide", "large", "paced", "held", "all", "pool", "crowd", "restless"]:
-        drop(name)
-    assert Client().ask("TRACES") == "OK 0"
-
-
-def replay_with_memory_full(server):
-    server.kill()
-    server.start(STET_MEMORY="256M")
-    create_run("small", [(f"s{i}", i, i + 50, b"") for i in range(10_000)], "speed=max")
-    hog, number = Client(), 1
-    assert hog.ask("TRACE hog") == "OK"
-    while (reply := hog.ask(f"ADD hog {number} s 0 0 ok " + "x" * 200_000)) == "OK":
-        number += 1
-    assert reply == "ERR no_room", reply
-
-    assert drive("small", lambda *_: None)
-    assert Client().ask("DROP TRACE hog") == "OK"
-    create_run("next", [("s", 0, 1, b"")], "speed=max")
-
-
-def finished_runs_leave_room(server):
-    server.kill()
-    server.start(STET_MEMORY="64M")
-    rng = random.Random(2)
-    trace = [(rng.randbytes(127).hex(), i, i + 1_000, b"") for i in range(10_000)]
-    create_run("again", trace, "speed=max")
-    engineer = Client()
-    for name in (f"again{i}" for i in range(25)):
-        assert engineer.ask(f"REPLAY {name} again speed=max") == "OK"
-        assert engineer.ask(f"CONTINUE {name} 1") == "OK"
-        assert drive(name, lambda *_: None)
-    create_run("last", [("s", 0, 1, b"")], "speed=max")
-
-
 def shutdown_with_a_finished_driver(server):
     driver = left_behind("last", 500)
     time.sleep(0.5)
@@ -549,41 +319,33 @@ def shutdown_with_a_finished_driver(server):
     drop("last")
 
 
-def run_checks(*checks):
-    server = Server()
-    server.start()
-    try:
-        for check in checks:
-            began = time.monotonic()
-            check(server)
-            print(f"{check.__name__}: {time.monotonic() - began:.1f} s", flush=True)
-        server.process.terminate()
-        assert server.process.wait(20) == 0
-    finally:
-        server.kill()
+def drop_everything(server):
+    for name in ["busy", "wide", "large", "paced", "held", "all", "pool", "crowd", "restless"]:
+        drop(name)
+    assert Client().ask("TRACES") == "OK 0"
+
+    server.restart(STET_MEMORY="256M")  # However large they were, they now need no room.
+    assert Client().ask("TRACES") == "OK 0"
 
 
-if __name__ == "__main__":
-    run_checks(
-        busy_trace_with_a_kill,
-        everything_overlaps,
-        largest_payloads,
-        never_early,
-        timed_with_requests_unread,
-        timed_after_a_burst,
-        timed_while_the_server_stalls,
-        four_drivers_hold,
-        everything_is_held_at_once,
-        every_statement_fails_at_once,
-        late_drivers_get_their_share,
-        every_session_is_dealt_at_once,
-        every_session_is_open_at_a_spread,
-        spreading_all_the_time,
-        pinging_while_behind,
-        *([pinging_without_reading] if IS_SLOW else []),
-        saying_anything_while_behind,
-        drop_everything,
-        shutdown_with_a_finished_driver,
-        replay_with_memory_full,
-        finished_runs_leave_room,
-    )
+run_checks(
+    busy_trace_with_a_kill,
+    everything_overlaps,
+    largest_payloads,
+    never_early,
+    timed_with_requests_unread,
+    timed_after_a_burst,
+    timed_while_the_server_stalls,
+    four_drivers_hold,
+    everything_is_held_at_once,
+    every_statement_fails_at_once,
+    late_drivers_get_their_share,
+    every_session_is_dealt_at_once,
+    every_session_is_open_at_a_spread,
+    spreading_all_the_time,
+    pinging_while_behind,
+    *([pinging_without_reading] if IS_SLOW else []),
+    saying_anything_while_behind,
+    shutdown_with_a_finished_driver,
+    drop_everything,
+)

@@ -7,20 +7,11 @@ import random
 import sys
 
 sys.dont_write_bytecode = True
-from load import IS_SLOW, Client, check_shares, create_run, drive, run_checks, spread_after
+from harness import IS_SLOW, Client, check_shares, create_run, drive, run_checks, spread_after
 
 
 def unique_name(index, width):
     return base64.b85encode(hashlib.shake_128(b"%d" % index).digest(width)).decode()[:width]
-
-
-def a_session_for_each_request(server):
-    for size, sessions in [(200_000, 200_000), (150_000, 150_000), (200_000, 1_000)]:
-        server.start_afresh(STET_MEMORY="64M")
-        names = [unique_name(i, 36) for i in range(sessions)]
-        trace = [(names[i % sessions], 10 * i + 10, 10 * i + 1_010, b"x" * 100) for i in range(size)]
-        create_run("t", trace, "speed=max")
-        assert drive("t", lambda *_: None), (size, sessions)
 
 
 def upload_what_fits(trace, sessions, payload):
@@ -39,6 +30,15 @@ def upload_what_fits(trace, sessions, payload):
                 return size
             size += 1
     return size
+
+
+def a_session_for_each_request(server):
+    for size, sessions in [(200_000, 200_000), (150_000, 150_000), (200_000, 1_000)]:
+        server.start_afresh(STET_MEMORY="64M")
+        names = [unique_name(i, 36) for i in range(sessions)]
+        trace = [(names[i % sessions], 10 * i + 10, 10 * i + 1_010, b"x" * 100) for i in range(size)]
+        create_run("t", trace, "speed=max")
+        assert drive("t", lambda *_: None), (size, sessions)
 
 
 def whatever_is_accepted_can_be_replayed(server):
@@ -75,8 +75,40 @@ def spreading_with_memory_full(server):
     check_shares(spread_after("r", size, 3), size // 4, size // 4)
 
 
+def replay_with_memory_full(server):
+    server.start_afresh(STET_MEMORY="256M")
+    create_run("small", [(f"s{i}", i, i + 50, b"") for i in range(10_000)], "speed=max")
+    hog, number = Client(), 1
+    assert hog.ask("TRACE hog") == "OK"
+    while (reply := hog.ask(f"ADD hog {number} s 0 0 ok " + "x" * 200_000)) == "OK":
+        number += 1
+    assert reply == "ERR no_room", reply
+
+    assert drive("small", lambda *_: None)
+    assert Client().ask("DROP TRACE hog") == "OK"
+    create_run("next", [("s", 0, 1, b"")], "speed=max")
+
+    server.restart(STET_MEMORY="64M")  # That's far less than the dropped trace took.
+    create_run("later", [("s", 0, 1, b"")], "speed=max")
+
+
+def finished_runs_leave_room(server):
+    server.start_afresh(STET_MEMORY="64M")
+    rng = random.Random(2)
+    trace = [(rng.randbytes(127).hex(), i, i + 1_000, b"") for i in range(10_000)]
+    create_run("again", trace, "speed=max")
+    engineer = Client()
+    for name in (f"again{i}" for i in range(25)):
+        assert engineer.ask(f"REPLAY {name} again speed=max") == "OK"
+        assert engineer.ask(f"CONTINUE {name} 1") == "OK"
+        assert drive(name, lambda *_: None)
+    create_run("last", [("s", 0, 1, b"")], "speed=max")
+
+
 run_checks(
     a_session_for_each_request,
     whatever_is_accepted_can_be_replayed,
     spreading_with_memory_full,
+    replay_with_memory_full,
+    finished_runs_leave_room,
 )
