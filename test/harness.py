@@ -8,6 +8,7 @@ import socket
 import subprocess
 import time
 from concurrent.futures import ThreadPoolExecutor
+from functools import partial
 
 PORT = int(os.environ["PORT"])
 REQUESTS = int(os.environ.get("REQUESTS", 50_000))
@@ -102,57 +103,65 @@ def pooled_trace(size):
 # ## Drivers
 
 
-def join(name, count):
-    drivers = [Client() for _ in range(count)]
-    for driver in drivers:
-        assert driver.ask(f"DRIVE {name}") == "OK"
-    return drivers
+class Driver(Client):
+    def __init__(self, run, holds=False):
+        super().__init__()
+        assert self.ask(f"DRIVE {run}") == ("OK hold" if holds else "OK")
 
+    def play(self, until=lambda: False, **handlers):
+        """Reads lines until DONE, or until `until` is true.
 
-def drive(name, on_request, on_confirmed=lambda number: None):
-    """Acknowledges each request after `on_request`, and returns whether the run got to its end."""
-    driver = Client()
-    assert driver.ask(f"DRIVE {name}") == "OK"
-    try:
-        for line in driver.lines:
+        A line's first word names its handler, which is given the others. It has to have one.
+        """
+        while not until():
+            line = self.lines.readline()
+            if line == b"DONE\n":
+                return self.close()
             if not line.endswith(b"\n"):
-                break  # The server was killed partway through it.
-            match line[:-1].split(b" ", 3):
-                case [b"DONE"]:
-                    return True
-                case [b"OK", number]:
-                    on_confirmed(int(number))
-                case [b"REQUEST" | b"REPEAT" as kind, number, session, payload]:
-                    on_request(kind, int(number), session, payload)
-                    driver.socket.sendall(b"ACK %s ok 0\n" % number)
-                case _:
-                    raise AssertionError(line)
+                raise ConnectionError("the connection closed before the run was done")
+            kind, *words = line[:-1].split(b" ", 3)
+            assert kind.decode() in handlers, line
+            handlers[kind.decode()](*words)
+
+
+def ignore(*_):
+    pass
+
+
+def drive(name, on_request=ignore, on_confirmed=ignore):
+    """Acknowledges each request after `on_request`, and returns whether the run got to its end."""
+    driver = Driver(name)
+
+    def answer(kind, number, session, payload):
+        on_request(kind, int(number), session, payload)
+        driver.socket.sendall(b"ACK %s ok 0\n" % number)
+
+    try:
+        driver.play(
+            REQUEST=partial(answer, b"REQUEST"),
+            REPEAT=partial(answer, b"REPEAT"),
+            OK=lambda number: on_confirmed(int(number)),
+        )
+        return True
     except ConnectionError:
-        pass
-    finally:
         driver.close()
-    return False
+        return False
 
 
 def hold(name, on_request, on_finish, result=b"ok"):
     """Begins the requests that `on_request` returns, and acknowledges each when it's told to."""
-    driver = Client()
-    assert driver.ask(f"DRIVE {name}") == "OK hold"
-    for line in driver.lines:
-        match line.split():
-            case [b"DONE"]:
-                return driver.close()
-            case [b"OK", _]:
-                pass
-            case [b"REQUEST", number, _]:
-                for begun in on_request(int(number)):
-                    driver.socket.sendall(b"BEGUN %d\n" % begun)
-            case [b"FINISH", number]:
-                on_finish(int(number))
-                driver.socket.sendall(b"ACK %s %s\n" % (number, result))
-            case _:
-                raise AssertionError(line)
-    raise AssertionError("the connection closed before the run was done")
+    driver = Driver(name, holds=True)
+
+    def begin(number, _session, payload):
+        assert payload == b""
+        for begun in on_request(int(number)):
+            driver.socket.sendall(b"BEGUN %d\n" % begun)
+
+    def finish(number):
+        on_finish(int(number))
+        driver.socket.sendall(b"ACK %s %s\n" % (number, result))
+
+    driver.play(REQUEST=begin, FINISH=finish, OK=lambda _number: None)
 
 
 def follow(driver, answers=None):
@@ -160,32 +169,29 @@ def follow(driver, answers=None):
 
     Returns the driver's REQUEST and MOVED lines as (session, number), with no number for MOVED.
     """
-    lines, confirmed = [], 0
-    while confirmed != answers:
-        match driver.lines.readline().split():
-            case [b"DONE"]:
-                driver.close()
-                break
-            case [b"OK", _]:
-                confirmed += 1
-            case [b"MOVED", session]:
-                lines.append((int(session), None))
-            case [b"REQUEST", number, session]:
-                lines.append((int(session), int(number)))
-                driver.socket.sendall(b"ACK %s ok 2000\n" % number)
-            case line:
-                raise AssertionError(line)
+    lines, confirmed = [], []
+
+    def answer(number, session, payload):
+        assert payload == b""
+        lines.append((int(session), int(number)))
+        driver.socket.sendall(b"ACK %s ok 2000\n" % number)
+
+    driver.play(
+        until=lambda: len(confirmed) == answers,
+        REQUEST=answer,
+        MOVED=lambda session: lines.append((int(session), None)),
+        OK=confirmed.append,
+    )
     return lines
 
 
 def timings_after(name, driver, took=None):
     """Reads to the run's end, giving that time for each further request. Then drops the run."""
-    while (line := driver.lines.readline()) != b"DONE\n":
-        assert line.startswith((b"REQUEST ", b"OK ", b"PONG")), line
-        if line.startswith(b"REQUEST "):
-            number = int(line.split(b" ", 2)[1])
-            driver.socket.sendall(b"ACK %d ok %d\n" % (number, took(number)))
-    driver.close()
+
+    def answer(number, _session, _payload):
+        driver.socket.sendall(b"ACK %s ok %d\n" % (number, took(int(number))))
+
+    driver.play(REQUEST=answer, OK=lambda _number: None, PONG=ignore)
     timings = Client().listing(f"REPORT {name}")[2]
     drop(name)
     return timings
@@ -197,10 +203,10 @@ def timings_after(name, driver, took=None):
 def spread_after(name, first_part, newcomers):
     """One driver replays the first part. Returns every driver's lines from after the SPREAD."""
     assert Client().ask(f"BREAK {name} {first_part + 1}") == "OK"
-    drivers = join(name, 1)
+    drivers = [Driver(name)]
     assert [number for _, number in follow(drivers[0], first_part)] == [*range(1, first_part + 1)]
 
-    drivers += join(name, newcomers)
+    drivers += [Driver(name) for _ in range(newcomers)]
     engineer = Client()
     assert engineer.ask(f"SPREAD {name}") == "OK"
     assert engineer.ask(f"CONTINUE {name} {first_part + 1}") == "OK"
@@ -223,12 +229,12 @@ def left_behind(name, moves, width=36):
     for number in [2 * moves + 1, 3 * moves + 1]:
         assert engineer.ask(f"BREAK {name} {number}") == "OK"
 
-    [first] = join(name, 1)
+    first = Driver(name)
     follow(first, 2 * moves)
     assert engineer.ask(f"SPREAD {name}") == "OK"
     assert engineer.ask(f"CONTINUE {name} {2 * moves + 1}") == "OK"
     follow(first, moves)
-    [late] = join(name, 1)
+    late = Driver(name)
     assert engineer.ask(f"CONTINUE {name} {3 * moves + 1}") == "OK"
     assert len(follow(late)) == moves
     return first

@@ -11,7 +11,7 @@ from concurrent.futures import ThreadPoolExecutor
 
 sys.dont_write_bytecode = True
 from harness import (
-    IS_SLOW, REQUESTS, Client, check_shares, create_run, drive, drop, follow, hold, join,
+    IS_SLOW, REQUESTS, Client, Driver, check_shares, create_run, drive, drop, follow, hold, ignore,
     left_behind, pooled_trace, run_checks, spread_after, timings_after,
 )
 
@@ -54,8 +54,7 @@ def busy_trace_with_a_kill(server):
 
 def everything_overlaps(_server):
     create_run("wide", [(f"s{i}", 0, 1, b"") for i in range(REQUESTS)], "speed=max")
-    silent = Client()
-    assert silent.ask("DRIVE wide") == "OK"
+    silent = Driver("wide")
     for number in range(1, REQUESTS + 1):
         assert silent.lines.readline().startswith(b"REQUEST %d " % number)
     lowest = [f"{i + 1} s{i} sent" for i in range(min(REQUESTS, 10_000))]
@@ -94,7 +93,7 @@ def timed_with_requests_unread(_server):
 
     def replay(delay):
         create_run("unread", trace, "speed=100% tolerance=50000")
-        [driver] = join("unread", 1)
+        driver = Driver("unread")
         assert driver.lines.readline() == b"REQUEST 1 a \n"
         time.sleep(delay)
         driver.socket.sendall(b"ACK 1 ok\n")
@@ -110,7 +109,7 @@ def timed_after_a_burst(_server):
     trace = [(f"s{i % 100}", 0, 100_000, b"") for i in range(size)]
     create_run("burst", trace, "speed=max tolerance=50000")
     burst = b"".join(b"ACK %d ok 100000\n" % n for n in range(1, size)) + b"ACK %d ok\n" % size
-    [driver] = join("burst", 1)
+    driver = Driver("burst")
     for _ in range(size):
         driver.lines.readline()
     threading.Timer(0.1, driver.socket.sendall, [burst]).start()
@@ -122,7 +121,7 @@ def timed_while_the_server_stalls(server):
     for pings, delay in itertools.product([0, 200_000, 2_000_000], [0, 0.7]):
         create_run("stall", [("a", 0, 1, b"")], "tolerance=400000")
         lines = b"PING\n" * pings + b"ACK 1 ok\n"
-        [driver] = join("stall", 1)
+        driver = Driver("stall")
         assert driver.lines.readline() == b"REQUEST 1 a \n"
         time.sleep(delay)
         server.process.send_signal(signal.SIGSTOP)
@@ -177,18 +176,13 @@ def every_statement_fails_at_once(_server):
         """The driver has one thread, and so reads nothing while its answers can't be sent."""
         trace = [(f"s{i % 100}", 0, 100, payload) for i in range(REQUESTS)]
         create_run("hasty", trace, "speed=max overlaps=hold")
-        driver, replies = Client(), 0
-        assert driver.ask("DRIVE hasty") == "OK hold"
-        while (line := driver.lines.readline()) != b"DONE\n":
-            match line.split():
-                case [b"REQUEST", number, *_]:
-                    driver.socket.sendall(b"BEGUN %s\nACK %s %s 100\n" % (number, number, outcome))
-                case [b"OK", number]:
-                    assert int(number) == replies // 2 + 1
-                    replies += 1
-                case words:
-                    assert words[0] == b"FINISH", line
-        assert replies == 2 * REQUESTS
+        driver, replies = Driver("hasty", holds=True), []
+
+        def answer(number, _session, _payload):
+            driver.socket.sendall(b"BEGUN %s\nACK %s %s 100\n" % (number, number, outcome))
+
+        driver.play(REQUEST=answer, OK=lambda number: replies.append(int(number)), FINISH=ignore)
+        assert replies == [at // 2 + 1 for at in range(2 * REQUESTS)]
         drop("hasty")
 
     fail_at_once(b"x" * 100, b"ok")
@@ -213,14 +207,14 @@ def every_session_is_open_at_a_spread(_server):
     create_run("open", trace, "speed=max")
     engineer = Client()
     assert engineer.ask(f"BREAK open {size + 1}") == "OK"
-    [first] = join("open", 1)
+    first = Driver("open")
 
     def read_a_request_of_each(skipped):
         for session in range(size):
             assert first.lines.readline() == b"REQUEST %d %d \n" % (skipped + session + 1, session)
 
     read_a_request_of_each(0)
-    [late] = join("open", 1)
+    late = Driver("open")
     assert engineer.ask("SPREAD open") == "OK" and engineer.ask(f"CONTINUE open {size + 1}") == "OK"
     read_a_request_of_each(size)
     assert late.ask("PING") == "PONG" and engineer.ask("DROP RUN open") == "OK"
@@ -232,7 +226,7 @@ def spreading_all_the_time(_server):
     create_run("restless", pooled_trace(size), "speed=max drivers=4")
     engineer, spreads = Client(), 0
     with ThreadPoolExecutor(4) as pool:
-        drivers = [pool.submit(follow, driver) for driver in join("restless", 4)]
+        drivers = [pool.submit(follow, Driver("restless")) for _ in range(4)]
         while not all(driver.done() for driver in drivers):
             assert engineer.ask("SPREAD restless") == "OK"
             spreads += 1
@@ -273,7 +267,7 @@ def pinging_without_reading(_server):
     """That keeps a driver's connection for over a minute only once its run is over."""
     kept = left_behind("kept", 50_000, 255)
     create_run("lost", [("s", 0, 1, b"x" * (1 << 20))] * 20, "speed=max")
-    [lost] = join("lost", 1)
+    lost = Driver("lost")
     for _ in range(5):
         for driver in [kept, lost]:
             driver.socket.sendall(b"PING\n")

@@ -38,7 +38,7 @@ def a_session_for_each_request(server):
         names = [unique_name(i, 36) for i in range(sessions)]
         trace = [(names[i % sessions], 10 * i + 10, 10 * i + 1_010, b"x" * 100) for i in range(size)]
         create_run("t", trace, "speed=max")
-        assert drive("t", lambda *_: None), (size, sessions)
+        assert drive("t"), (size, sessions)
 
 
 def whatever_is_accepted_can_be_replayed(server):
@@ -61,7 +61,7 @@ def whatever_is_accepted_can_be_replayed(server):
         assert Client().ask(f"REPLAY {run} t speed=max") == "OK"
         upload_what_fits("hog", itertools.repeat("s"), "x" * 500)
         assert Client().ask(f"CONTINUE {run} 1") == "OK"
-        assert drive(run, lambda *_: None), (memory, size, width, len(run))
+        assert drive(run), (memory, size, width, len(run))
 
 
 def spreading_with_memory_full(server):
@@ -84,7 +84,7 @@ def replay_with_memory_full(server):
         number += 1
     assert reply == "ERR no_room", reply
 
-    assert drive("small", lambda *_: None)
+    assert drive("small")
     assert Client().ask("DROP TRACE hog") == "OK"
     create_run("next", [("s", 0, 1, b"")], "speed=max")
 
@@ -101,7 +101,7 @@ def finished_runs_leave_room(server):
     for name in (f"again{i}" for i in range(25)):
         assert engineer.ask(f"REPLAY {name} again speed=max") == "OK"
         assert engineer.ask(f"CONTINUE {name} 1") == "OK"
-        assert drive(name, lambda *_: None)
+        assert drive(name)
     create_run("last", [("s", 0, 1, b"")], "speed=max")
 
 
