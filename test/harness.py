@@ -91,9 +91,16 @@ def create_run(name, trace, settings):
     engineer.close()
 
 
+def names_in(listing):
+    return {line.split()[0] for line in Client().listing(listing)}
+
+
 def drop(name):
-    engineer = Client()
-    assert engineer.ask(f"DROP RUN {name}") == "OK" and engineer.ask(f"DROP TRACE {name}") == "OK"
+    """Drops the run and the trace of that name, and checks that nothing else goes."""
+    for kind in ["RUN", "TRACE"]:
+        others = names_in(f"{kind}S") - {name}
+        assert Client().ask(f"DROP {kind} {name}") == "OK"
+        assert names_in(f"{kind}S") == others
 
 
 def pooled_trace(size):

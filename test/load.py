@@ -12,7 +12,7 @@ from concurrent.futures import ThreadPoolExecutor
 sys.dont_write_bytecode = True
 from harness import (
     IS_SLOW, REQUESTS, Client, Driver, check_shares, create_run, drive, drop, follow, hold, ignore,
-    left_behind, pooled_trace, run_checks, spread_after, timings_after,
+    left_behind, names_in, pooled_trace, run_checks, spread_after, timings_after,
 )
 
 
@@ -217,8 +217,8 @@ def every_session_is_open_at_a_spread(_server):
     late = Driver("open")
     assert engineer.ask("SPREAD open") == "OK" and engineer.ask(f"CONTINUE open {size + 1}") == "OK"
     read_a_request_of_each(size)
-    assert late.ask("PING") == "PONG" and engineer.ask("DROP RUN open") == "OK"
-    assert engineer.ask("DROP TRACE open") == "OK"
+    assert late.ask("PING") == "PONG"
+    drop("open")
 
 
 def spreading_all_the_time(_server):
@@ -314,7 +314,9 @@ def shutdown_with_a_finished_driver(server):
 
 
 def drop_everything(server):
-    for name in ["busy", "wide", "large", "paced", "held", "all", "pool", "crowd", "restless"]:
+    """Drops a run of its own, and whatever the other checks have left."""
+    create_run("unused", pooled_trace(10), "speed=max")
+    for name in sorted(names_in("RUNS")):
         drop(name)
     assert Client().ask("TRACES") == "OK 0"
 

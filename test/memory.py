@@ -43,17 +43,14 @@ def a_session_for_each_request(server):
 
 def whatever_is_accepted_can_be_replayed(server):
     """Each trace has 100 requests open. It fills the memory, or another then takes the rest."""
-    for memory, size, sessions, width, run in [
-        ("32M", 10**9, 10**9, 8, "r"),
-        ("32M", 10**9, 10**9, 36, "r" * 255),
-        ("64M", 10**9, 10**9, 255, "r" * 100),
-        ("48M", 60_000, 10**9, 36, "r" * 255),
-        ("64M", 80_000, 40_000, 255, "r" * 255),  # Every session comes back.
-        *([("64M", 10**9, 10**9, 8, "r" * 255), ("256M", 10**9, 10**9, 36, "r")] if IS_SLOW else []),
-    ]:
+
+    def replay(memory, width, run, size=None, sessions=None):
+        """With no `size`, it uploads all that fits. With no `sessions`, none comes back."""
         server.start_afresh(STET_MEMORY=memory)
-        fills_memory = size == 10**9
-        size = upload_what_fits("t", (unique_name(i % sessions, width) for i in range(size)), "")
+        fills_memory = size is None
+        indexes = itertools.count() if sessions is None else itertools.cycle(range(sessions))
+        names = (unique_name(index, width) for index in itertools.islice(indexes, size))
+        size = upload_what_fits("t", names, "")
         assert size > 50_000 and Client().ask(f"SEAL t {size}") == "OK"
         if fills_memory and len(run) > 64:
             assert Client().ask(f"REPLAY {run} t") == "ERR no_room"
@@ -62,6 +59,15 @@ def whatever_is_accepted_can_be_replayed(server):
         upload_what_fits("hog", itertools.repeat("s"), "x" * 500)
         assert Client().ask(f"CONTINUE {run} 1") == "OK"
         assert drive(run), (memory, size, width, len(run))
+
+    replay("32M", 8, "r")
+    replay("32M", 36, "r" * 255)
+    replay("64M", 255, "r" * 100)
+    replay("48M", 36, "r" * 255, size=60_000)
+    replay("64M", 255, "r" * 255, size=80_000, sessions=40_000)  # Every session comes back.
+    if IS_SLOW:
+        replay("64M", 8, "r" * 255)
+        replay("256M", 36, "r")
 
 
 def spreading_with_memory_full(server):
