@@ -26,7 +26,7 @@ These are the ones that neither SPEC.md nor README.md gives.
 
 ### Pace
 - While the next request has to wait, the trace's clock stops at its start. So a delay shifts the rest of the run, and isn't made up for by a burst.
-- If the server itself is late, as when its disk is full or slow, it makes up a quarter of a second at most, and the rest of that delay shifts the run too. So two requests can go out that much closer together than the speed says, but neither is ever ahead of its own time. A `SPEED` that's taken during the slow write can shorten the gap further.
+- If the server itself is late, as when its disk is full or slow, it makes up a quarter of a second at most, and the rest of that delay shifts the run too. So two requests can go out that much closer together than the speed says, but neither is ever ahead of its own time.
 - Only how long a request took can depart in its timing. A late start isn't reported.
 
 ### Sessions
@@ -40,11 +40,6 @@ These are the ones that neither SPEC.md nor README.md gives.
 - A driver that pings but never acknowledges stalls its run until it's stopped, or the run is dropped.
 - A driver can begin or acknowledge only what it was sent on its current connection before that line arrived, and can acknowledge it only once.
 - `ACK` and `BEGUN` lines that arrive together share a write to the disk, whatever lines are between them. If it fails, the one `ERR` is for them all.
-- Those lines are all taken before anything that they free goes out. So an `ACK` can lose its overlap with a request that an earlier one frees, or never get its `FINISH`.
 - `FINISH` lines are queued 1,000 at a time. If a driver goes while a larger burst that it helped to free is going out, those that are queued still go out, and show as `finishing`. The rest are held again, until that driver's requests have begun anew.
 - `DROPPED` may cut a driver's `MOVED` lines short.
 - After its run's end, a driver's lines are read and ignored. Its connection lasts until it closes that, or for a minute neither sends anything nor is seen to read.
-
-### Memory
-- A trace with a great many overlaps can use up the memory. Other runs then stall too, and drivers are closed with `ERR no_room`, until that run is dropped or its requests are acknowledged.
-- With memory full, a `SPREAD` of tens of thousands of sessions can stall a run until their old driver reads on or is removed.
