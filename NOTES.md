@@ -18,8 +18,7 @@
 These are the ones that neither SPEC.md nor README.md gives.
 
 ### Traces and runs
-- There can be 10,000 traces and 10,000 runs.
-- A trace can have many runs at once, and can't be dropped while it has any.
+- A trace can have many runs at once.
 - A run that's listed as `dropping` is `ERR missing` to any command but `DROP`.
 - Requests before a breakpoint still go out, are repeated and can be acknowledged while the run is paused.
 - After a restart, a run that wasn't paused goes on as soon as it has its drivers. The gap before its next request is waited out again in full.
@@ -36,9 +35,7 @@ These are the ones that neither SPEC.md nor README.md gives.
 - `SPREAD` saves nothing, so it works on a full disk.
 
 ### Drivers
-- A request that was out when its driver or the server died is sent again, as a repeat.
 - A driver that pings but never acknowledges stalls its run until it's stopped, or the run is dropped.
-- A driver can begin or acknowledge only what it was sent on its current connection before that line arrived, and can acknowledge it only once.
 - `ACK` and `BEGUN` lines that arrive together share a write to the disk, whatever lines are between them. If it fails, the one `ERR` is for them all.
 - `FINISH` lines are queued 1,000 at a time. If a driver goes while a larger burst that it helped to free is going out, those that are queued still go out, and show as `finishing`. The rest are held again, until that driver's requests have begun anew.
 - `DROPPED` may cut a driver's `MOVED` lines short.
