@@ -1,5 +1,5 @@
 #!/bin/sh
-# Runs the scripts in test/ with a million requests and their longest waits, which takes about ten
+# Runs load.py and memory.py with a million requests and their longest waits, which takes about ten
 # minutes. Only at that size does a burst of lines fill a connection's buffers. Run `stet build` first.
 set -e
 project=$(cd "$(dirname "$0")/.." && pwd)

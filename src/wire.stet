@@ -1,4 +1,4 @@
-// Reads lines from a connection.
+// The limits of a connection, and taking the lines that have arrived on one in a batch.
 import server/listener
 import ./traces
 
