@@ -19,7 +19,7 @@ These are the ones that neither SPEC.md nor README.md gives.
 
 ### Traces and runs
 - A trace can have many runs at once.
-- A run that's listed as `dropping` is `ERR missing` to any command but `DROP`.
+- A run that's listed as `dropping` keeps its name, but is `ERR missing` to any command about it except `DROP`.
 - Requests before a breakpoint still go out, are repeated and can be acknowledged while the run is paused.
 - After a restart, a run that wasn't paused goes on as soon as it has its drivers. The gap before its next request is waited out again in full.
 
